@@ -1,0 +1,93 @@
+// Checks a scenario, and works out where each container starts and where it's bound.
+
+import ./inventory { Container, Inventory, Place }
+import ./scenario { Layout, Machine, Scenario }
+
+// Why a scenario, or a machine that's added later, can't be used.
+pub type SetupError =
+  | no_such_berth(user: Text, berth: Size)
+  | no_such_block(user: Text, block: Size)
+  | name_taken(Text)
+  | stack_too_high(block: Size, stack: Size)
+  | starts_in_two_places(Container)
+  | leaves_twice(Container)
+  | never_arrives(Container)
+
+pub SetupError is Shown {
+  fn text(self) -> Text {
+    match self {
+      :no_such_berth(user, berth) => "{user} needs berth {berth}, which isn't in the layout"
+      :no_such_block(user, block) => "{user} needs block {block}, which isn't in the layout"
+      :name_taken(name) => "two machines are named {name}"
+      :stack_too_high(block, stack) => "stack {stack} is higher than block {block} allows"
+      :starts_in_two_places(container) => "container {container} starts in two places"
+      :leaves_twice(container) => "container {container} is due to leave twice"
+      :never_arrives(container) => "container {container} is due to leave, but nothing brings it"
+    }
+  }
+}
+
+// Who is to take a container away.
+pub type Taker = ship(Size) | road_truck(Size)
+
+pub fn check_machine(machine: Machine, layout: Layout, others: [Machine]) fails SetupError {
+  if others.any(other => other.name == machine.name) { fail :name_taken(machine.name) }
+  match machine.kind {
+    :quay_crane(berth, _) => check_berth(machine.name, berth, layout)
+    :yard_crane(block, _) => {
+      if block >= layout.blocks.size { fail :no_such_block(machine.name, block) }
+    }
+    :truck(_, _) | :gate_lane(_) => {}
+  }
+}
+
+pub fn check_berth(user: Str, berth: Size, layout: Layout) fails SetupError {
+  if berth >= layout.berths.size { fail :no_such_berth(user, berth) }
+}
+
+pub fn starting_inventory(scenario: Scenario) -> Inventory fails SetupError {
+  var inventory = Inventory.new()
+  for block, plan in scenario.layout.blocks {
+    for stack, containers in plan.stacks {
+      if containers.size > plan.height { fail :stack_too_high(block, stack) }
+      add_all(edit inventory, containers, :stack(block, stack))
+    }
+  }
+
+  for ship, plan in scenario.ships { add_all(edit inventory, plan.unload, :ship(ship)) }
+  for visit, arrival in scenario.gate_arrivals {
+    if arrival.errand is :drop_off {
+      add_all(edit inventory, [arrival.container], :road_truck(visit))
+    }
+  }
+
+  inventory
+}
+
+fn add_all(edit inventory: Inventory, containers: [Container], place: Place) fails SetupError {
+  for container in containers {
+    if not inventory.add(container, place) { fail :starts_in_two_places(container) }
+  }
+}
+
+// A container that has no taker stays in the yard.
+pub fn find_takers(scenario: Scenario, inventory: Inventory) -> Map<Container, Taker>
+    fails SetupError {
+  var bookings = List<(Container, Taker)>()
+  for ship, plan in scenario.ships {
+    for container in plan.load { bookings.push((container, :ship(ship))) }
+  }
+
+  for visit, arrival in scenario.gate_arrivals {
+    if arrival.errand is :pick_up { bookings.push((arrival.container, :road_truck(visit))) }
+  }
+
+  var takers = Map<Container, Taker>()
+  for (container, taker) in bookings {
+    if inventory.place_of(container) is none { fail :never_arrives(container) }
+    if takers.has(container) { fail :leaves_twice(container) }
+    takers[container] = taker
+  }
+
+  takers
+}
