@@ -40,6 +40,12 @@ pub fn Inventory.buried_under(self, container: Container) -> Size {
   pile.size - 1 - level
 }
 
+// Says whether a container exists, and has nothing on top of it.
+pub fn Inventory.is_reachable(self, container: Container) -> Bool {
+  place = @place_of(container) else return false
+  place is not :stack(_, _) or @contents(place).last() == container
+}
+
 // Adds a container, unless it's already somewhere.
 pub fn Inventory.add(edit self, container: Container, place: Place) -> Bool {
   claim result == ((old self).place_of(container) is none)
@@ -56,8 +62,7 @@ pub fn Inventory.add(edit self, container: Container, place: Place) -> Bool {
 
 // Moves a container to the top of another place.
 pub fn Inventory.move(edit self, container: Container, to: Place) {
-  require @place_of(container) is not none
-  require @buried_under(container) == 0
+  require @is_reachable(container)
   claim @place_of(container) == to and @contents(to).last() == container
   claim every other: Container {
     other == container or @place_of(other) == (old self).place_of(other)

@@ -1,0 +1,200 @@
+// The whole state of a run, as one plain value.
+
+import ./inventory { Container, Inventory, Place }
+import ./scenario { Errand, Layout, Machine, Point, Scenario, Ship, drive_time }
+import ./setup { SetupError, Taker }
+
+pub type Task =
+  | idle
+  // A quay crane lifts a container off the ship, and holds it until an empty truck is there.
+  | unloading(Container)
+  | holding(Container)
+  // A yard crane.
+  | storing(container: Container, stack: Size)
+  // A truck. Each errand is a drive, and then a wait for a crane.
+  | collecting(ship: Size)
+  | loaded(Container)
+  | delivering(container: Container, block: Size)
+
+pub data Worker {
+  machine: Machine,
+  task: Task = :idle,
+  // When its lift or drive ends. It's none while the machine stands still.
+  due: Int? = none,
+  // Where it stands, or is driving to.
+  position: Point,
+  asleep_until: Int = 0,
+  // The world's count of changes when it was told to wait, if that was its last order.
+  declined_at: Int? = none,
+}
+
+pub data Berth {
+  ship: Size? = none,
+  // Ships that are waiting for this berth, in the order they came.
+  anchored: List<Size> = [],
+  cranes: List<Size> = [],
+  // Trucks that stand under the cranes, in the order they came.
+  trucks: List<Size> = [],
+}
+
+// A truck that wants to drop off or pick up a container.
+pub data Call { truck: Place, errand: Errand, container: Container }
+
+pub data Yard {
+  cranes: List<Size> = [],
+  // Trucks that stand at the block, and that no crane has started on.
+  queue: List<Call> = [],
+  // Trucks that were sent here, and that no crane has started on.
+  trucks_sent: Size = 0,
+  // Slots that are neither filled nor promised to a container on its way.
+  room: i128,
+}
+
+// How far a ship has got.
+pub data Voyage {
+  plan: Ship,
+  berthed: Int? = none,
+  departed: Int? = none,
+  // Imports that no crane has started on.
+  to_unload: List<Container>,
+  // Imports that no truck has been sent for.
+  uncollected: Size,
+  // Imports that aren't on a truck yet.
+  moves_left: Size,
+}
+
+pub data World {
+  layout: Layout,
+  takers: Map<Container, Taker>,
+  inventory: Inventory,
+  workers: List<Worker> = [],
+  berths: List<Berth>,
+  yards: List<Yard>,
+  voyages: List<Voyage>,
+  // Ships that haven't arrived, with the next one last.
+  expected_ships: List<Size>,
+  now: Int = 0,
+  // Counts orders and events, so that a waiting machine is only asked again when there's news.
+  changes: Int = 0,
+}
+
+pub fn World.new(scenario: Scenario) -> World fails SetupError {
+  layout = scenario.layout
+  for ship in scenario.ships { setup.check_berth(ship.name, ship.berth, layout) }
+  inventory = setup.starting_inventory(scenario)
+  var world = World {
+    layout,
+    takers: setup.find_takers(scenario, inventory),
+    inventory,
+    berths: layout.berths.map(_ => Berth {}),
+    yards: layout.blocks.map(block => Yard {
+      room: i128(block.height) * block.stacks.size - block.stacks.sum(stack => stack.size),
+    }),
+    voyages: scenario.ships.map(plan => Voyage {
+      plan,
+      to_unload: plan.unload,
+      uncollected: plan.unload.size,
+      moves_left: plan.unload.size,
+    }),
+    expected_ships: latest_first(scenario.ships.map(ship => ship.arrives)),
+  }
+
+  for machine in scenario.machines { _ = world.add_machine(machine) }
+  world
+}
+
+// Returns positions in `times`. Of equal times, the one that's listed first is popped first.
+fn latest_first(times: [scenario.Time]) -> List<Size> {
+  List.filled_by(times.size, at => Size(at)).sorted_by(at => times[at]).reversed()
+}
+
+pub fn World.add_machine(edit self, machine: Machine) -> Size fails SetupError {
+  setup.check_machine(machine, @layout, @workers.map(worker => worker.machine))
+  id = @workers.size
+  position = match machine.kind {
+    :quay_crane(berth, _) => {
+      @berths[berth].cranes.push(id)
+      @layout.berths[berth]
+    }
+    :yard_crane(block, _) => {
+      @yards[block].cranes.push(id)
+      @layout.blocks[block].position
+    }
+    :truck(_, start) => start
+    :gate_lane(_) => @layout.gate
+  }
+
+  @workers.push(Worker { machine, position })
+  id
+}
+
+// The berth or block that a crane works at.
+pub fn Worker.station(self) -> Size {
+  match @machine.kind {
+    :quay_crane(station, _) | :yard_crane(station, _) => station
+    :truck(_, _) | :gate_lane(_) => panic("only a crane has a station")
+  }
+}
+
+pub fn Worker.is_free(self) -> Bool { @task is :idle | :loaded(_) }
+
+// Gives a machine a task that lasts until something else ends it.
+pub fn World.stand(edit self, id: Size, task: Task) {
+  edit worker = @workers[id]
+  worker.task = task
+  worker.due = none
+}
+
+// Starts a crane or a gate lane on one cycle of its work.
+pub fn World.start(edit self, id: Size, task: Task) {
+  match @workers[id].machine.kind {
+    :quay_crane(_, span) | :yard_crane(_, span) | :gate_lane(span) => @begin(id, task, span)
+    :truck(_, _) => panic("a truck drives")
+  }
+}
+
+pub fn World.drive(edit self, id: Size, task: Task, to: Point) {
+  :truck(speed, _) = @workers[id].machine.kind else panic("only a truck drives")
+  from = replace(edit @workers[id].position, to)
+  @begin(id, task, drive_time(from, to, speed))
+}
+
+fn World.begin(edit self, id: Size, task: Task, seconds: Int) {
+  edit worker = @workers[id]
+  worker.task = task
+  worker.due = @now + seconds
+}
+
+pub fn World.is_alongside(self, ship: Size) -> Bool {
+  @berths[@voyages[ship].plan.berth].ship == ship
+}
+
+pub fn World.busy_cranes(self, berth: Size) -> Size {
+  @berths[berth].cranes.count(crane => not @workers[crane].is_free())
+}
+
+// How many cranes could usefully work on a ship now.
+pub fn Voyage.crane_spots(self) -> Int { min(@plan.max_cranes, @moves_left) }
+
+pub fn World.has_crane_spot(self, berth: Size) -> Bool {
+  ship = @berths[berth].ship else return false
+  @busy_cranes(berth) < @voyages[ship].crane_spots()
+}
+
+pub fn World.empty_truck_at(self, berth: Size) -> Size? {
+  try @berths[berth].trucks.first_where(truck => @workers[truck].task is :collecting(_))
+}
+
+// How many more containers fit on a stack, after those that cranes are bringing to it.
+pub fn World.stack_room(self, block: Size, stack: Size) -> Int {
+  coming = @yards[block].cranes.count(crane => {
+    @workers[crane].task is :storing(_, target) and target == stack
+  })
+
+  @layout.blocks[block].height - @inventory.contents(:stack(block, stack)).size - coming
+}
+
+// Removes an item that's known to be there, and keeps the others in order.
+pub fn remove<T: Equal>(edit items: List<T>, item: T) {
+  _ = items.remove(items.find(item) else panic("the item is in the list"))
+}
