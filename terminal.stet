@@ -1,8 +1,66 @@
 // Plays out a container terminal's week under the caller's dispatch rules, and explains the delays.
 
-import ./engine/inventory
-import ./engine/setup
+import ./engine/clock
+import ./engine/inventory { Container, Place }
+import ./engine/orders { Order, Refusal }
+import ./engine/requests { Request }
+import ./engine/scenario { Scenario, Time }
+import ./engine/setup { SetupError }
+import ./engine/world { World }
 
-pub type Container = inventory.Container
-pub type Place = inventory.Place
-pub type SetupError = setup.SetupError
+// One playing of a scenario.
+pub type Run { world: World }
+
+pub type Outcome =
+  // The time that was asked for has come, and there's more to do.
+  | paused
+  // Every ship has sailed, and every truck has been served.
+  | finished
+  // There's work left, but nothing more will happen.
+  | gridlock
+
+// A dispatcher gave an impossible order. Nothing came of it, and the run can go on.
+pub data Refused { now: Int, machine: Size, name: Text, order: Order, reason: Refusal }
+
+pub Refused is Shown {
+  fn text(self) -> Text { "at {@now} s, {@name} refused {@order}: {@reason}" }
+}
+
+export fn Run.new(scenario: Scenario) -> Run fails SetupError {
+  var world = World.new(scenario)
+  clock.advance(edit world, 0)
+  Run { world }
+}
+
+// Plays until a time, or until the work is done or stuck. `dispatch` is called whenever a machine
+// needs its next job. After a refusal, call this again, and the same machine is asked again.
+export fn Run.play_until(edit self, until: Time, dispatch: fn(Request) -> Order) -> Outcome
+    fails Refused {
+  require until >= @now(), "a run can't go back in time"
+
+  loop {
+    while requests.next_to_ask(@world) is some(machine) {
+      order = dispatch(requests.request_for(@world, machine))
+      orders.give(edit @world, machine, order) catch reason {
+        name = @world.workers[machine].machine.name
+        fail Refused { now: @world.now, machine, name, order, reason }
+      }
+    }
+
+    if @world.is_finished() { return :finished }
+    next = clock.next_event(@world) else return :gridlock
+    clock.advance(edit @world, min(next, until))
+    if next > until { return :paused }
+  }
+}
+
+// Returns the seconds that have been played.
+export fn Run.now(self) -> Int { @world.now }
+
+// Returns where a container is, or none if the scenario doesn't have it.
+export fn Run.place_of(self, container: Container) -> Place? {
+  @world.inventory.place_of(container)
+}
+
+// Lists the containers at a place. A stack's are listed from the bottom up.
+export fn Run.contents(self, place: Place) -> List<Container> { @world.inventory.contents(place) }

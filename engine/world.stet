@@ -16,6 +16,9 @@ pub type Task =
   | loaded(Container)
   | delivering(container: Container, block: Size)
 
+// Says whether this is the task of a truck that a ship is counting on.
+pub fn Task.is_for_ship(self, ship: Size) -> Bool { self == :collecting(ship) }
+
 pub data Worker {
   machine: Machine,
   task: Task = :idle,
@@ -165,12 +168,22 @@ fn World.begin(edit self, id: Size, task: Task, seconds: Int) {
   worker.due = @now + seconds
 }
 
+pub fn World.is_finished(self) -> Bool {
+  @expected_ships.is_empty()
+    and @berths.all(berth => berth.ship is none)
+    and @workers.all(worker => worker.task is :idle)
+}
+
 pub fn World.is_alongside(self, ship: Size) -> Bool {
   @berths[@voyages[ship].plan.berth].ship == ship
 }
 
 pub fn World.busy_cranes(self, berth: Size) -> Size {
   @berths[berth].cranes.count(crane => not @workers[crane].is_free())
+}
+
+pub fn World.cranes_unloading(self, berth: Size) -> Size {
+  @berths[berth].cranes.count(crane => @workers[crane].task is :unloading(_) | :holding(_))
 }
 
 // How many cranes could usefully work on a ship now.

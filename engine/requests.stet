@@ -1,0 +1,166 @@
+// Decides which machine needs an order, and what its dispatcher is shown.
+
+import ./inventory { Container }
+import ./scenario { Errand, Point }
+import ./world { World }
+
+// A machine needs its next job.
+pub data Request { now: Int, machine: Size, view: View }
+
+pub type View =
+  | quay_crane(QuayView)
+  | empty_truck(EmptyTruckView)
+  | loaded_truck(LoadedTruckView)
+  | yard_crane(YardView)
+
+pub data QuayView {
+  berth: Size,
+  ship: Size?,
+  // Imports that this crane may lift. It's empty if the ship has no spot for another crane.
+  to_unload: List<Container>,
+  // Empty trucks that are at the berth or on their way.
+  empty_trucks: Size,
+  // Other cranes here that have an import on the hook, and so need one of those trucks.
+  cranes_unloading: Size,
+}
+
+pub data EmptyTruckView { position: Point, ships: List<ShipView> }
+
+// A ship that's at its berth.
+pub data ShipView {
+  ship: Size,
+  berth: Size,
+  cranes: Size,
+  // Trucks that are driving or waiting for this ship.
+  trucks: Size,
+  // Imports that no truck has been sent for.
+  to_collect: Size,
+}
+
+pub data LoadedTruckView { position: Point, container: Container, blocks: List<BlockView> }
+
+pub data BlockView {
+  block: Size,
+  cranes: Size,
+  // Trucks that are on their way here, or in the queue.
+  trucks: Size,
+  // Slots that are neither filled nor promised.
+  room: i128,
+}
+
+pub data YardView {
+  block: Size,
+  // The trucks that are waiting, in the order they came.
+  queue: List<WaitingTruck>,
+  stacks: List<StackView>,
+}
+
+pub data WaitingTruck { errand: Errand, container: Container }
+
+pub data StackView {
+  // From the bottom up.
+  containers: List<Container>,
+  // How many more fit, after those that other cranes are bringing.
+  room: Int,
+}
+
+pub fn next_to_ask(world: World) -> Size? {
+  for id, worker in world.workers {
+    if worker.asleep_until <= world.now and needs_order(world, id) { return id }
+  }
+
+  none
+}
+
+// A machine is asked as soon as it's free. If it's told to wait, it's asked again whenever the
+// world has changed and there's work that it could do.
+fn needs_order(world: World, id: Size) -> Bool {
+  worker = world.workers[id]
+  if not worker.is_free() or worker.machine.kind is :gate_lane(_) { return false }
+  declined_at = worker.declined_at else return true
+  declined_at != world.changes and has_work(world, id)
+}
+
+// Says whether a free machine could be given a job that helps.
+pub fn has_work(world: World, id: Size) -> Bool {
+  worker = world.workers[id]
+  match worker.machine.kind {
+    :quay_crane(berth, _) => {
+      ship = world.berths[berth].ship else return false
+      world.has_crane_spot(berth) and not world.voyages[ship].to_unload.is_empty()
+    }
+    :truck(_, _) if worker.task is :loaded(_) => world.yards.any(yard => yard.room > 0)
+    :truck(_, _) => world.berths.any(berth => {
+      berth.ship is some(ship) and world.voyages[ship].uncollected > 0
+    })
+    :yard_crane(block, _) => not world.yards[block].queue.is_empty()
+    :gate_lane(_) => false
+  }
+}
+
+pub fn request_for(world: World, id: Size) -> Request {
+  worker = world.workers[id]
+  position = worker.position
+  view: View = match worker.machine.kind {
+    :quay_crane(berth, _) => :quay_crane(quay_view(world, berth))
+    :truck(_, _) if worker.task is :loaded(container) => {
+      :loaded_truck(LoadedTruckView { position, container, blocks: block_views(world) })
+    }
+    :truck(_, _) | :gate_lane(_) =>
+      :empty_truck(EmptyTruckView { position, ships: ship_views(world) })
+    :yard_crane(block, _) => :yard_crane(yard_view(world, block))
+  }
+
+  Request { now: world.now, machine: id, view }
+}
+
+fn quay_view(world: World, berth: Size) -> QuayView {
+  var view = QuayView {
+    berth,
+    ship: world.berths[berth].ship,
+    to_unload: [],
+    empty_trucks: 0,
+    cranes_unloading: world.cranes_unloading(berth),
+  }
+
+  ship = view.ship else return view
+  view.empty_trucks = world.workers.count(worker => worker.task == :collecting(ship))
+  if world.has_crane_spot(berth) { view.to_unload = world.voyages[ship].to_unload }
+  view
+}
+
+fn ship_views(world: World) -> List<ShipView> {
+  var views = List<ShipView>()
+  for berth, state in world.berths {
+    ship = state.ship else continue
+    views.push(ShipView {
+      ship,
+      berth,
+      cranes: state.cranes.size,
+      trucks: world.workers.count(worker => worker.task.is_for_ship(ship)),
+      to_collect: world.voyages[ship].uncollected,
+    })
+  }
+
+  views
+}
+
+fn block_views(world: World) -> List<BlockView> {
+  List.filled_by(world.yards.size, block => {
+    yard = world.yards[block]
+    BlockView { block, cranes: yard.cranes.size, trucks: yard.trucks_sent, room: yard.room }
+  })
+}
+
+fn yard_view(world: World, block: Size) -> YardView {
+  YardView {
+    block,
+    queue: world.yards[block].queue.map(call => {
+      WaitingTruck { errand: call.errand, container: call.container }
+    }),
+    stacks: List.filled_by(world.layout.blocks[block].stacks.size, stack => StackView {
+      containers: world.inventory.contents(:stack(block, stack)),
+      room: world.stack_room(block, stack),
+    }),
+  }
+}

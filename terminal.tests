@@ -1,0 +1,49 @@
+import ./engine/samples { first_truck, quay_crane, ship, small_port }
+import ./tests/dispatchers { first_come }
+
+const week = 7 * 24 * 3600
+
+test "a ship is unloaded into the yard" {
+  var run = Run.new(small_port([ship([1, 2], [])]))
+  expect run.play_until(100, first_come) == :paused and run.now() == 100
+  expect run.place_of(1) == :machine(first_truck) and run.place_of(2) == :ship(0)
+
+  // Each import takes a lift of 60 and a drive of 100, with a drive back between them.
+  expect run.play_until(week, first_come) == :finished and run.now() == 60 + 200 + 100 + 40
+  expect run.contents(:stack(0, 0)) == [1] and run.contents(:stack(0, 1)) == [2]
+}
+
+test "after a refusal, the same machine is asked again" {
+  var run = Run.new(small_port([ship([1], [])]))
+  expect run.play_until(week, _ => :unload(5)) fails Refused {
+    now: 0,
+    machine: quay_crane,
+    name: "quay",
+    order: :unload(5),
+    reason: :no_such_container,
+  }
+
+  var asked = List<Size>()
+  outcome = run.play_until(week, request => {
+    asked.push(request.machine)
+    first_come(request)
+  })
+
+  expect outcome == :finished and asked[0] == quay_crane
+}
+
+test "a machine that's told to wait until a time is asked then, and not before" {
+  var run = Run.new(small_port([ship([1], [])])), times = List<Int>()
+  outcome = run.play_until(week, request => {
+    if request.machine != first_truck { return first_come(request) }
+    times.push(request.now)
+    if request.now == 0 { :wait_until(500) } else { first_come(request) }
+  })
+
+  expect outcome == :finished and times[..2] == [0, 500]
+}
+
+test "a dispatcher that only waits is reported, and isn't asked forever" {
+  var run = Run.new(small_port([ship([1], [])]))
+  expect run.play_until(week, _ => :wait) == :gridlock
+}
