@@ -45,7 +45,7 @@ pub data BlockView {
   // Trucks that are on their way here, or in the queue.
   trucks: Size,
   // Slots that are neither filled nor promised.
-  room: i128,
+  room: Size,
 }
 
 pub data YardView {

@@ -12,7 +12,7 @@ pub type Span = Int where 1 <= it <= 1_000_000_000
 // Kilometers an hour.
 pub type Speed = Int where 1 <= it <= 1_000_000_000
 
-pub type Positive = Int where it >= 1
+pub type Positive = Int where 1 <= it <= 1_000_000_000
 
 // A position in meters.
 pub data Point { x: i32, y: i32 }

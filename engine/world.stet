@@ -50,7 +50,7 @@ pub data Yard {
   // Trucks that were sent here, and that no crane has started on.
   trucks_sent: Size = 0,
   // Slots that are neither filled nor promised to a container on its way.
-  room: i128,
+  room: Size,
 }
 
 // How far a ship has got.
@@ -91,7 +91,7 @@ pub fn World.new(scenario: Scenario) -> World fails SetupError {
     inventory,
     berths: layout.berths.map(_ => Berth {}),
     yards: layout.blocks.map(block => Yard {
-      room: i128(block.height) * block.stacks.size - block.stacks.sum(stack => stack.size),
+      room: block.height * block.stacks.size - block.stacks.sum(stack => stack.size),
     }),
     voyages: scenario.ships.map(plan => Voyage {
       plan,
