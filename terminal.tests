@@ -47,3 +47,9 @@ test "a dispatcher that only waits is reported, and isn't asked forever" {
   var run = Run.new(small_port([ship([1], [])]))
   expect run.play_until(week, _ => :wait) == :gridlock
 }
+
+test "a container changes ships by way of the yard" {
+  var run = Run.new(small_port([ship([1], []), ship([], [1, 2], 1000)], [[2, 3], []]))
+  expect run.play_until(week, first_come) == :finished
+  expect run.contents(:ship(1)) == [2, 1] and run.contents(:ship(0)).is_empty()
+}

@@ -1,5 +1,6 @@
 // Moves time on, and makes what's due happen.
 
+import ./inventory { Container, Place }
 import ./world { Call, World, remove }
 
 // Returns when something next happens, if anything will.
@@ -42,11 +43,27 @@ fn finish_task(edit world: World, id: Size) {
   task = world.workers[id].task
   match task {
     :unloading(container) => world.stand(id, :holding(container))
-    :storing(container, stack) => {
-      world.inventory.move(container, :stack(world.workers[id].station(), stack))
+    :loading(container) => {
+      ship = world.berths[world.workers[id].station()].ship else panic("a ship waits for its load")
+      world.inventory.move(container, :ship(ship))
+      world.voyages[ship].moves_left -= 1
       world.stand(id, :idle)
     }
-    :collecting(ship) => {
+    :storing(container, stack) | :shifting(container, stack) => {
+      world.inventory.move(container, :stack(world.workers[id].station(), stack))
+      world.stand(id, :idle)
+      if task is :storing(_, _) { tell_taker(edit world, container) }
+    }
+    :retrieving(container, truck) => {
+      world.inventory.move(container, truck)
+      world.stand(id, :idle)
+      send_off(edit world, truck)
+    }
+    :fetching(container, block, _) => {
+      world.yards[block].queue.push(Call { truck: :machine(id), errand: :pick_up, container })
+      world.stand(id, task)
+    }
+    :collecting(ship) | :bringing(_, ship) => {
       world.berths[world.voyages[ship].plan.berth].trucks.push(id)
       world.stand(id, task)
     }
@@ -56,6 +73,18 @@ fn finish_task(edit world: World, id: Size) {
     }
     :idle | :holding(_) | :loaded(_) => panic("a machine that stands still is never due")
   }
+}
+
+// A container has reached the yard, so whoever is to take it away can come for it.
+fn tell_taker(edit world: World, container: Container) {
+  if world.takers.get(container) is :ship(ship) { world.voyages[ship].to_fetch.push(container) }
+}
+
+// A truck has been given the container that it came to the yard for.
+fn send_off(edit world: World, truck: Place) {
+  :machine(id) = truck else panic("only trucks call at a block")
+  :fetching(container, _, ship) = world.workers[id].task else panic("the truck came to fetch")
+  world.drive(id, :bringing(container, ship), world.layout.berths[world.voyages[ship].plan.berth])
 }
 
 fn hand_over_imports(edit world: World, berth: Size) {

@@ -11,12 +11,20 @@ pub type Order =
   | wait_until(Time)
   // A quay crane: lift an import off the ship, and hold it until an empty truck comes.
   | unload(Container)
+  // A quay crane: take an export off a truck at the berth, and put it aboard.
+  | load(Container)
+  // An empty truck: get an export from the yard, and bring it to its ship.
+  | fetch(Container)
   // An empty truck: drive to this ship, and take the next import that a crane has for it.
   | collect(ship: Size)
   // A loaded truck: drive to this block, and wait for a yard crane.
   | deliver(block: Size)
   // A yard crane: take a container off a waiting truck, and put it on a stack.
   | store(container: Container, stack: Size)
+  // A yard crane: move the top container of a stack to another stack in the block.
+  | shift(container: Container, stack: Size)
+  // A yard crane: put the top container of a stack on the truck that's waiting for it.
+  | retrieve(Container)
 
 // Why an order is impossible.
 pub type Refusal =
@@ -28,6 +36,13 @@ pub type Refusal =
   | no_such_stack
   // The container is at this place, where the machine can't take it from.
   | out_of_reach(Place)
+  // This many containers are on top of it.
+  | buried(under: Size)
+  | not_an_import
+  | not_an_export
+  | already_has_truck
+  | no_truck_waiting
+  | same_stack
   | ship_not_alongside
   | no_spot_for_crane
   | nothing_to_collect
@@ -46,6 +61,12 @@ pub Refusal is Shown {
       :no_such_block => "there's no such block"
       :no_such_stack => "the block has no such stack"
       :out_of_reach(place) => "the container is out of reach, {describe(place)}"
+      :buried(under) => "the container is buried under {under.with_noun("other", "others")}"
+      :not_an_import => "the container was loaded here, and is to sail with the ship"
+      :not_an_export => "no ship is to load the container"
+      :already_has_truck => "another truck has been sent for the container"
+      :no_truck_waiting => "no truck is waiting here for the container"
+      :same_stack => "the container is already on that stack"
       :ship_not_alongside => "the ship isn't at its berth"
       :no_spot_for_crane => "the ship has as many cranes as can work on it"
       :nothing_to_collect => "each of the ship's imports already has a truck"
@@ -70,16 +91,21 @@ fn describe(place: Place) -> Text {
 pub fn give(edit world: World, id: Size, order: Order) fails Refusal {
   claim if fails { identical(world, old world) }
 
+  // No yard crane is let lift from under another container.
+  claim if succeeds and order is :shift(container, _) | :retrieve(container) {
+    (old world).inventory.is_reachable(container)
+  }
+
   check(world, id, order)
   carry_out(edit world, id, order)
 }
 
 table takes(kind: Kind, order: Order) -> Bool {
-  _                 | :wait or :wait_until(_)    => true
-  :quay_crane(_, _) | :unload(_)                 => true
-  :truck(_, _)      | :collect(_) or :deliver(_) => true
-  :yard_crane(_, _) | :store(_, _)               => true
-  _                 | _                          => false
+  _                 | :wait or :wait_until(_)                 => true
+  :quay_crane(_, _) | :unload(_) or :load(_)                  => true
+  :truck(_, _)      | :collect(_) or :fetch(_) or :deliver(_) => true
+  :yard_crane(_, _) | :store(_, _) or :shift(_, _) or :retrieve(_) => true
+  _                 | _                                       => false
 }
 
 fn check(world: World, id: Size, order: Order) fails Refusal {
@@ -89,6 +115,15 @@ fn check(world: World, id: Size, order: Order) fails Refusal {
     :wait => {}
     :wait_until(time) => if time <= world.now { fail :time_has_passed }
     :unload(container) => check_unload(world, worker.station(), container)
+    :load(container) => {
+      place = locate(world, container)
+      if not world.exports_at(worker.station()).has(container) { fail :out_of_reach(place) }
+      if not world.has_crane_spot(worker.station()) { fail :no_spot_for_crane }
+    }
+    :fetch(container) => {
+      if worker.task is :loaded(_) { fail :truck_is_loaded }
+      check_fetch(world, container)
+    }
     :collect(ship) => {
       if worker.task is :loaded(_) { fail :truck_is_loaded }
       voyage = world.voyages.get(ship) else fail :no_such_ship
@@ -107,6 +142,16 @@ fn check(world: World, id: Size, order: Order) fails Refusal {
 
       check_stack_room(world, worker.station(), stack)
     }
+    :shift(container, stack) => {
+      if check_on_top(world, worker.station(), container) == stack { fail :same_stack }
+      check_stack_room(world, worker.station(), stack)
+    }
+    :retrieve(container) => {
+      _ = check_on_top(world, worker.station(), container)
+      if waiting_call(world, worker.station(), :pick_up, container) is none {
+        fail :no_truck_waiting
+      }
+    }
   }
 }
 
@@ -118,7 +163,29 @@ fn check_unload(world: World, berth: Size, container: Container) fails Refusal {
   place = locate(world, container)
   ship = world.berths[berth].ship else fail :ship_not_alongside
   if place != :ship(ship) { fail :out_of_reach(place) }
+  if not world.voyages[ship].to_unload.has(container) { fail :not_an_import }
   if not world.has_crane_spot(berth) { fail :no_spot_for_crane }
+}
+
+fn check_fetch(world: World, container: Container) fails Refusal {
+  place = locate(world, container)
+  taker = world.takers.get(container) else fail :not_an_export
+  :ship(ship) = taker else fail :not_an_export
+  if world.block_of(container) is none { fail :out_of_reach(place) }
+  if not world.is_alongside(ship) { fail :ship_not_alongside }
+  if not world.voyages[ship].to_fetch.has(container) { fail :already_has_truck }
+}
+
+// Returns the stack of this block that the container is on top of.
+fn check_on_top(world: World, block: Size, container: Container) -> Size fails Refusal {
+  place = locate(world, container)
+  :stack(its_block, stack) = place else fail :out_of_reach(place)
+  if its_block != block { fail :out_of_reach(place) }
+  if not world.inventory.is_reachable(container) {
+    fail :buried(world.inventory.buried_under(container))
+  }
+
+  stack
 }
 
 fn check_block_room(world: World, block: Size) fails Refusal {
@@ -148,6 +215,20 @@ fn carry_out(edit world: World, id: Size, order: Order) {
       world.inventory.move(container, :machine(id))
       world.start(id, :unloading(container))
     }
+    :load(container) => {
+      :machine(truck) = world.inventory.place_of(container) else panic("the order was checked")
+      remove(edit world.berths[world.workers[id].station()].trucks, truck)
+      world.inventory.move(container, :machine(id))
+      world.stand(truck, :idle)
+      world.start(id, :loading(container))
+    }
+    :fetch(container) => {
+      :ship(ship) = world.takers.get(container) else panic("the order was checked")
+      block = world.block_of(container) else panic("the order was checked")
+      remove(edit world.voyages[ship].to_fetch, container)
+      world.yards[block].trucks_sent += 1
+      world.drive(id, :fetching(container, block, ship), world.layout.blocks[block].position)
+    }
     :collect(ship) => {
       world.voyages[ship].uncollected -= 1
       world.drive(id, :collecting(ship), world.layout.berths[world.voyages[ship].plan.berth])
@@ -162,6 +243,15 @@ fn carry_out(edit world: World, id: Size, order: Order) {
       truck = start_on_call(edit world, id, :drop_off, container)
       if truck is :machine(driver) { world.stand(driver, :idle) }
       world.start(id, :storing(container, stack))
+    }
+    :shift(container, stack) => {
+      world.inventory.move(container, :machine(id))
+      world.start(id, :shifting(container, stack))
+    }
+    :retrieve(container) => {
+      truck = start_on_call(edit world, id, :pick_up, container)
+      world.yards[world.workers[id].station()].room += 1
+      world.start(id, :retrieving(container, truck))
     }
   }
 

@@ -70,3 +70,59 @@ test "a block's last slot is promised to the first truck that's sent there" {
   give(edit world, first_truck, :deliver(0))
   expect give(edit world, second, :deliver(0)) fails :block_full
 }
+
+test "a buried export has to be dug out" {
+  var world = opened(small_port([ship([], [1])], [[1, 2, 3], [], [7, 8, 9]]))
+  expect give(edit world, yard_crane, :retrieve(1)) fails :buried(2)
+  expect give(edit world, yard_crane, :shift(2, 1)) fails :buried(1)
+  expect give(edit world, yard_crane, :shift(3, 0)) fails :same_stack
+  expect give(edit world, yard_crane, :shift(3, 2)) fails :stack_full
+  for container in [3, 2] {
+    give(edit world, yard_crane, :shift(container, 1))
+    settle(edit world)
+  }
+
+  expect give(edit world, yard_crane, :retrieve(1)) fails :no_truck_waiting
+  give(edit world, first_truck, :fetch(1))
+  settle(edit world)
+  expect give(edit world, quay_crane, :load(1)) fails :out_of_reach(:stack(0, 0))
+  give(edit world, yard_crane, :retrieve(1))
+  settle(edit world)
+  give(edit world, quay_crane, :load(1))
+  settle(edit world)
+  expect world.inventory.place_of(1) == :ship(0)
+  expect world.voyages[0].departed == 2 * 40 + 100 + 40 + 100 + 60
+}
+
+test "a truck only fetches an export that's in the yard, for a ship that's in" {
+  var world = opened(small_port([ship([], [1, 4]), ship([4], [2], 500)], [[1, 2, 3]]))
+  second = world.add_machine(truck("b"))
+  expect give(edit world, first_truck, :fetch(3)) fails :not_an_export
+  expect give(edit world, first_truck, :fetch(2)) fails :ship_not_alongside
+  expect give(edit world, first_truck, :fetch(4)) fails :out_of_reach(:ship(1))
+  give(edit world, first_truck, :fetch(1))
+  expect give(edit world, second, :fetch(1)) fails :already_has_truck
+}
+
+test "an export that's aboard isn't unloaded again" {
+  var world = opened(small_port([ship([2], [1])], [[1]]))
+  steps: List<(Size, Order)> = [
+    (first_truck, :fetch(1)),
+    (yard_crane, :retrieve(1)),
+    (quay_crane, :load(1)),
+  ]
+  for (id, order) in steps {
+    give(edit world, id, order)
+    settle(edit world)
+  }
+
+  expect give(edit world, quay_crane, :unload(1)) fails :not_an_import
+}
+
+test "two yard cranes can't both take a stack's last slot" {
+  var world = opened(small_port([], [[1], [2], [7, 8]]))
+  second = world.add_machine(machine("second", :yard_crane(0, 40)))
+  give(edit world, yard_crane, :shift(1, 2))
+  expect give(edit world, second, :shift(2, 2)) fails :stack_full
+  expect give(edit world, second, :shift(1, 1)) fails :out_of_reach(:machine(yard_crane))
+}

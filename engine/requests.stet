@@ -2,7 +2,7 @@
 
 import ./inventory { Container }
 import ./scenario { Errand, Point }
-import ./world { World }
+import ./world { Call, World }
 
 // A machine needs its next job.
 pub data Request { now: Int, machine: Size, view: View }
@@ -18,6 +18,8 @@ pub data QuayView {
   ship: Size?,
   // Imports that this crane may lift. It's empty if the ship has no spot for another crane.
   to_unload: List<Container>,
+  // Exports that this crane may take off the trucks at the berth, in the order they came.
+  to_load: List<Container>,
   // Empty trucks that are at the berth or on their way.
   empty_trucks: Size,
   // Other cranes here that have an import on the hook, and so need one of those trucks.
@@ -35,7 +37,11 @@ pub data ShipView {
   trucks: Size,
   // Imports that no truck has been sent for.
   to_collect: Size,
+  // Exports in the yard that no truck has been sent for.
+  to_fetch: List<Export>,
 }
+
+pub data Export { container: Container, block: Size, buried_under: Size }
 
 pub data LoadedTruckView { position: Point, container: Container, blocks: List<BlockView> }
 
@@ -87,15 +93,29 @@ pub fn has_work(world: World, id: Size) -> Bool {
   match worker.machine.kind {
     :quay_crane(berth, _) => {
       ship = world.berths[berth].ship else return false
-      world.has_crane_spot(berth) and not world.voyages[ship].to_unload.is_empty()
+      world.has_crane_spot(berth)
+        and not (world.voyages[ship].to_unload.is_empty() and world.exports_at(berth).is_empty())
     }
     :truck(_, _) if worker.task is :loaded(_) => world.yards.any(yard => yard.room > 0)
     :truck(_, _) => world.berths.any(berth => {
-      berth.ship is some(ship) and world.voyages[ship].uncollected > 0
+      berth.ship is some(ship) and world.voyages[ship].needs_trucks()
     })
-    :yard_crane(block, _) => not world.yards[block].queue.is_empty()
+    :yard_crane(block, _) => world.yards[block].queue.any(call => can_help(world, block, call))
     :gate_lane(_) => false
   }
+}
+
+// Says whether a yard crane could serve a truck now, or dig toward its container.
+fn can_help(world: World, block: Size, call: Call) -> Bool {
+  // A truck is only sent to drop off at a block that has a slot for it.
+  if call.errand is :drop_off { return true }
+  :stack(_, own) = world.inventory.place_of(call.container) else return false
+  if world.inventory.is_reachable(call.container) { return true }
+  for stack in 0..world.layout.blocks[block].stacks.size {
+    if stack != own and world.stack_room(block, stack) > 0 { return true }
+  }
+
+  false
 }
 
 pub fn request_for(world: World, id: Size) -> Request {
@@ -119,13 +139,18 @@ fn quay_view(world: World, berth: Size) -> QuayView {
     berth,
     ship: world.berths[berth].ship,
     to_unload: [],
+    to_load: [],
     empty_trucks: 0,
     cranes_unloading: world.cranes_unloading(berth),
   }
 
   ship = view.ship else return view
   view.empty_trucks = world.workers.count(worker => worker.task == :collecting(ship))
-  if world.has_crane_spot(berth) { view.to_unload = world.voyages[ship].to_unload }
+  if world.has_crane_spot(berth) {
+    view.to_unload = world.voyages[ship].to_unload
+    view.to_load = world.exports_at(berth)
+  }
+
   view
 }
 
@@ -139,6 +164,12 @@ fn ship_views(world: World) -> List<ShipView> {
       cranes: state.cranes.size,
       trucks: world.workers.count(worker => worker.task.is_for_ship(ship)),
       to_collect: world.voyages[ship].uncollected,
+      to_fetch: world.voyages[ship].to_fetch.map(container => Export {
+        container,
+        block: world.block_of(container)
+          else panic("an export stays in the yard until it's fetched"),
+        buried_under: world.inventory.buried_under(container),
+      }),
     })
   }
 

@@ -9,15 +9,22 @@ pub type Task =
   // A quay crane lifts a container off the ship, and holds it until an empty truck is there.
   | unloading(Container)
   | holding(Container)
+  | loading(Container)
   // A yard crane.
   | storing(container: Container, stack: Size)
+  | shifting(container: Container, stack: Size)
+  | retrieving(container: Container, truck: Place)
   // A truck. Each errand is a drive, and then a wait for a crane.
   | collecting(ship: Size)
   | loaded(Container)
   | delivering(container: Container, block: Size)
+  | fetching(container: Container, block: Size, ship: Size)
+  | bringing(container: Container, ship: Size)
 
 // Says whether this is the task of a truck that a ship is counting on.
-pub fn Task.is_for_ship(self, ship: Size) -> Bool { self == :collecting(ship) }
+pub fn Task.is_for_ship(self, ship: Size) -> Bool {
+  self is :collecting(its) | :fetching(_, _, its) | :bringing(_, its) and its == ship
+}
 
 pub data Worker {
   machine: Machine,
@@ -62,7 +69,9 @@ pub data Voyage {
   to_unload: List<Container>,
   // Imports that no truck has been sent for.
   uncollected: Size,
-  // Imports that aren't on a truck yet.
+  // Exports in the yard that no truck has been sent for, in the order they became ready.
+  to_fetch: List<Container>,
+  // Imports that aren't on a truck yet, and exports that aren't aboard.
   moves_left: Size,
 }
 
@@ -97,7 +106,8 @@ pub fn World.new(scenario: Scenario) -> World fails SetupError {
       plan,
       to_unload: plan.unload,
       uncollected: plan.unload.size,
-      moves_left: plan.unload.size,
+      to_fetch: plan.load.filter(each => inventory.place_of(each) is :stack(_, _)),
+      moves_left: plan.unload.size + plan.load.size,
     }),
     expected_ships: latest_first(scenario.ships.map(ship => ship.arrives)),
   }
@@ -186,6 +196,9 @@ pub fn World.cranes_unloading(self, berth: Size) -> Size {
   @berths[berth].cranes.count(crane => @workers[crane].task is :unloading(_) | :holding(_))
 }
 
+// Says whether a ship has a container that's ready for a truck, and has none.
+pub fn Voyage.needs_trucks(self) -> Bool { @uncollected > 0 or not @to_fetch.is_empty() }
+
 // How many cranes could usefully work on a ship now.
 pub fn Voyage.crane_spots(self) -> Int { min(@plan.max_cranes, @moves_left) }
 
@@ -194,14 +207,30 @@ pub fn World.has_crane_spot(self, berth: Size) -> Bool {
   @busy_cranes(berth) < @voyages[ship].crane_spots()
 }
 
+// Lists the exports on the trucks that stand at a berth.
+pub fn World.exports_at(self, berth: Size) -> List<Container> {
+  @berths[berth].trucks.filter_map(truck => {
+    if @workers[truck].task is :bringing(container, _) { container } else { none }
+  })
+}
+
 pub fn World.empty_truck_at(self, berth: Size) -> Size? {
   try @berths[berth].trucks.first_where(truck => @workers[truck].task is :collecting(_))
+}
+
+// Returns the block of a container that's in a stack, or is being shifted between two.
+pub fn World.block_of(self, container: Container) -> Size? {
+  match try @inventory.place_of(container) {
+    :stack(block, _) => block
+    :machine(id) if @workers[id].task is :shifting(_, _) => @workers[id].station()
+    :machine(_) | :ship(_) | :road_truck(_) => none
+  }
 }
 
 // How many more containers fit on a stack, after those that cranes are bringing to it.
 pub fn World.stack_room(self, block: Size, stack: Size) -> Int {
   coming = @yards[block].cranes.count(crane => {
-    @workers[crane].task is :storing(_, target) and target == stack
+    @workers[crane].task is :storing(_, target) | :shifting(_, target) and target == stack
   })
 
   @layout.blocks[block].height - @inventory.contents(:stack(block, stack)).size - coming

@@ -1,18 +1,20 @@
 // A plain dispatcher, which only goes by what it's shown.
 
+import ../engine/inventory { Container }
 import ../engine/orders { Order }
-import ../engine/requests { Request, YardView }
+import ../engine/requests { Request, WaitingTruck, YardView }
 
 pub fn first_come(request: Request) -> Order {
   match request.view {
     :quay_crane(quay) => {
+      if quay.to_load.first() is some(arrived) { return :load(arrived) }
       container = quay.to_unload.first() else return :wait
       if quay.empty_trucks > quay.cranes_unloading { :unload(container) } else { :wait }
     }
     :empty_truck(truck) => {
-      ship = truck.ships.filter(each => each.to_collect > 0).min_by(each => each.trucks)
-        else return :wait
-      :collect(ship.ship)
+      needy = truck.ships.filter(each => each.to_collect > 0 or not each.to_fetch.is_empty())
+      ship = needy.min_by(each => each.trucks) else return :wait
+      if ship.to_collect > 0 { :collect(ship.ship) } else { :fetch(ship.to_fetch[0].container) }
     }
     :loaded_truck(truck) => {
       block = truck.blocks.max_by(each => each.room) else return :wait
@@ -23,6 +25,27 @@ pub fn first_come(request: Request) -> Order {
 }
 
 fn serve_queue(yard: YardView) -> Order {
-  truck = yard.queue.first() else return :wait
-  :store(truck.container, yard.stacks.find_max_by(stack => stack.room) else return :wait)
+  for truck in yard.queue {
+    if serve(yard, truck) is some(order) { return order }
+  }
+
+  :wait
+}
+
+fn serve(yard: YardView, truck: WaitingTruck) -> Order? {
+  container = truck.container
+  if truck.errand is :drop_off { return :store(container, try lowest_stack(yard, container)) }
+  stack = try yard.stacks.first_where(each => each.containers.has(container))
+  top = try stack.containers.last()
+  if top == container { :retrieve(container) } else { :shift(top, try lowest_stack(yard, top)) }
+}
+
+fn lowest_stack(yard: YardView, container: Container) -> Size? {
+  at = try yard.stacks.find_max_by(stack => if stack.containers.has(container) {
+    0
+  } else {
+    stack.room
+  })
+
+  if yard.stacks[at].room > 0 and not yard.stacks[at].containers.has(container) { at } else { none }
 }
