@@ -1,4 +1,4 @@
-import ./engine/samples { first_truck, quay_crane, ship, small_port }
+import ./engine/samples { drop_off, first_truck, pick_up, quay_crane, ship, small_port }
 import ./tests/dispatchers { first_come }
 
 const week = 7 * 24 * 3600
@@ -52,4 +52,18 @@ test "a container changes ships by way of the yard" {
   var run = Run.new(small_port([ship([1], []), ship([], [1, 2], 1000)], [[2, 3], []]))
   expect run.play_until(week, first_come) == :finished
   expect run.contents(:ship(1)) == [2, 1] and run.contents(:ship(0)).is_empty()
+}
+
+test "an export comes by road, and its ship waits for it" {
+  var run = Run.new(small_port([ship([], [1])], [[]], [drop_off(1, 1000)]))
+  expect run.play_until(week, first_come) == :finished and run.place_of(1) == :ship(0)
+
+  // The gate, the road, storing, the truck's drive, retrieving, its drive back, and loading.
+  expect run.now() == 1000 + 30 + 100 + 40 + 100 + 40 + 100 + 60
+}
+
+test "a road truck that's early for its import doesn't block the gate" {
+  var run = Run.new(small_port([ship([1], [], 1000)], [[2]], [pick_up(1), pick_up(2, 10)]))
+  expect run.play_until(999, first_come) == :paused and run.place_of(2) == :road_truck(1)
+  expect run.play_until(week, first_come) == :finished and run.place_of(1) == :road_truck(0)
 }

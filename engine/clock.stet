@@ -1,12 +1,18 @@
 // Moves time on, and makes what's due happen.
 
 import ./inventory { Container, Place }
-import ./world { Call, World, remove }
+import ./scenario { drive_time }
+import ./world { Call, Drive, World, remove }
 
 // Returns when something next happens, if anything will.
 pub fn next_event(world: World) -> Int? {
   var next: Int? = none
   if world.expected_ships.last() is some(ship) { next = world.voyages[ship].plan.arrives }
+  if world.expected_visits.last() is some(visit) {
+    next = sooner(next, world.visits[visit].plan.arrives)
+  }
+
+  for drive in world.drives { next = sooner(next, drive.due) }
   for worker in world.workers {
     if worker.due is some(due) { next = sooner(next, due) }
     if worker.asleep_until > world.now { next = sooner(next, worker.asleep_until) }
@@ -29,6 +35,18 @@ pub fn advance(edit world: World, time: Int) {
   while world.expected_ships.last() is some(ship) and world.voyages[ship].plan.arrives == time {
     _ = world.expected_ships.pop()
     world.berths[world.voyages[ship].plan.berth].anchored.push(ship)
+    world.changes += 1
+  }
+
+  while world.expected_visits.last() is some(visit) and world.visits[visit].plan.arrives == time {
+    _ = world.expected_visits.pop()
+    world.visits[visit].has_arrived = true
+    join_gate_queue(edit world, visit)
+  }
+
+  while world.drives.find_where(drive => drive.due == time) is some(at) {
+    drive = world.drives.remove(at)
+    world.yards[drive.block].queue.push(drive.call)
     world.changes += 1
   }
 
@@ -71,17 +89,45 @@ fn finish_task(edit world: World, id: Size) {
       world.yards[block].queue.push(Call { truck: :machine(id), errand: :drop_off, container })
       world.stand(id, task)
     }
+    :checking(call, block) => {
+      layout = world.layout
+      due = world.now + drive_time(layout.gate, layout.blocks[block].position, layout.road_speed)
+      world.drives.push(Drive { call, block, due })
+      world.stand(id, :idle)
+    }
     :idle | :holding(_) | :loaded(_) => panic("a machine that stands still is never due")
   }
 }
 
 // A container has reached the yard, so whoever is to take it away can come for it.
 fn tell_taker(edit world: World, container: Container) {
-  if world.takers.get(container) is :ship(ship) { world.voyages[ship].to_fetch.push(container) }
+  taker = world.takers.get(container) else return
+  match taker {
+    :ship(ship) => world.voyages[ship].to_fetch.push(container)
+    :road_truck(visit) => if world.visits[visit].has_arrived { join_gate_queue(edit world, visit) }
+  }
+}
+
+// A truck whose container isn't in the yard yet parks outside, so that it holds nobody up.
+fn join_gate_queue(edit world: World, visit: Size) {
+  plan = world.visits[visit].plan
+  if plan.errand is :pick_up and world.block_of(plan.container) is none { return }
+  world.gate_queue.push(Call {
+    truck: :road_truck(visit),
+    errand: plan.errand,
+    container: plan.container,
+  })
+
+  world.changes += 1
 }
 
 // A truck has been given the container that it came to the yard for.
 fn send_off(edit world: World, truck: Place) {
+  if truck is :road_truck(visit) {
+    world.visits[visit].served = world.now
+    return
+  }
+
   :machine(id) = truck else panic("only trucks call at a block")
   :fetching(container, _, ship) = world.workers[id].task else panic("the truck came to fetch")
   world.drive(id, :bringing(container, ship), world.layout.berths[world.voyages[ship].plan.berth])

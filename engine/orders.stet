@@ -25,6 +25,10 @@ pub type Order =
   | shift(container: Container, stack: Size)
   // A yard crane: put the top container of a stack on the truck that's waiting for it.
   | retrieve(Container)
+  // A gate lane: let in the truck that brings this container, and send it to a block.
+  | admit_drop_off(container: Container, block: Size)
+  // A gate lane: let in the truck that has come for this container.
+  | admit_pick_up(Container)
 
 // Why an order is impossible.
 pub type Refusal =
@@ -42,6 +46,7 @@ pub type Refusal =
   | not_an_export
   | already_has_truck
   | no_truck_waiting
+  | not_at_gate
   | same_stack
   | ship_not_alongside
   | no_spot_for_crane
@@ -66,6 +71,7 @@ pub Refusal is Shown {
       :not_an_export => "no ship is to load the container"
       :already_has_truck => "another truck has been sent for the container"
       :no_truck_waiting => "no truck is waiting here for the container"
+      :not_at_gate => "no such truck is in the gate's queue"
       :same_stack => "the container is already on that stack"
       :ship_not_alongside => "the ship isn't at its berth"
       :no_spot_for_crane => "the ship has as many cranes as can work on it"
@@ -105,6 +111,7 @@ table takes(kind: Kind, order: Order) -> Bool {
   :quay_crane(_, _) | :unload(_) or :load(_)                  => true
   :truck(_, _)      | :collect(_) or :fetch(_) or :deliver(_) => true
   :yard_crane(_, _) | :store(_, _) or :shift(_, _) or :retrieve(_) => true
+  :gate_lane(_)     | :admit_drop_off(_, _) or :admit_pick_up(_) => true
   _                 | _                                       => false
 }
 
@@ -136,7 +143,7 @@ fn check(world: World, id: Size, order: Order) fails Refusal {
     }
     :store(container, stack) => {
       place = locate(world, container)
-      if waiting_call(world, worker.station(), :drop_off, container) is none {
+      if find_call(world.yards[worker.station()].queue, :drop_off, container) is none {
         fail :out_of_reach(place)
       }
 
@@ -148,9 +155,16 @@ fn check(world: World, id: Size, order: Order) fails Refusal {
     }
     :retrieve(container) => {
       _ = check_on_top(world, worker.station(), container)
-      if waiting_call(world, worker.station(), :pick_up, container) is none {
+      if find_call(world.yards[worker.station()].queue, :pick_up, container) is none {
         fail :no_truck_waiting
       }
+    }
+    :admit_drop_off(container, block) => {
+      if find_call(world.gate_queue, :drop_off, container) is none { fail :not_at_gate }
+      check_block_room(world, block)
+    }
+    :admit_pick_up(container) => {
+      if find_call(world.gate_queue, :pick_up, container) is none { fail :not_at_gate }
     }
   }
 }
@@ -198,10 +212,8 @@ fn check_stack_room(world: World, block: Size, stack: Size) fails Refusal {
   if world.stack_room(block, stack) <= 0 { fail :stack_full }
 }
 
-fn waiting_call(world: World, block: Size, errand: Errand, container: Container) -> Call? {
-  try world.yards[block].queue.first_where(call => {
-    call.errand == errand and call.container == container
-  })
+fn find_call(queue: [Call], errand: Errand, container: Container) -> Call? {
+  try queue.first_where(call => call.errand == errand and call.container == container)
 }
 
 fn carry_out(edit world: World, id: Size, order: Order) {
@@ -242,6 +254,7 @@ fn carry_out(edit world: World, id: Size, order: Order) {
     :store(container, stack) => {
       truck = start_on_call(edit world, id, :drop_off, container)
       if truck is :machine(driver) { world.stand(driver, :idle) }
+      if truck is :road_truck(visit) { world.visits[visit].served = world.now }
       world.start(id, :storing(container, stack))
     }
     :shift(container, stack) => {
@@ -253,6 +266,14 @@ fn carry_out(edit world: World, id: Size, order: Order) {
       world.yards[world.workers[id].station()].room += 1
       world.start(id, :retrieving(container, truck))
     }
+    :admit_drop_off(container, block) => {
+      world.yards[block].room -= 1
+      admit(edit world, id, :drop_off, container, block)
+    }
+    :admit_pick_up(container) => {
+      block = world.block_of(container) else panic("a truck only queues for what's in the yard")
+      admit(edit world, id, :pick_up, container, block)
+    }
   }
 
   if order is not (:wait | :wait_until(_)) { world.changes += 1 }
@@ -261,9 +282,20 @@ fn carry_out(edit world: World, id: Size, order: Order) {
 // Puts the container of a waiting truck's call on a yard crane's hook, and returns the truck.
 fn start_on_call(edit world: World, crane: Size, errand: Errand, container: Container) -> Place {
   block = world.workers[crane].station()
-  call = waiting_call(world, block, errand, container) else panic("the order was checked")
-  remove(edit world.yards[block].queue, call)
+  call = take_call(edit world.yards[block].queue, errand, container)
   world.yards[block].trucks_sent -= 1
   world.inventory.move(container, :machine(crane))
   call.truck
+}
+
+fn admit(edit world: World, lane: Size, errand: Errand, container: Container, block: Size) {
+  call = take_call(edit world.gate_queue, errand, container)
+  world.yards[block].trucks_sent += 1
+  world.start(lane, :checking(call, block))
+}
+
+fn take_call(edit queue: List<Call>, errand: Errand, container: Container) -> Call {
+  call = find_call(queue, errand, container) else panic("the order was checked")
+  remove(edit queue, call)
+  call
 }

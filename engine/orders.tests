@@ -1,5 +1,8 @@
 import ./clock
-import ./samples { first_truck, machine, quay_crane, ship, small_port, truck, yard_crane }
+import ./samples {
+  drop_off, first_truck, gate_lane, machine, pick_up, quay_crane, ship, small_port, truck,
+  yard_crane,
+}
 import ./scenario { Scenario }
 
 fn opened(scenario: Scenario) -> World {
@@ -125,4 +128,14 @@ test "two yard cranes can't both take a stack's last slot" {
   give(edit world, yard_crane, :shift(1, 2))
   expect give(edit world, second, :shift(2, 2)) fails :stack_full
   expect give(edit world, second, :shift(1, 1)) fails :out_of_reach(:machine(yard_crane))
+}
+
+test "the gate only admits a truck that's there, and whose errand can be done" {
+  arrivals = [drop_off(1), pick_up(1), drop_off(2, 50), pick_up(9)]
+  var world = opened(small_port([], [[7, 8, 9]], arrivals))
+  expect give(edit world, gate_lane, :admit_drop_off(1, 0)) fails :block_full
+  expect give(edit world, gate_lane, :admit_pick_up(1)) fails :not_at_gate
+  expect give(edit world, gate_lane, :admit_drop_off(2, 0)) fails :not_at_gate
+  expect give(edit world, first_truck, :fetch(9)) fails :not_an_export
+  give(edit world, gate_lane, :admit_pick_up(9))
 }

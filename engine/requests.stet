@@ -12,6 +12,7 @@ pub type View =
   | empty_truck(EmptyTruckView)
   | loaded_truck(LoadedTruckView)
   | yard_crane(YardView)
+  | gate_lane(GateView)
 
 pub data QuayView {
   berth: Size,
@@ -61,6 +62,12 @@ pub data YardView {
   stacks: List<StackView>,
 }
 
+pub data GateView {
+  // The road trucks that are waiting, apart from any whose container isn't in the yard yet.
+  queue: List<WaitingTruck>,
+  blocks: List<BlockView>,
+}
+
 pub data WaitingTruck { errand: Errand, container: Container }
 
 pub data StackView {
@@ -82,7 +89,7 @@ pub fn next_to_ask(world: World) -> Size? {
 // world has changed and there's work that it could do.
 fn needs_order(world: World, id: Size) -> Bool {
   worker = world.workers[id]
-  if not worker.is_free() or worker.machine.kind is :gate_lane(_) { return false }
+  if not worker.is_free() { return false }
   declined_at = worker.declined_at else return true
   declined_at != world.changes and has_work(world, id)
 }
@@ -96,12 +103,14 @@ pub fn has_work(world: World, id: Size) -> Bool {
       world.has_crane_spot(berth)
         and not (world.voyages[ship].to_unload.is_empty() and world.exports_at(berth).is_empty())
     }
-    :truck(_, _) if worker.task is :loaded(_) => world.yards.any(yard => yard.room > 0)
+    :truck(_, _) if worker.task is :loaded(_) => world.yard_has_room()
     :truck(_, _) => world.berths.any(berth => {
       berth.ship is some(ship) and world.voyages[ship].needs_trucks()
     })
     :yard_crane(block, _) => world.yards[block].queue.any(call => can_help(world, block, call))
-    :gate_lane(_) => false
+    :gate_lane(_) => {
+      world.gate_queue.any(call => call.errand is :pick_up or world.yard_has_room())
+    }
   }
 }
 
@@ -126,9 +135,11 @@ pub fn request_for(world: World, id: Size) -> Request {
     :truck(_, _) if worker.task is :loaded(container) => {
       :loaded_truck(LoadedTruckView { position, container, blocks: block_views(world) })
     }
-    :truck(_, _) | :gate_lane(_) =>
-      :empty_truck(EmptyTruckView { position, ships: ship_views(world) })
+    :truck(_, _) => :empty_truck(EmptyTruckView { position, ships: ship_views(world) })
     :yard_crane(block, _) => :yard_crane(yard_view(world, block))
+    :gate_lane(_) => {
+      :gate_lane(GateView { queue: waiting_trucks(world.gate_queue), blocks: block_views(world) })
+    }
   }
 
   Request { now: world.now, machine: id, view }
@@ -186,12 +197,14 @@ fn block_views(world: World) -> List<BlockView> {
 fn yard_view(world: World, block: Size) -> YardView {
   YardView {
     block,
-    queue: world.yards[block].queue.map(call => {
-      WaitingTruck { errand: call.errand, container: call.container }
-    }),
+    queue: waiting_trucks(world.yards[block].queue),
     stacks: List.filled_by(world.layout.blocks[block].stacks.size, stack => StackView {
       containers: world.inventory.contents(:stack(block, stack)),
       room: world.stack_room(block, stack),
     }),
   }
+}
+
+fn waiting_trucks(queue: [Call]) -> List<WaitingTruck> {
+  queue.map(call => WaitingTruck { errand: call.errand, container: call.container })
 }

@@ -1,7 +1,7 @@
 // The whole state of a run, as one plain value.
 
 import ./inventory { Container, Inventory, Place }
-import ./scenario { Errand, Layout, Machine, Point, Scenario, Ship, drive_time }
+import ./scenario { Errand, GateArrival, Layout, Machine, Point, Scenario, Ship, drive_time }
 import ./setup { SetupError, Taker }
 
 pub type Task =
@@ -20,6 +20,8 @@ pub type Task =
   | delivering(container: Container, block: Size)
   | fetching(container: Container, block: Size, ship: Size)
   | bringing(container: Container, ship: Size)
+  // A gate lane.
+  | checking(call: Call, block: Size)
 
 // Says whether this is the task of a truck that a ship is counting on.
 pub fn Task.is_for_ship(self, ship: Size) -> Bool {
@@ -75,6 +77,16 @@ pub data Voyage {
   moves_left: Size,
 }
 
+// A road truck between the gate and a block.
+pub data Drive { call: Call, block: Size, due: Int }
+
+pub data Visit {
+  plan: GateArrival,
+  has_arrived: Bool = false,
+  // When its container was lifted off or put on.
+  served: Int? = none,
+}
+
 pub data World {
   layout: Layout,
   takers: Map<Container, Taker>,
@@ -85,6 +97,13 @@ pub data World {
   voyages: List<Voyage>,
   // Ships that haven't arrived, with the next one last.
   expected_ships: List<Size>,
+  visits: List<Visit>,
+  // Road trucks that haven't arrived, with the next one last.
+  expected_visits: List<Size>,
+  // Road trucks that wait for a lane. One that has come to pick up only joins once its container is
+  // in the yard.
+  gate_queue: List<Call> = [],
+  drives: List<Drive> = [],
   now: Int = 0,
   // Counts orders and events, so that a waiting machine is only asked again when there's news.
   changes: Int = 0,
@@ -110,6 +129,8 @@ pub fn World.new(scenario: Scenario) -> World fails SetupError {
       moves_left: plan.unload.size + plan.load.size,
     }),
     expected_ships: latest_first(scenario.ships.map(ship => ship.arrives)),
+    visits: scenario.gate_arrivals.map(plan => Visit { plan }),
+    expected_visits: latest_first(scenario.gate_arrivals.map(arrival => arrival.arrives)),
   }
 
   for machine in scenario.machines { _ = world.add_machine(machine) }
@@ -182,6 +203,7 @@ pub fn World.is_finished(self) -> Bool {
   @expected_ships.is_empty()
     and @berths.all(berth => berth.ship is none)
     and @workers.all(worker => worker.task is :idle)
+    and @visits.all(visit => visit.served is not none)
 }
 
 pub fn World.is_alongside(self, ship: Size) -> Bool {
@@ -217,6 +239,8 @@ pub fn World.exports_at(self, berth: Size) -> List<Container> {
 pub fn World.empty_truck_at(self, berth: Size) -> Size? {
   try @berths[berth].trucks.first_where(truck => @workers[truck].task is :collecting(_))
 }
+
+pub fn World.yard_has_room(self) -> Bool { @yards.any(yard => yard.room > 0) }
 
 // Returns the block of a container that's in a stack, or is being shifted between two.
 pub fn World.block_of(self, container: Container) -> Size? {

@@ -2,7 +2,7 @@
 
 import ../engine/inventory { Container }
 import ../engine/orders { Order }
-import ../engine/requests { Request, WaitingTruck, YardView }
+import ../engine/requests { BlockView, GateView, Request, WaitingTruck, YardView }
 
 pub fn first_come(request: Request) -> Order {
   match request.view {
@@ -16,12 +16,24 @@ pub fn first_come(request: Request) -> Order {
       ship = needy.min_by(each => each.trucks) else return :wait
       if ship.to_collect > 0 { :collect(ship.ship) } else { :fetch(ship.to_fetch[0].container) }
     }
-    :loaded_truck(truck) => {
-      block = truck.blocks.max_by(each => each.room) else return :wait
-      if block.room > 0 { :deliver(block.block) } else { :wait }
-    }
+    :loaded_truck(truck) => :deliver(emptiest_block(truck.blocks) else return :wait)
+    :gate_lane(gate) => admit(gate)
     :yard_crane(yard) => serve_queue(yard)
   }
+}
+
+fn emptiest_block(blocks: [BlockView]) -> Size? {
+  block = try blocks.max_by(each => each.room)
+  if block.room > 0 { block.block } else { none }
+}
+
+fn admit(gate: GateView) -> Order {
+  for truck in gate.queue {
+    if truck.errand is :pick_up { return :admit_pick_up(truck.container) }
+    if emptiest_block(gate.blocks) is some(block) { return :admit_drop_off(truck.container, block) }
+  }
+
+  :wait
 }
 
 fn serve_queue(yard: YardView) -> Order {
