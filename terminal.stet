@@ -48,7 +48,8 @@ export fn Run.play_until(edit self, until: Time, dispatch: fn(Request) -> Order)
     }
 
     if @world.is_finished() { return :finished }
-    next = clock.next_event(@world) else return :gridlock
+    if clock.is_stalled(@world) { return :gridlock }
+    next = clock.next_event(@world) else panic("a run that isn't stalled has an event to come")
     clock.advance(edit @world, min(next, until))
     if next > until { return :paused }
   }

@@ -1,4 +1,6 @@
-import ./engine/samples { drop_off, first_truck, pick_up, quay_crane, ship, small_port }
+import ./engine/samples {
+  drop_off, first_truck, pick_up, quay_crane, ship, small_port, with_outage, yard_crane,
+}
 import ./tests/dispatchers { first_come }
 
 const week = 7 * 24 * 3600
@@ -66,4 +68,35 @@ test "a road truck that's early for its import doesn't block the gate" {
   var run = Run.new(small_port([ship([1], [], 1000)], [[2]], [pick_up(1), pick_up(2, 10)]))
   expect run.play_until(999, first_come) == :paused and run.place_of(2) == :road_truck(1)
   expect run.play_until(week, first_come) == :finished and run.place_of(1) == :road_truck(0)
+}
+
+fn finish_time(scenario: Scenario) -> Int {
+  var run = Run.new(scenario)
+  expect run.play_until(week, first_come) == :finished
+  run.now()
+}
+
+test "a breakdown only costs time if the machine is needed" {
+  // The truck drives until 100, the yard crane lifts until 140, the truck drives until 240, and
+  // the quay crane lifts until 300.
+  port = small_port([ship([], [1])], [[1]])
+  expect finish_time(port) == 300
+  expect finish_time(with_outage(port, first_truck, 50, 500)) == 800
+  expect finish_time(with_outage(port, first_truck, 120, 500)) == 780
+  expect finish_time(with_outage(port, first_truck, 240, 500)) == 300
+  expect finish_time(with_outage(port, yard_crane, 0, 500)) == 700
+  expect finish_time(with_outage(port, yard_crane, 0, 100)) == 300
+  expect finish_time(with_outage(port, quay_crane, 299, 500)) == 800
+}
+
+test "a crane that breaks with a container on its hook hands it over after the repair" {
+  port = small_port([ship([1], [])])
+  expect finish_time(with_outage(port, quay_crane, 60, 500)) == finish_time(port) + 500
+}
+
+test "breakdowns alone don't keep a stuck run going" {
+  var port = small_port([ship([1], [])])
+  for edit each in port.machines { each.breakdowns = :random(10, 1000) }
+  var run = Run.new(port)
+  expect run.play_until(week, _ => :wait) == :gridlock
 }

@@ -1,11 +1,12 @@
 // Moves time on, and makes what's due happen.
 
 import ./inventory { Container, Place }
+import ./requests
 import ./scenario { drive_time }
-import ./world { Call, Drive, World, remove }
+import ./world { Call, Drive, Worker, World, remove }
 
-// Returns when something next happens, if anything will.
-pub fn next_event(world: World) -> Int? {
+// Returns when something next happens, apart from a breakdown or a repair.
+fn next_work_event(world: World) -> Int? {
   var next: Int? = none
   if world.expected_ships.last() is some(ship) { next = world.voyages[ship].plan.arrives }
   if world.expected_visits.last() is some(visit) {
@@ -21,6 +22,30 @@ pub fn next_event(world: World) -> Int? {
   next
 }
 
+// Returns when anything next happens, if anything will.
+pub fn next_event(world: World) -> Int? {
+  var next = next_work_event(world)
+  for worker in world.workers {
+    downtime = worker.downtime else continue
+    next = sooner(next, if worker.is_down { downtime.to } else { downtime.from })
+  }
+
+  next
+}
+
+// Says whether no more work will be done, however many breakdowns and repairs are still to come.
+pub fn is_stalled(world: World) -> Bool {
+  if next_work_event(world) is not none { return false }
+  for id, worker in world.workers {
+    if requests.needs_order(world, id) { return false }
+    if worker.task is :holding(_) and world.empty_truck_at(worker.station()) is not none {
+      return false
+    }
+  }
+
+  true
+}
+
 fn sooner(known: Int?, time: Int) -> Int { min(known else time, time) }
 
 // Jumps to a time, which mustn't be after the next event.
@@ -30,6 +55,7 @@ pub fn advance(edit world: World, time: Int) {
   world.now = time
   for id in 0..world.workers.size {
     if world.workers[id].due == time { finish_task(edit world, id) }
+    follow_calendar(edit world.workers[id], time)
   }
 
   while world.expected_ships.last() is some(ship) and world.voyages[ship].plan.arrives == time {
@@ -53,6 +79,19 @@ pub fn advance(edit world: World, time: Int) {
   for berth in 0..world.berths.size {
     hand_over_imports(edit world, berth)
     turn_berth_over(edit world, berth)
+  }
+}
+
+// A breakdown pauses a lift or a drive, which goes on after the repair.
+fn follow_calendar(edit worker: Worker, now: Int) {
+  if worker.downtime?.to == now {
+    worker.is_down = false
+    worker.downtime = worker.calendar.next()
+  }
+
+  if not worker.is_down and worker.downtime is some(downtime) and downtime.from == now {
+    worker.is_down = true
+    worker.due = worker.due.map(due => due + downtime.to - now)
   }
 }
 
@@ -137,6 +176,7 @@ fn hand_over_imports(edit world: World, berth: Size) {
   ship = world.berths[berth].ship else return
   for at in 0..world.berths[berth].cranes.size {
     crane = world.berths[berth].cranes[at]
+    if world.workers[crane].is_down { continue }
     :holding(container) = world.workers[crane].task else continue
     truck = world.empty_truck_at(berth) else return
     remove(edit world.berths[berth].trucks, truck)

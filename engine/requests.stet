@@ -79,7 +79,8 @@ pub data StackView {
 
 pub fn next_to_ask(world: World) -> Size? {
   for id, worker in world.workers {
-    if worker.asleep_until <= world.now and needs_order(world, id) { return id }
+    if worker.is_down or worker.asleep_until > world.now { continue }
+    if needs_order(world, id) { return id }
   }
 
   none
@@ -87,7 +88,7 @@ pub fn next_to_ask(world: World) -> Size? {
 
 // A machine is asked as soon as it's free. If it's told to wait, it's asked again whenever the
 // world has changed and there's work that it could do.
-fn needs_order(world: World, id: Size) -> Bool {
+pub fn needs_order(world: World, id: Size) -> Bool {
   worker = world.workers[id]
   if not worker.is_free() { return false }
   declined_at = worker.declined_at else return true

@@ -2,12 +2,17 @@
 // the gate takes 100 seconds.
 
 import ./inventory { Container }
-import ./scenario { Block, GateArrival, Kind, Layout, Machine, Point, Scenario, Ship, Time }
+import ./scenario {
+  Block, GateArrival, Kind, Layout, Machine, Outage, Point, Scenario, Ship, Span, Time,
+}
 
 pub const quay = Point { x: 0, y: 0 }
 pub const yard = Point { x: 0, y: 500 }
 
-pub fn machine(name: Str, kind: Kind) -> Machine { Machine { name, kind } }
+pub fn machine(name: Str, kind: Kind) -> Machine {
+  Machine { name, kind, breakdowns: :scheduled([]) }
+}
+
 pub fn truck(name: Str) -> Machine { machine(name, :truck(18, quay)) }
 
 pub fn ship(unload: [Container], load: [Container], arrives: Time = 0) -> Ship {
@@ -49,5 +54,12 @@ pub fn small_port(
     ],
     ships,
     gate_arrivals,
+    seed: 0,
   }
+}
+
+// Takes one machine out of action for a while.
+pub fn with_outage(take scenario: Scenario, id: Size, starts: Time, lasts: Span) -> Scenario {
+  scenario.machines[id].breakdowns = :scheduled([Outage { starts, lasts }])
+  scenario
 }

@@ -41,10 +41,19 @@ pub type Kind =
   | truck(speed: Speed, start: Point)
   | gate_lane(check_time: Span)
 
+pub data Outage { starts: Time, lasts: Span }
+
+// When a machine is out of action. It goes by the clock, whether or not the machine is in use.
+pub type Breakdowns =
+  // In order, and without overlaps. An empty list is a machine that never breaks down.
+  | scheduled(List<Outage>)
+  | random(mean_uptime: Span, mean_repair: Span)
+
 pub data Machine {
-  // No two machines may share a name.
+  // No two machines may share a name. Its random breakdowns follow from this and the seed.
   name: Text,
   kind: Kind,
+  breakdowns: Breakdowns,
 }
 
 pub data Ship {
@@ -69,6 +78,8 @@ pub data Scenario {
   machines: List<Machine>,
   ships: List<Ship>,
   gate_arrivals: List<GateArrival>,
+  // Runs with the same seed have the same bad luck.
+  seed: u64,
 }
 
 // Returns the seconds that a drive takes, rounded up. Roads follow the axes, and never jam.

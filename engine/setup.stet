@@ -1,13 +1,14 @@
 // Checks a scenario, and works out where each container starts and where it's bound.
 
 import ./inventory { Container, Inventory, Place }
-import ./scenario { Layout, Machine, Scenario }
+import ./scenario { Layout, Machine, Outage, Scenario }
 
 // Why a scenario, or a machine that's added later, can't be used.
 pub type SetupError =
   | no_such_berth(user: Text, berth: Size)
   | no_such_block(user: Text, block: Size)
   | name_taken(Text)
+  | outages_out_of_order(machine: Text)
   | stack_too_high(block: Size, stack: Size)
   | starts_in_two_places(Container)
   | leaves_twice(Container)
@@ -19,6 +20,7 @@ pub SetupError is Shown {
       :no_such_berth(user, berth) => "{user} needs berth {berth}, which isn't in the layout"
       :no_such_block(user, block) => "{user} needs block {block}, which isn't in the layout"
       :name_taken(name) => "two machines are named {name}"
+      :outages_out_of_order(machine) => "the outages of {machine} overlap, or aren't in order"
       :stack_too_high(block, stack) => "stack {stack} is higher than block {block} allows"
       :starts_in_two_places(container) => "container {container} starts in two places"
       :leaves_twice(container) => "container {container} is due to leave twice"
@@ -32,6 +34,10 @@ pub type Taker = ship(Size) | road_truck(Size)
 
 pub fn check_machine(machine: Machine, layout: Layout, others: [Machine]) fails SetupError {
   if others.any(other => other.name == machine.name) { fail :name_taken(machine.name) }
+  if machine.breakdowns is :scheduled(outages) and not are_in_order(outages) {
+    fail :outages_out_of_order(machine.name)
+  }
+
   match machine.kind {
     :quay_crane(berth, _) => check_berth(machine.name, berth, layout)
     :yard_crane(block, _) => {
@@ -39,6 +45,14 @@ pub fn check_machine(machine: Machine, layout: Layout, others: [Machine]) fails 
     }
     :truck(_, _) | :gate_lane(_) => {}
   }
+}
+
+fn are_in_order(outages: [Outage]) -> Bool {
+  for at in 1..outages.size {
+    if outages[at].starts < outages[at - 1].starts + outages[at - 1].lasts { return false }
+  }
+
+  true
 }
 
 pub fn check_berth(user: Str, berth: Size, layout: Layout) fails SetupError {

@@ -33,3 +33,19 @@ test "a machine needs a place to stand and a name of its own" {
     1,
   )
 }
+
+test "outages may touch, but not overlap" {
+  layout = small_port([]).layout
+  first = Outage { starts: 10, lasts: 5 }
+  check_machine(
+    Machine { ..truck("a"), breakdowns: :scheduled([first, Outage { starts: 15, lasts: 1 }]) },
+    layout,
+    [],
+  )
+  overlapping = Machine {
+    ..truck("a"),
+    breakdowns: :scheduled([first, Outage { starts: 14, lasts: 1 }]),
+  }
+
+  expect check_machine(overlapping, layout, []) fails :outages_out_of_order("a")
+}

@@ -1,6 +1,7 @@
 // The whole state of a run, as one plain value.
 
 import ./inventory { Container, Inventory, Place }
+import ./luck { Calendar, Downtime }
 import ./scenario { Errand, GateArrival, Layout, Machine, Point, Scenario, Ship, drive_time }
 import ./setup { SetupError, Taker }
 
@@ -38,6 +39,10 @@ pub data Worker {
   asleep_until: Int = 0,
   // The world's count of changes when it was told to wait, if that was its last order.
   declined_at: Int? = none,
+  calendar: Calendar,
+  // The breakdown that it's in, or else its next one.
+  downtime: Downtime?,
+  is_down: Bool,
 }
 
 pub data Berth {
@@ -89,6 +94,7 @@ pub data Visit {
 
 pub data World {
   layout: Layout,
+  seed: u64,
   takers: Map<Container, Taker>,
   inventory: Inventory,
   workers: List<Worker> = [],
@@ -115,6 +121,7 @@ pub fn World.new(scenario: Scenario) -> World fails SetupError {
   inventory = setup.starting_inventory(scenario)
   var world = World {
     layout,
+    seed: scenario.seed,
     takers: setup.find_takers(scenario, inventory),
     inventory,
     berths: layout.berths.map(_ => Berth {}),
@@ -158,7 +165,11 @@ pub fn World.add_machine(edit self, machine: Machine) -> Size fails SetupError {
     :gate_lane(_) => @layout.gate
   }
 
-  @workers.push(Worker { machine, position })
+  // A machine that's added midweek has the luck that it would have had if it were there all along.
+  var calendar = Calendar.new(@seed, machine), downtime = calendar.next()
+  while downtime is some(past) and past.to <= @now { downtime = calendar.next() }
+  is_down = downtime is some(current) and current.from <= @now
+  @workers.push(Worker { machine, position, calendar, downtime, is_down })
   id
 }
 
@@ -196,7 +207,10 @@ pub fn World.drive(edit self, id: Size, task: Task, to: Point) {
 fn World.begin(edit self, id: Size, task: Task, seconds: Int) {
   edit worker = @workers[id]
   worker.task = task
-  worker.due = @now + seconds
+
+  // A yard crane can load a truck that has broken down, which then sets off once it's repaired.
+  starts = if worker.is_down and worker.downtime is some(current) { current.to } else { @now }
+  worker.due = starts + seconds
 }
 
 pub fn World.is_finished(self) -> Bool {

@@ -9,9 +9,11 @@ fn a_refusal_arrives_with_its_reason() {
         machines: vec![Machine {
             name: "QC1".into(),
             kind: Kind::QuayCrane { berth: 0, lift_time: 90 },
+            breakdowns: Breakdowns::Scheduled(vec![]),
         }],
         ships: vec![],
         gate_arrivals: vec![],
+        seed: 0,
     };
     let mut run = Run::new(&scenario).unwrap();
     let error = run.play_until(60, |_| Ok(Order::Unload(7))).unwrap_err();
