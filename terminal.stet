@@ -1,10 +1,11 @@
 // Plays out a container terminal's week under the caller's dispatch rules, and explains the delays.
 
 import ./engine/clock
+import ./engine/gridlock { Stuck }
 import ./engine/inventory { Container, Place }
 import ./engine/orders { Order, Refusal }
 import ./engine/requests { Request }
-import ./engine/scenario { Scenario, Time }
+import ./engine/scenario { Machine, Scenario, Time }
 import ./engine/setup { SetupError }
 import ./engine/world { World }
 
@@ -16,8 +17,9 @@ pub type Outcome =
   | paused
   // Every ship has sailed, and every truck has been served.
   | finished
-  // There's work left, but nothing more will happen.
-  | gridlock
+  // There's work left, but nothing more will happen. Playing on asks every free machine again, so
+  // other orders or another machine may clear it.
+  | gridlock(List<Stuck>)
 
 // A dispatcher gave an impossible order. Nothing came of it, and the run can go on.
 pub data Refused { now: Int, machine: Size, name: Text, order: Order, reason: Refusal }
@@ -48,11 +50,20 @@ export fn Run.play_until(edit self, until: Time, dispatch: fn(Request) -> Order)
     }
 
     if @world.is_finished() { return :finished }
-    if clock.is_stalled(@world) { return :gridlock }
+    if clock.is_stalled(@world) {
+      for edit worker in @world.workers { worker.declined_at = none }
+      return :gridlock(gridlock.find_stuck(@world))
+    }
+
     next = clock.next_event(@world) else panic("a run that isn't stalled has an event to come")
     clock.advance(edit @world, min(next, until))
     if next > until { return :paused }
   }
+}
+
+// Adds a machine from now on, and returns its position among the machines.
+export fn Run.add_machine(edit self, machine: Machine) -> Size fails SetupError {
+  @world.add_machine(machine)
 }
 
 // Returns the seconds that have been played.

@@ -47,7 +47,7 @@ test "a machine that's told to wait until a time is asked then, and not before" 
 
 test "a dispatcher that only waits is reported, and isn't asked forever" {
   var run = Run.new(small_port([ship([1], [])]))
-  expect run.play_until(week, _ => :wait) == :gridlock
+  expect run.play_until(week, _ => :wait) is :gridlock(_)
 }
 
 test "a container changes ships by way of the yard" {
@@ -98,5 +98,5 @@ test "breakdowns alone don't keep a stuck run going" {
   var port = small_port([ship([1], [])])
   for edit each in port.machines { each.breakdowns = :random(10, 1000) }
   var run = Run.new(port)
-  expect run.play_until(week, _ => :wait) == :gridlock
+  expect run.play_until(week, _ => :wait) is :gridlock(_)
 }

@@ -142,7 +142,10 @@ fn finish_task(edit world: World, id: Size) {
 fn tell_taker(edit world: World, container: Container) {
   taker = world.takers.get(container) else return
   match taker {
-    :ship(ship) => world.voyages[ship].to_fetch.push(container)
+    :ship(ship) => {
+      _ = world.voyages[ship].missing.swap_remove(container)
+      world.voyages[ship].to_fetch.push(container)
+    }
     :road_truck(visit) => if world.visits[visit].has_arrived { join_gate_queue(edit world, visit) }
   }
 }

@@ -116,7 +116,7 @@ pub fn has_work(world: World, id: Size) -> Bool {
 }
 
 // Says whether a yard crane could serve a truck now, or dig toward its container.
-fn can_help(world: World, block: Size, call: Call) -> Bool {
+pub fn can_help(world: World, block: Size, call: Call) -> Bool {
   // A truck is only sent to drop off at a block that has a slot for it.
   if call.errand is :drop_off { return true }
   :stack(_, own) = world.inventory.place_of(call.container) else return false

@@ -36,6 +36,8 @@ pub data Worker {
   due: Int? = none,
   // Where it stands, or is driving to.
   position: Point,
+  // When its last lift or drive ended.
+  stopped: Int,
   asleep_until: Int = 0,
   // The world's count of changes when it was told to wait, if that was its last order.
   declined_at: Int? = none,
@@ -78,6 +80,8 @@ pub data Voyage {
   uncollected: Size,
   // Exports in the yard that no truck has been sent for, in the order they became ready.
   to_fetch: List<Container>,
+  // Exports that haven't reached the yard.
+  missing: Set<Container>,
   // Imports that aren't on a truck yet, and exports that aren't aboard.
   moves_left: Size,
 }
@@ -133,6 +137,7 @@ pub fn World.new(scenario: Scenario) -> World fails SetupError {
       to_unload: plan.unload,
       uncollected: plan.unload.size,
       to_fetch: plan.load.filter(each => inventory.place_of(each) is :stack(_, _)),
+      missing: Set.of(plan.load.filter(each => inventory.place_of(each) is not :stack(_, _))),
       moves_left: plan.unload.size + plan.load.size,
     }),
     expected_ships: latest_first(scenario.ships.map(ship => ship.arrives)),
@@ -169,7 +174,7 @@ pub fn World.add_machine(edit self, machine: Machine) -> Size fails SetupError {
   var calendar = Calendar.new(@seed, machine), downtime = calendar.next()
   while downtime is some(past) and past.to <= @now { downtime = calendar.next() }
   is_down = downtime is some(current) and current.from <= @now
-  @workers.push(Worker { machine, position, calendar, downtime, is_down })
+  @workers.push(Worker { machine, position, stopped: @now, calendar, downtime, is_down })
   id
 }
 
@@ -187,6 +192,7 @@ pub fn Worker.is_free(self) -> Bool { @task is :idle | :loaded(_) }
 pub fn World.stand(edit self, id: Size, task: Task) {
   edit worker = @workers[id]
   worker.task = task
+  if worker.due is not none { worker.stopped = @now }
   worker.due = none
 }
 
