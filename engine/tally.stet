@@ -1,0 +1,103 @@
+// The causes of delay, and amounts of time sorted by cause.
+
+// The part of the terminal that a cause belongs to.
+pub type Area = berth | quay_cranes | trucks | yard | gate | cargo | dispatch
+
+pub table Cause        | area: Area {
+  // The ship ahead needed the berth for its own lifts.
+  berth_taken          | :berth
+  // Every crane was lifting, and more would have fitted on the ship.
+  too_few_quay_cranes  | :quay_cranes
+  quay_crane_breakdown | :quay_cranes
+  // Containers were ready to move, and every truck was in use.
+  too_few_trucks       | :trucks
+  // Every container that was ready had a truck, which was still on the road.
+  truck_travel         | :trucks
+  truck_breakdown      | :trucks
+  // A yard crane was lifting the very container that was wanted.
+  yard_lift            | :yard
+  // Yard cranes were serving other trucks.
+  yard_queue           | :yard
+  // Yard cranes were shifting containers out of the way.
+  digging              | :yard
+  // There was no slot to put a container in, or to dig with.
+  yard_full            | :yard
+  yard_crane_breakdown | :yard
+  // An export had come to the terminal, but hadn't got from the gate to its block.
+  gate                 | :gate
+  // An export hadn't come to the terminal, or was still on its way off another ship.
+  late_cargo           | :cargo
+  // A machine could have helped, and was told to wait.
+  told_to_wait         | :dispatch
+  // Every truck was at the quay, under cranes that were holding other containers.
+  gridlock             | :dispatch
+}
+
+pub type Amount = Int where it >= 0
+
+// Divides a whole in proportion to some weights. Rounding never loses or invents a unit.
+pub fn split(whole: Amount, weights: [Amount]) -> List<Amount> {
+  require whole == 0 or weights.any(weight => weight > 0)
+  claim result.size == weights.size and result.sum() == whole
+  claim every at in 0..weights.size {
+    if weights[at] == 0 { result[at] == 0 }
+  }
+
+  var shares = List<Amount>(), whole_left: Amount = whole, weight_left = weights.sum()
+  for at, weight in weights {
+    invariant shares.size == at and shares.sum() + whole_left == whole
+    invariant weight_left == weights[at..].sum() and (weight_left > 0 or whole_left == 0)
+    invariant every done in 0..at {
+      if weights[done] == 0 { shares[done] == 0 }
+    }
+
+    share = if weight == 0 { 0 } else { portion(whole_left, weight, weight_left) }
+    shares.push(share)
+    whole_left -= share
+    weight_left -= weight
+  }
+
+  shares
+}
+
+// Returns `part / of` of a whole, to the nearest unit.
+pub fn portion(whole: Amount, part: Amount, of: Amount) -> Amount {
+  require part <= of and of > 0
+  claim result <= whole
+  claim if part == of { result == whole }
+
+  Int((2 * i128(whole) * part + of) / (2 * i128(of)))
+}
+
+// An amount for each cause.
+pub type Tally { amounts: List<Amount> = List.filled(Cause.all.size, Amount(0)) }
+
+pub fn Tally.new() -> Tally { Tally {} }
+
+pub fn Tally.of(self, cause: Cause) -> Amount { @amounts[Int(cause)] }
+
+pub fn Tally.total(self) -> Amount { @amounts.sum() }
+
+pub fn Tally.add(edit self, cause: Cause, amount: Amount) {
+  claim @total() == (old self).total() + amount
+
+  @amounts[Int(cause)] += amount
+}
+
+pub fn Tally.add_all(edit self, other: Tally) {
+  for cause in Cause.all { @add(cause, other.of(cause)) }
+}
+
+// Returns a tally with the same proportions and another total.
+pub fn Tally.scaled_to(self, total: Amount) -> Tally {
+  claim result.total() == total
+
+  Tally { amounts: split(total, @amounts) }
+}
+
+// Takes out as much as there is, up to a limit, from every cause in proportion.
+pub fn Tally.withdraw(edit self, limit: Amount) -> Tally {
+  taken = @scaled_to(min(limit, @total()))
+  for cause in Cause.all { @amounts[Int(cause)] -= taken.of(cause) }
+  taken
+}
