@@ -1,16 +1,18 @@
 // Plays out a container terminal's week under the caller's dispatch rules, and explains the delays.
 
+import ./engine/blame { Books }
 import ./engine/clock
 import ./engine/gridlock { Stuck }
 import ./engine/inventory { Container, Place }
 import ./engine/orders { Order, Refusal }
+import ./engine/report { ShipReport }
 import ./engine/requests { Request }
 import ./engine/scenario { Machine, Scenario, Time }
 import ./engine/setup { SetupError }
 import ./engine/world { World }
 
 // One playing of a scenario.
-pub type Run { world: World }
+pub type Run { world: World, books: Books }
 
 pub type Outcome =
   // The time that was asked for has come, and there's more to do.
@@ -31,7 +33,7 @@ pub Refused is Shown {
 export fn Run.new(scenario: Scenario) -> Run fails SetupError {
   var world = World.new(scenario)
   clock.advance(edit world, 0)
-  Run { world }
+  Run { books: Books.new(world), world }
 }
 
 // Plays until a time, or until the work is done or stuck. `dispatch` is called whenever a machine
@@ -56,14 +58,28 @@ export fn Run.play_until(edit self, until: Time, dispatch: fn(Request) -> Order)
     }
 
     next = clock.next_event(@world) else panic("a run that isn't stalled has an event to come")
-    clock.advance(edit @world, min(next, until))
-    if next > until { return :paused }
+    if next > until {
+      // The books stay at the last event, so that a pause can't change how they're rounded.
+      @world.now = until
+      return :paused
+    }
+
+    @books.catch_up(@world, next)
+    clock.advance(edit @world, next)
   }
 }
 
 // Adds a machine from now on, and returns its position among the machines.
 export fn Run.add_machine(edit self, machine: Machine) -> Size fails SetupError {
+  @books.catch_up(@world, @world.now)
   @world.add_machine(machine)
+}
+
+// Returns each ship's delay so far, in the order of the scenario's ships.
+export fn Run.report(self) -> List<ShipReport> {
+  var books = copy @books
+  books.catch_up(@world, @world.now)
+  report.ship_reports(@world, books)
 }
 
 // Returns the seconds that have been played.

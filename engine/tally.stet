@@ -69,35 +69,45 @@ pub fn portion(whole: Amount, part: Amount, of: Amount) -> Amount {
   Int((2 * i128(whole) * part + of) / (2 * i128(of)))
 }
 
-// An amount for each cause.
-pub type Tally { amounts: List<Amount> = List.filled(Cause.all.size, Amount(0)) }
+// An amount for each cause, in the order of `Cause.all`.
+pub type Tally { pub readonly amounts: List<Amount> }
+  claim @amounts.size == Cause.all.size
 
-pub fn Tally.new() -> Tally { Tally {} }
+pub fn Tally.new() -> Tally { Tally { amounts: List.filled(Cause.all.size, Amount(0)) } }
 
 pub fn Tally.of(self, cause: Cause) -> Amount { @amounts[Int(cause)] }
 
 pub fn Tally.total(self) -> Amount { @amounts.sum() }
 
 pub fn Tally.add(edit self, cause: Cause, amount: Amount) {
-  claim @total() == (old self).total() + amount
+  claim @amounts.sum() == (old @amounts).sum() + amount
 
   @amounts[Int(cause)] += amount
 }
 
 pub fn Tally.add_all(edit self, other: Tally) {
-  for cause in Cause.all { @add(cause, other.of(cause)) }
+  claim @amounts.sum() == (old @amounts).sum() + other.amounts.sum()
+
+  for at, amount in other.amounts {
+    invariant @amounts.size == other.amounts.size
+    invariant @amounts.sum() == (old @amounts).sum() + other.amounts[..at].sum()
+
+    @amounts[at] += amount
+  }
 }
 
 // Returns a tally with the same proportions and another total.
 pub fn Tally.scaled_to(self, total: Amount) -> Tally {
-  claim result.total() == total
+  claim result.amounts.sum() == total
 
   Tally { amounts: split(total, @amounts) }
 }
 
 // Takes out as much as there is, up to a limit, from every cause in proportion.
 pub fn Tally.withdraw(edit self, limit: Amount) -> Tally {
+  claim result.amounts.sum() <= limit
+
   taken = @scaled_to(min(limit, @total()))
-  for cause in Cause.all { @amounts[Int(cause)] -= taken.of(cause) }
+  for at, amount in taken.amounts { @amounts[at] -= amount }
   taken
 }

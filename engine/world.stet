@@ -234,6 +234,12 @@ pub fn World.busy_cranes(self, berth: Size) -> Size {
   @berths[berth].cranes.count(crane => not @workers[crane].is_free())
 }
 
+pub fn World.cranes_lifting(self, berth: Size) -> Size {
+  @berths[berth].cranes.count(crane => {
+    not @workers[crane].is_down and @workers[crane].task is :unloading(_) | :loading(_)
+  })
+}
+
 pub fn World.cranes_unloading(self, berth: Size) -> Size {
   @berths[berth].cranes.count(crane => @workers[crane].task is :unloading(_) | :holding(_))
 }

@@ -1,0 +1,87 @@
+// Each case is small enough to work out by hand. In a small port, a quay lift takes 60 seconds, a
+// yard lift 40, the gate 30 and a drive 100.
+
+import ../engine/orders { Order }
+import ../engine/report { ShipReport }
+import ../engine/requests { Request }
+import ../engine/samples {
+  drop_off, first_truck, machine, quay_crane, ship, small_port, truck, with_outage,
+}
+import ../engine/scenario { Scenario, Ship }
+import ../terminal { Run }
+import ./dispatchers { first_come }
+
+const week = 7 * 24 * 3600
+
+fn play(scenario: Scenario, dispatch: fn(Request) -> Order) -> List<ShipReport> {
+  var run = Run.new(scenario)
+  expect run.play_until(week, dispatch) == :finished
+  run.report()
+}
+
+fn causes(report: ShipReport) -> Text {
+  report.causes.map(each => "{each.cause.name} {each.seconds}").join(", ")
+}
+
+fn blame(scenario: Scenario) -> Text { causes(play(scenario, first_come)[0]) }
+
+// Adds trucks until there are this many.
+fn with_trucks(take scenario: Scenario, count: Size) -> Scenario {
+  for number in 2..=count { scenario.machines.push(truck("truck {number}")) }
+  scenario
+}
+
+test "a ship that never waits has no delay" {
+  report = play(small_port([ship([1], [], 500)]), first_come)[0]
+  expect report.berthed == 500 and report.departed == 560
+  expect report.time_in_port == 60 and report.lifting == 60
+  expect report.delay == 0 and report.causes.is_empty()
+}
+
+test "a crane that waits for the only truck to come back is short of trucks" {
+  // The truck is in use on its way to the yard, and is this ship's again on its way back.
+  port = small_port([ship([1, 2], [])])
+  expect blame(port) == "too_few_trucks 100, truck_travel 40"
+  expect blame(with_trucks(port, 2)) == ""
+}
+
+test "an empty crane spot is blamed while the cranes keep lifting" {
+  var port = with_trucks(small_port([Ship { ..ship([1, 2, 3, 4], []), max_cranes: 2 }]), 4)
+  expect blame(port) == "too_few_quay_cranes 90"
+  port.machines.push(machine("second", :quay_crane(0, 60)))
+  expect blame(port) == ""
+}
+
+test "a berth's only crane is blamed for the whole of its breakdown" {
+  port = with_trucks(small_port([Ship { ..ship([1, 2], []), max_cranes: 2 }]), 2)
+  expect blame(with_outage(port, quay_crane, 10, 500))
+    == "quay_crane_breakdown 500, too_few_quay_cranes 30"
+}
+
+test "a machine that's held back is the dispatcher's doing" {
+  for held in [quay_crane, first_truck] {
+    reports = play(small_port([ship([1], [])]), request => {
+      if request.machine == held and request.now == 0 {
+        :wait_until(500)
+      } else {
+        first_come(request)
+      }
+    })
+
+    expect causes(reports[0]) == "told_to_wait 500"
+  }
+}
+
+test "a ship waits for the one ahead of it" {
+  reports = play(with_trucks(small_port([ship([1], []), ship([2], [], 10)]), 2), first_come)
+  expect causes(reports[1]) == "berth_taken 50" and reports[1].time_in_port == 110
+}
+
+test "a report in the middle of a run covers the time so far" {
+  var run = Run.new(
+    small_port([ship([], [1]), ship([], [], 100), ship([], [], 900)], [[]], [drop_off(1, 5000)])
+  )
+  expect run.play_until(700, first_come) == :paused
+  expect run.report().map(each => each.time_in_port) == [700, 600, 0]
+  expect causes(run.report()[0]) == "late_cargo 700" and run.report()[0].departed is none
+}
