@@ -3,14 +3,25 @@
 // A ship with spots for four cranes, and three of them lifting, counts three quarters of a second
 // as lifting. The other quarter is lost, and is charged to whatever keeps the last spot from
 // working.
+//
+// A crane that waits for a truck feels a holdup late: by then the truck may have left the yard's
+// queue, and be driving. So time that trucks spend stuck builds up as the ship's lag, and a wait is
+// charged to that first. One stuck truck out of five adds a fifth of a second each second.
 
+import ./holdups
+import ./scenario { drive_time }
 import ./tally { Amount, Cause, Tally, portion }
 import ./world { World }
 
 // Time is kept in ticks. Every number up to 16 divides this, so most shares of a second are exact.
 pub const ticks_per_second = 720_720
 
-pub data Ledger { lifting: Amount = 0, lost: Tally = Tally.new() }
+pub data Ledger {
+  lifting: Amount = 0,
+  lost: Tally = Tally.new(),
+  // How far behind the ship's trucks are and why, less what its cranes have already waited.
+  lag: Tally = Tally.new(),
+}
 
 spec fn Ledger.ticks(self) -> Int { @lifting + @lost.amounts.sum() }
 
@@ -23,17 +34,18 @@ pub fn Books.new(world: World) -> Books { Books { ledgers: world.voyages.map(_ =
 pub fn Books.catch_up(edit self, world: World, time: Int) {
   ticks = (time - @kept_until) * ticks_per_second
   @kept_until = time
-  if ticks == 0 { return }
+  if ticks == 0 or world.berths.all(berth => berth.ship is none) { return }
+  trucks = holdups.survey_trucks(world)
   for berth in world.berths {
     ship = berth.ship else continue
-    record(edit @ledgers[ship], world, ship, ticks)
+    record(edit @ledgers[ship], world, ship, trucks, ticks)
   }
 }
 
 // What a berth's spots are waiting for, if they aren't all lifting.
 type Wait = truck | cargo | order | repair | more_cranes
 
-fn record(edit ledger: Ledger, world: World, ship: Size, ticks: Amount) {
+fn record(edit ledger: Ledger, world: World, ship: Size, trucks: [Cause?], ticks: Amount) {
   // No time goes unexplained, and none is counted twice.
   claim ledger.ticks() == (old ledger).ticks() + ticks
 
@@ -44,21 +56,32 @@ fn record(edit ledger: Ledger, world: World, ship: Size, ticks: Amount) {
   useful = portion(ticks, lifting, spots)
   ledger.lifting += useful
   lost = ticks - useful
-  if lost == 0 { return }
 
-  match find_wait(world, ship) {
-    :truck => ledger.lost.add(truck_shortage(world, ship), lost)
-    :cargo => ledger.lost.add(:late_cargo, lost)
-    :order => ledger.lost.add(:told_to_wait, lost)
-    :more_cranes => ledger.lost.add(:too_few_quay_cranes, lost)
-    :repair => {
-      // A berth's only crane stops all the work when it breaks, however many spots are empty.
-      manned = min(world.berths[berth].cranes.size, spots)
-      broken = min(portion(ticks, manned - lifting, manned), lost)
-      ledger.lost.add(:quay_crane_breakdown, broken)
-      ledger.lost.add(:too_few_quay_cranes, lost - broken)
+  crew = crew_of(world, ship, trucks)
+  stuck = stuck_in(crew)
+  if stuck.total() > 0 {
+    ledger.lag.add_all(stuck.scaled_to(portion(ticks, stuck.total(), crew.total())))
+  }
+
+  if lost > 0 {
+    match find_wait(world, ship) {
+      :truck => charge_trucks(edit ledger, world, ship, crew, lost)
+      :cargo => ledger.lost.add(holdups.cargo_holdup(world, ship, trucks), lost)
+      :order => ledger.lost.add(:told_to_wait, lost)
+      :more_cranes => ledger.lost.add(:too_few_quay_cranes, lost)
+      :repair => {
+        // A berth's only crane stops all the work when it breaks, however many spots are empty.
+        manned = min(world.berths[berth].cranes.size, spots)
+        broken = min(portion(ticks, manned - lifting, manned), lost)
+        ledger.lost.add(:quay_crane_breakdown, broken)
+        ledger.lost.add(:too_few_quay_cranes, lost - broken)
+      }
     }
   }
+
+  // Lag that no crane has felt within a round trip was absorbed by spare trucks.
+  longest_lag = longest_round_trip(world, berth) * ticks_per_second
+  if ledger.lag.total() > longest_lag { ledger.lag = ledger.lag.scaled_to(longest_lag) }
 }
 
 // While a sound crane is waiting for something, a repaired or a new one would only wait beside it.
@@ -93,11 +116,61 @@ fn has_truck_to_serve(world: World, ship: Size) -> Bool {
   trucks.size > empty or empty > world.cranes_unloading(berth)
 }
 
+// Counts the trucks that a ship depends on, by what's holding each one up.
+fn crew_of(world: World, ship: Size, trucks: [Cause?]) -> Tally {
+  needs_trucks = world.voyages[ship].needs_trucks()
+  var own = Tally.new(), fleet = Tally.new()
+  for id, holdup in trucks {
+    found = holdup else continue
+    truck = world.workers[id]
+    is_its = truck.task.is_for_ship(ship)
+
+    // A truck that's already under the ship's cranes can't be what they're waiting for.
+    is_there = is_its and truck.due is none and truck.task is not :fetching(_, _, _)
+    cause: Cause = if is_there and found != :gridlock { :truck_travel } else { found }
+    will_return = needs_trucks and truck.last_ship == ship and truck.task is not :idle
+    if is_its or will_return { own.add(cause, 1) }
+    fleet.add(cause, 1)
+  }
+
+  // A dispatcher may keep trucks to one ship or pool them. While there are containers without a
+  // truck, either group could be the holdup, so it's the one that's worse off.
+  is_fleet_worse = stuck_in(fleet).total() * own.total() >= stuck_in(own).total() * fleet.total()
+  if needs_trucks and is_fleet_worse { fleet } else { own }
+}
+
+fn stuck_in(crew: Tally) -> Tally { crew.without(:truck_travel).without(:yard_lift) }
+
+// Charges a wait for trucks to the holdups that made them late, and the rest to their round itself.
+fn charge_trucks(edit ledger: Ledger, world: World, ship: Size, crew: Tally, lost: Amount) {
+  claim ledger.ticks() == (old ledger).ticks() + lost
+
+  late = ledger.lag.withdraw(lost)
+  ledger.lost.add_all(late)
+
+  rest = lost - late.total()
+  on_round = crew.of(:yard_lift) + crew.of(:truck_travel)
+  at_yard = if on_round == 0 { 0 } else { portion(rest, crew.of(:yard_lift), on_round) }
+  ledger.lost.add(:yard_lift, at_yard)
+  ledger.lost.add(truck_shortage(world, ship), rest - at_yard)
+}
+
 fn truck_shortage(world: World, ship: Size) -> Cause {
   if not world.voyages[ship].needs_trucks() { return :truck_travel }
-  has_spare = world.workers.any(worker => {
-    worker.machine.kind is :truck(_, _) and worker.task is :idle and not worker.is_down
+  has_spare = world.workers.any(each => each.is_truck() and each.task is :idle and not each.is_down)
+  if has_spare { :told_to_wait } else { :too_few_trucks }
+}
+
+// The longest that a holdup can take to be felt at a berth.
+fn longest_round_trip(world: World, berth: Size) -> Int {
+  speeds = world.workers.filter_map(worker => {
+    if worker.machine.kind is :truck(speed, _) { speed } else { none }
   })
 
-  if has_spare { :told_to_wait } else { :too_few_trucks }
+  slowest = speeds.min() else return 0
+  drives = world.layout.blocks.map(block => {
+    drive_time(world.layout.berths[berth], block.position, slowest)
+  })
+
+  2 * (drives.max() else return 0)
 }

@@ -238,11 +238,13 @@ fn carry_out(edit world: World, id: Size, order: Order) {
       :ship(ship) = world.takers.get(container) else panic("the order was checked")
       block = world.block_of(container) else panic("the order was checked")
       remove(edit world.voyages[ship].to_fetch, container)
+      world.workers[id].last_ship = ship
       world.yards[block].trucks_sent += 1
       world.drive(id, :fetching(container, block, ship), world.layout.blocks[block].position)
     }
     :collect(ship) => {
       world.voyages[ship].uncollected -= 1
+      world.workers[id].last_ship = ship
       world.drive(id, :collecting(ship), world.layout.berths[world.voyages[ship].plan.berth])
     }
     :deliver(block) => {

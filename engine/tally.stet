@@ -96,6 +96,11 @@ pub fn Tally.add_all(edit self, other: Tally) {
   }
 }
 
+pub fn Tally.without(take self, cause: Cause) -> Tally {
+  @amounts[Int(cause)] = 0
+  self
+}
+
 // Returns a tally with the same proportions and another total.
 pub fn Tally.scaled_to(self, total: Amount) -> Tally {
   claim result.amounts.sum() == total

@@ -38,6 +38,8 @@ pub data Worker {
   position: Point,
   // When its last lift or drive ended.
   stopped: Int,
+  // The ship that a truck was last sent for.
+  last_ship: Size? = none,
   asleep_until: Int = 0,
   // The world's count of changes when it was told to wait, if that was its last order.
   declined_at: Int? = none,
@@ -185,6 +187,8 @@ pub fn Worker.station(self) -> Size {
     :truck(_, _) | :gate_lane(_) => panic("only a crane has a station")
   }
 }
+
+pub fn Worker.is_truck(self) -> Bool { @machine.kind is :truck(_, _) }
 
 pub fn Worker.is_free(self) -> Bool { @task is :idle | :loaded(_) }
 

@@ -5,7 +5,8 @@ import ../engine/orders { Order }
 import ../engine/report { ShipReport }
 import ../engine/requests { Request }
 import ../engine/samples {
-  drop_off, first_truck, machine, quay_crane, ship, small_port, truck, with_outage,
+  drop_off, first_truck, gate_lane, machine, pick_up, quay_crane, ship, small_port, truck,
+  with_outage, yard_crane,
 }
 import ../engine/scenario { Scenario, Ship }
 import ../terminal { Run }
@@ -84,4 +85,68 @@ test "a report in the middle of a run covers the time so far" {
   expect run.play_until(700, first_come) == :paused
   expect run.report().map(each => each.time_in_port) == [700, 600, 0]
   expect causes(run.report()[0]) == "late_cargo 700" and run.report()[0].departed is none
+}
+
+test "a crane waiting on a truck stuck at the yard is a yard delay" {
+  export_port = small_port([ship([], [1])], [[1]])
+  expect blame(export_port) == "truck_travel 200, yard_lift 40"
+  expect blame(with_outage(export_port, yard_crane, 100, 5000))
+    == "yard_crane_breakdown 5000, truck_travel 200, yard_lift 40"
+
+  // Here the truck is stuck with the last import, and nobody has yet sent it for the next.
+  import_port = small_port([ship([1, 2], [])])
+  expect blame(with_outage(import_port, yard_crane, 160, 5000))
+    == "yard_crane_breakdown 5000, too_few_trucks 100, truck_travel 40"
+}
+
+test "digging is blamed for each container on top" {
+  expect blame(small_port([ship([], [1])], [[1, 2, 3], []]))
+    == "truck_travel 200, digging 80, yard_lift 40"
+}
+
+test "a truck behind a road truck at the yard is a yard delay" {
+  // The road truck reaches the block at 130, and the ship's truck at 140.
+  port = small_port([ship([], [1], 40)], [[1], [2]], [pick_up(2)])
+  expect blame(port) == "truck_travel 200, yard_lift 40, yard_queue 30"
+}
+
+test "a holdup is still to blame when the crane only feels it later" {
+  // One truck of three stands at the yard from 160 to 175, while the crane is still lifting. It's
+  // driving back by the time that the crane waits for it, at 240.
+  port = with_trucks(small_port([ship([1, 2, 3, 4], [])]), 3)
+  expect blame(port) == "truck_travel 20"
+  expect blame(with_outage(port, yard_crane, 160, 15)) == "truck_travel 30, yard_crane_breakdown 5"
+}
+
+test "a yard breakdown that no crane waits for isn't blamed" {
+  port = with_trucks(small_port([ship([1, 2, 3], [])]), 3)
+  expect blame(with_outage(port, yard_crane, 0, 5000)) == ""
+}
+
+test "a truck that breaks down on its way is blamed for the repair" {
+  expect blame(with_outage(small_port([ship([], [1])], [[1]]), first_truck, 50, 500))
+    == "truck_breakdown 500, truck_travel 200, yard_lift 40"
+}
+
+test "a truck with nowhere to put its import is a yard delay" {
+  // The yard is full until 2130, when the crane starts on the road truck.
+  port =
+    small_port([ship([1, 2], [])], [[4, 5, 6], [7, 8, 9]], [pick_up(9, 2000), pick_up(6, 2000)])
+  expect blame(port).starts_with("yard_full 2070, ")
+}
+
+test "an export that's held at the gate is a gate delay" {
+  port = small_port([ship([], [1])], [[]], [drop_off(1)])
+  expect blame(with_outage(port, gate_lane, 0, 1000)) == "gate 1130, truck_travel 200, yard_lift 80"
+}
+
+test "a crane and a truck that wait for each other aren't a shortage of trucks" {
+  var run = Run.new(small_port([ship([1], [2])], [[2], []], [drop_off(3, 5000)]))
+  outcome = run.play_until(week, request => {
+    if request.now == 0 and request.machine == quay_crane { return :unload(1) }
+    if request.now == 0 and request.machine == first_truck { return :fetch(2) }
+    first_come(request)
+  })
+
+  expect outcome is :gridlock(_) and causes(run.report()[0]).starts_with("gridlock 4930, ")
 }

@@ -1,0 +1,112 @@
+// Follows a wait back from the quay, to what's holding up a truck or a container at this moment.
+
+import ./requests
+import ./tally { Cause }
+import ./world { World }
+
+// Says what each machine would make a ship wait for, if it's a truck that's in use or broken.
+// A truck that's making its round as it should has `truck_travel` or `yard_lift`.
+pub fn survey_trucks(world: World) -> List<Cause?> {
+  var holdups = List.filled_by(world.workers.size, id => truck_holdup(world, id))
+
+  // A truck under cranes that hold imports is only stuck for good if no other truck can come.
+  for id, worker in world.workers {
+    if worker.is_truck() and holdups[id] != :gridlock {
+      return holdups.map(holdup => if holdup == :gridlock { :truck_travel } else { holdup })
+    }
+  }
+
+  holdups
+}
+
+fn truck_holdup(world: World, id: Size) -> Cause? {
+  truck = world.workers[id]
+  if not truck.is_truck() { return none }
+
+  // A truck that stands in a queue would be there whether or not it was broken.
+  if truck.due is none {
+    if truck.task is :delivering(_, block) { return block_holdup(world, block) }
+    if truck.task is :collecting(ship) | :bringing(_, ship) {
+      return berth_holdup(world, world.voyages[ship].plan.berth)
+    }
+
+    if truck.task is :fetching(container, block, _) {
+      crane = world.yards[block].cranes.first_where(each => {
+        world.workers[each].task == :retrieving(container, :machine(id))
+      })
+
+      return if crane is some(own) { lift_holdup(world, own) } else { block_holdup(world, block) }
+    }
+  }
+
+  if truck.is_down { return :truck_breakdown }
+  if truck.task is :idle { return none }
+  if truck.task is not :loaded(_) { return :truck_travel }
+  if world.yard_has_room() { :told_to_wait } else { :yard_full }
+}
+
+fn lift_holdup(world: World, crane: Size) -> Cause {
+  if world.workers[crane].is_down { :yard_crane_breakdown } else { :yard_lift }
+}
+
+// Why the trucks in a block's queue are still there.
+fn block_holdup(world: World, block: Size) -> Cause {
+  yard = world.yards[block]
+  if yard.cranes.any(id => world.workers[id].is_down) { return :yard_crane_breakdown }
+  if yard.cranes.any(id => world.workers[id].task is :shifting(_, _)) { return :digging }
+  if not yard.cranes.any(id => world.workers[id].is_free()) { return :yard_queue }
+  if yard.queue.any(call => requests.can_help(world, block, call)) {
+    :told_to_wait
+  } else {
+    :yard_full
+  }
+}
+
+// Why the trucks under a berth's cranes are still there.
+fn berth_holdup(world: World, berth: Size) -> Cause {
+  cranes = world.berths[berth].cranes
+  if cranes.is_empty() { return :too_few_quay_cranes }
+  if world.cranes_lifting(berth) > 0 { return :truck_travel }
+  if cranes.any(id => world.workers[id].is_down) { return :quay_crane_breakdown }
+  if cranes.any(id => world.workers[id].is_free() and requests.has_work(world, id)) {
+    return :told_to_wait
+  }
+
+  :gridlock
+}
+
+// Why the nearest of a ship's missing exports isn't in the yard yet.
+pub fn cargo_holdup(world: World, ship: Size, trucks: [Cause?]) -> Cause {
+  missing = world.voyages[ship].missing
+  for id, worker in world.workers {
+    if worker.task is :storing(container, _) and missing.has(container) {
+      return lift_holdup(world, id)
+    }
+  }
+
+  for block, yard in world.yards {
+    if yard.queue.any(call => missing.has(call.container)) { return block_holdup(world, block) }
+  }
+
+  for id, worker in world.workers {
+    if worker.task is :loaded(container) | :delivering(container, _) and missing.has(container) {
+      return trucks[id] else panic("a loaded truck is in use")
+    }
+
+    if worker.task is :checking(call, _) and missing.has(call.container) { return :gate }
+  }
+
+  if world.drives.any(drive => missing.has(drive.call.container)) { return :gate }
+  if world.gate_queue.any(call => missing.has(call.container)) { return gate_holdup(world) }
+  :late_cargo
+}
+
+// Why a truck that has come to drop off is still in the gate's queue.
+fn gate_holdup(world: World) -> Cause {
+  if not world.yard_has_room() { return :yard_full }
+  has_free_lane = world.workers.any(worker => {
+    worker.machine.kind is :gate_lane(_) and worker.is_free() and not worker.is_down
+  })
+
+  if has_free_lane { :told_to_wait } else { :gate }
+}
