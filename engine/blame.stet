@@ -21,6 +21,8 @@ pub data Ledger {
   lost: Tally = Tally.new(),
   // How far behind the ship's trucks are and why, less what its cranes have already waited.
   lag: Tally = Tally.new(),
+  // It has stood with nothing to do but wait for cargo that hadn't come.
+  has_run_dry: Bool = false,
 }
 
 spec fn Ledger.ticks(self) -> Int { @lifting + @lost.amounts.sum() }
@@ -66,7 +68,11 @@ fn record(edit ledger: Ledger, world: World, ship: Size, trucks: [Cause?], ticks
   if lost > 0 {
     match find_wait(world, ship) {
       :truck => charge_trucks(edit ledger, world, ship, crew, lost)
-      :cargo => ledger.lost.add(holdups.cargo_holdup(world, ship, trucks), lost)
+      :cargo => {
+        cause = holdups.cargo_holdup(world, ship, trucks)
+        ledger.lost.add(cause, lost)
+        if cause is :late_cargo and lifting == 0 { run_dry(edit ledger) }
+      }
       :order => ledger.lost.add(:told_to_wait, lost)
       :more_cranes => ledger.lost.add(:too_few_quay_cranes, lost)
       :repair => {
@@ -82,6 +88,16 @@ fn record(edit ledger: Ledger, world: World, ship: Size, trucks: [Cause?], ticks
   // Lag that no crane has felt within a round trip was absorbed by spare trucks.
   longest_lag = longest_round_trip(world, berth) * ticks_per_second
   if ledger.lag.total() > longest_lag { ledger.lag = ledger.lag.scaled_to(longest_lag) }
+}
+
+// Nothing that slowed the ship before it ran out of cargo has made it any later: without that, it
+// would only have waited longer for the cargo.
+fn run_dry(edit ledger: Ledger) {
+  claim ledger.ticks() == (old ledger).ticks()
+
+  so_far = ledger.lost.total()
+  ledger.lost = Tally.only(:late_cargo, so_far)
+  ledger.has_run_dry = true
 }
 
 // While a sound crane is waiting for something, a repaired or a new one would only wait beside it.

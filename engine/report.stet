@@ -22,13 +22,43 @@ pub data ShipReport {
 pub data Delay { cause: Cause, area: Area, seconds: Int }
 
 pub fn ship_reports(world: World, books: Books) -> List<ShipReport> {
-  List.filled_by(world.voyages.size, ship => {
+  // Ships take a berth in the order they arrive, so each is reported after the one ahead of it.
+  ships = List.filled_by(world.voyages.size, ship => Size(ship))
+  var reports = List<(Size, ShipReport)>()
+  var delays_ahead = world.berths.map(_ => Tally.new())
+  for ship in ships.sorted_by(each => world.voyages[each].plan.arrives) {
     voyage = world.voyages[ship]
+    ledger = books.ledgers[ship]
     stay = Stay.of(voyage, world.now)
-    var anchored = Tally.new()
-    anchored.add(:berth_taken, stay.anchored)
-    report_on(voyage, stay, books.ledgers[ship], anchored)
-  })
+    anchored = if ledger.has_run_dry {
+      Tally.only(:late_cargo, stay.anchored)
+    } else {
+      blame_anchorage(stay.anchored, delays_ahead[voyage.plan.berth])
+    }
+
+    report = report_on(voyage, stay, ledger, anchored)
+    delays_ahead[voyage.plan.berth] = tally_of(report.causes)
+    reports.push((ship, report))
+  }
+
+  reports.sorted_by(((ship, _)) => ship).map(((_, report)) => report)
+}
+
+// Had the ship ahead not been delayed, the berth would have been free that much sooner. So its
+// causes are passed on, and only the rest of the wait is for want of a berth.
+fn blame_anchorage(waited: Amount, delay_ahead: Tally) -> Tally {
+  claim result.amounts.sum() == waited
+
+  inherited = min(waited, delay_ahead.total())
+  var blame = delay_ahead.scaled_to(inherited)
+  blame.add(:berth_taken, waited - inherited)
+  blame
+}
+
+fn tally_of(delays: [Delay]) -> Tally {
+  var tally = Tally.new()
+  for delay in delays { tally.add(delay.cause, delay.seconds) }
+  tally
 }
 
 // The seconds that a ship has waited for its berth, and been at it.

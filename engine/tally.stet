@@ -75,6 +75,14 @@ pub type Tally { pub readonly amounts: List<Amount> }
 
 pub fn Tally.new() -> Tally { Tally { amounts: List.filled(Cause.all.size, Amount(0)) } }
 
+pub fn Tally.only(cause: Cause, amount: Amount) -> Tally {
+  claim result.amounts.sum() == amount
+
+  var tally = Tally.new()
+  tally.add(cause, amount)
+  tally
+}
+
 pub fn Tally.of(self, cause: Cause) -> Amount { @amounts[Int(cause)] }
 
 pub fn Tally.total(self) -> Amount { @amounts.sum() }

@@ -150,3 +150,21 @@ test "a crane and a truck that wait for each other aren't a shortage of trucks" 
 
   expect outcome is :gridlock(_) and causes(run.report()[0]).starts_with("gridlock 4930, ")
 }
+
+test "a wait for the berth is blamed on what delayed the ship ahead" {
+  // The ships are listed out of order. The one that comes first takes 60 seconds and is 500 late.
+  ships = [ship([2], [], 10), ship([1], []), ship([3], [], 600)]
+  port = with_outage(with_trucks(small_port(ships), 3), quay_crane, 10, 500)
+  expect play(port, first_come).map(causes) == [
+    "quay_crane_breakdown 500, berth_taken 50",
+    "quay_crane_breakdown 500",
+    "quay_crane_breakdown 18, berth_taken 2",
+  ]
+}
+
+test "a breakdown isn't blamed if the ship would have had to wait for its cargo anyway" {
+  port = small_port([ship([1], [2])], [[], []], [drop_off(2, 5000)])
+  expected = "late_cargo 4940, gate 130, truck_travel 100, yard_lift 80"
+  expect blame(port) == expected
+  expect blame(with_outage(port, quay_crane, 10, 500)) == expected
+}
