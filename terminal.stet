@@ -9,7 +9,7 @@ import ./engine/report { ShipReport }
 import ./engine/requests { Request }
 import ./engine/scenario { Machine, Scenario, Time }
 import ./engine/setup { SetupError }
-import ./engine/world { World }
+import ./engine/world { Breakdown, World }
 
 // One playing of a scenario.
 pub type Run { world: World, books: Books }
@@ -69,6 +69,9 @@ export fn Run.play_until(edit self, until: Time, dispatch: fn(Request) -> Order)
   }
 }
 
+// Returns a copy that goes its own way from here, with the same arrivals and breakdowns to come.
+export fn Run.fork(self) -> Run { self }
+
 // Adds a machine from now on, and returns its position among the machines.
 export fn Run.add_machine(edit self, machine: Machine) -> Size fails SetupError {
   @books.catch_up(@world, @world.now)
@@ -81,6 +84,9 @@ export fn Run.report(self) -> List<ShipReport> {
   books.catch_up(@world, @world.now)
   report.ship_reports(@world, books)
 }
+
+// Lists the breakdowns that have begun so far, in the order that the run met them.
+export fn Run.breakdowns(self) -> List<Breakdown> { @world.breakdowns }
 
 // Returns the seconds that have been played.
 export fn Run.now(self) -> Int { @world.now }

@@ -55,7 +55,8 @@ pub fn advance(edit world: World, time: Int) {
   world.now = time
   for id in 0..world.workers.size {
     if world.workers[id].due == time { finish_task(edit world, id) }
-    follow_calendar(edit world.workers[id], time)
+    repair_if_due(edit world.workers[id], time)
+    world.break_down_if_due(id)
   }
 
   while world.expected_ships.last() is some(ship) and world.voyages[ship].plan.arrives == time {
@@ -82,17 +83,10 @@ pub fn advance(edit world: World, time: Int) {
   }
 }
 
-// A breakdown pauses a lift or a drive, which goes on after the repair.
-fn follow_calendar(edit worker: Worker, now: Int) {
-  if worker.downtime?.to == now {
-    worker.is_down = false
-    worker.downtime = worker.calendar.next()
-  }
-
-  if not worker.is_down and worker.downtime is some(downtime) and downtime.from == now {
-    worker.is_down = true
-    worker.due = worker.due.map(due => due + downtime.to - now)
-  }
+fn repair_if_due(edit worker: Worker, now: Int) {
+  if worker.downtime?.to != now { return }
+  worker.is_down = false
+  worker.downtime = worker.calendar.next()
 }
 
 fn finish_task(edit world: World, id: Size) {

@@ -46,7 +46,7 @@ pub data Worker {
   calendar: Calendar,
   // The breakdown that it's in, or else its next one.
   downtime: Downtime?,
-  is_down: Bool,
+  is_down: Bool = false,
 }
 
 pub data Berth {
@@ -98,6 +98,9 @@ pub data Visit {
   served: Int? = none,
 }
 
+// A machine was out of action from `from` until just before `to`.
+pub data Breakdown { machine: Size, from: Int, to: Int }
+
 pub data World {
   layout: Layout,
   seed: u64,
@@ -116,6 +119,7 @@ pub data World {
   // in the yard.
   gate_queue: List<Call> = [],
   drives: List<Drive> = [],
+  breakdowns: List<Breakdown> = [],
   now: Int = 0,
   // Counts orders and events, so that a waiting machine is only asked again when there's news.
   changes: Int = 0,
@@ -175,9 +179,19 @@ pub fn World.add_machine(edit self, machine: Machine) -> Size fails SetupError {
   // A machine that's added midweek has the luck that it would have had if it were there all along.
   var calendar = Calendar.new(@seed, machine), downtime = calendar.next()
   while downtime is some(past) and past.to <= @now { downtime = calendar.next() }
-  is_down = downtime is some(current) and current.from <= @now
-  @workers.push(Worker { machine, position, stopped: @now, calendar, downtime, is_down })
+  @workers.push(Worker { machine, position, stopped: @now, calendar, downtime })
+  @break_down_if_due(id)
   id
+}
+
+// A breakdown pauses a lift or a drive, which goes on after the repair.
+pub fn World.break_down_if_due(edit self, id: Size) {
+  edit worker = @workers[id]
+  Downtime { from, to } = worker.downtime else return
+  if worker.is_down or from > @now { return }
+  worker.is_down = true
+  if worker.due is some(due) { worker.due = due + to - from }
+  @breakdowns.push(Breakdown { machine: id, from, to })
 }
 
 // The berth or block that a crane works at.

@@ -36,9 +36,12 @@ fn admit(gate: GateView) -> Order {
   :wait
 }
 
+// It only digs for one truck at a time, since digging for two can swap a container back and forth.
 fn serve_queue(yard: YardView) -> Order {
-  for truck in yard.queue {
-    if serve(yard, truck) is some(order) { return order }
+  first_pick_up = yard.queue.find_where(truck => truck.errand is :pick_up)
+  for at, truck in yard.queue {
+    order = serve(yard, truck) else continue
+    if order is not :shift(_, _) or at == first_pick_up { return order }
   }
 
   :wait

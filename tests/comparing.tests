@@ -1,0 +1,95 @@
+// Two runs differ only by the planner's choices.
+
+import ../engine/orders { Order }
+import ../engine/requests { Request }
+import ../engine/samples { truck }
+import ../engine/scenario { Machine }
+import ../terminal { Outcome, Run }
+import ./dispatchers { first_come }
+import ./ports { container_count, random_port }
+
+const day = 24 * 3600
+
+// All that a caller can see of a run.
+fn snapshot(run: Run) -> Text {
+  places = List.filled_by(container_count, container => run.place_of(container))
+  "{run.now()} {run.report()} {run.breakdowns()} {places.filter_map(place => place)}"
+}
+
+// Lists a machine's breakdowns in the first 3,000 seconds.
+fn bad_luck(run: Run, machine: Size) -> List<(Int, Int)> {
+  own = run.breakdowns().filter(each => each.machine == machine and each.from <= 3000)
+  own.map(each => (each.from, each.to))
+}
+
+// Keeps a run going for at least 3,000 seconds, with no work done.
+fn dawdle(request: Request) -> Order {
+  if request.now < 3000 { :wait_until(3000) } else { :wait }
+}
+
+test "pauses, reports and refusals change nothing" (seed: u64, pauses: [u8]) {
+  var straight = Run.new(random_port(seed)), paused = Run.new(random_port(seed))
+  outcome = straight.play_until(day, first_come)
+  var result: Outcome = :paused
+  for pause in pauses {
+    var asked = 0
+    result = paused.play_until(paused.now() + pause, request => {
+      asked += 1
+      if asked == 5 { :unload(-1) } else { first_come(request) }
+    }) catch _ {
+      :paused
+    }
+
+    _ = paused.report()
+    if result is not :paused { break }
+  }
+
+  // Playing on after a gridlock is more than a pause, since it asks every machine again.
+  if result is :paused { result = paused.play_until(day, first_come) }
+  expect result == outcome
+  expect snapshot(paused) == snapshot(straight)
+}
+
+test "a copy plays out as the original would, and never touches it" (seed: u64, midweek: u8) {
+  var run = Run.new(random_port(seed))
+  _ = run.play_until(Int(midweek) * 10, first_come)
+  before = snapshot(run)
+
+  var same = run.fork(), other = run.fork()
+  _ = other.add_machine(truck("extra"))
+  _ = other.play_until(day, first_come)
+  outcome = same.play_until(day, first_come)
+  expect snapshot(run) == before
+  expect run.play_until(day, first_come) == outcome and snapshot(run) == snapshot(same)
+}
+
+test "a machine's bad luck is the same whatever the orders and the other machines" (seed: u64) {
+  // The last ship comes late, so that both runs last long enough to compare.
+  var port = random_port(seed)
+  port.ships[port.ships.size - 1].arrives = 3000
+  var busy = Run.new(port)
+  _ = busy.play_until(day, first_come)
+
+  count = port.machines.size
+  port.machines.push(Machine { ..truck("extra"), breakdowns: :random(100, 100) })
+  port.machines.reverse()
+  var idle = Run.new(port)
+  _ = idle.play_until(day, dawdle)
+  for machine in 0..count {
+    expect bad_luck(busy, machine) == bad_luck(idle, count - machine)
+  }
+}
+
+test "a machine that's bought midweek has the luck that it would have had" (seed: u64, bought: u8) {
+  extra = Machine { ..truck("extra"), breakdowns: :random(100, 100) }
+  var port = random_port(seed)
+  var late = Run.new(port)
+  _ = late.play_until(bought, dawdle)
+  bought_at = late.now()
+  id = late.add_machine(extra)
+  port.machines.push(extra)
+  var early = Run.new(port)
+  _ = late.play_until(day, dawdle)
+  _ = early.play_until(day, dawdle)
+  expect bad_luck(late, id) == bad_luck(early, id).filter(((_, to)) => to > bought_at)
+}
