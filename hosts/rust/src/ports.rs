@@ -1,0 +1,157 @@
+//! Sample ports, each with a week of ships and the road trucks that serve them.
+use crate::{DAY, HOUR};
+use stet_terminal::*;
+
+const STACKS_PER_BLOCK: usize = 160;
+const STACK_HEIGHT: i64 = 5;
+const SHIPS_PER_BERTH: i64 = 6;
+/// How many containers each ship unloads, and how many it loads.
+const CALL_SIZE: usize = 400;
+
+#[derive(Clone, Copy)]
+pub struct Port {
+    pub berths: usize,
+    pub cranes_per_berth: usize,
+    pub trucks_per_berth: usize,
+    pub blocks_per_berth: usize,
+    pub yard_lift_time: i64,
+}
+
+/// Its cranes spend much of their time waiting for trucks.
+pub const LONGHAUL: Port = Port {
+    berths: 2,
+    cranes_per_berth: 3,
+    trucks_per_berth: 4,
+    blocks_per_berth: 4,
+    yard_lift_time: 50,
+};
+
+/// It has plenty of trucks, and two cranes for ships that could take four.
+pub const TWO_CRANES: Port = Port { cranes_per_berth: 2, trucks_per_berth: 10, ..LONGHAUL };
+
+/// Its trucks queue at slow yard cranes, so neither purchase helps much.
+pub const SLOW_YARD: Port = Port { trucks_per_berth: 12, yard_lift_time: 170, ..LONGHAUL };
+
+pub const SAMPLES: [(&str, Port); 3] =
+    [("longhaul", LONGHAUL), ("two-cranes", TWO_CRANES), ("slow-yard", SLOW_YARD)];
+
+pub fn quay_crane(name: &str, berth: usize) -> Machine {
+    machine(name, Kind::QuayCrane { berth, lift_time: 110 })
+}
+
+pub fn truck(name: &str) -> Machine {
+    machine(name, Kind::Truck { speed: 20, start: Point { x: 0, y: 0 } })
+}
+
+fn machine(name: &str, kind: Kind) -> Machine {
+    let breakdowns = Breakdowns::Random { mean_uptime: 40 * HOUR, mean_repair: HOUR / 2 };
+    Machine { name: name.into(), kind, breakdowns }
+}
+
+impl Port {
+    /// The seed decides both the week's traffic and its breakdowns.
+    pub fn week(&self, seed: u64) -> Scenario {
+        let mut scenario = Scenario {
+            layout: self.layout(),
+            machines: self.machines(),
+            ships: vec![],
+            gate_arrivals: vec![],
+            seed,
+        };
+        let mut traffic = Traffic { state: seed, containers: 0 };
+        for call in 0..SHIPS_PER_BERTH {
+            for berth in 0..self.berths {
+                let arrives = call * 26 * HOUR + traffic.below(10 * HOUR);
+                traffic.add_ship(&mut scenario, berth, arrives);
+            }
+        }
+        scenario
+    }
+
+    fn layout(&self) -> Layout {
+        let block = |at: usize| Block {
+            position: Point {
+                x: (at / self.blocks_per_berth * 400) as i32,
+                y: (400 + at % self.blocks_per_berth * 100) as i32,
+            },
+            height: STACK_HEIGHT,
+            stacks: vec![vec![]; STACKS_PER_BLOCK],
+        };
+        Layout {
+            berths: (0..self.berths).map(|at| Point { x: at as i32 * 400, y: 0 }).collect(),
+            blocks: (0..self.berths * self.blocks_per_berth).map(block).collect(),
+            gate: Point { x: 200, y: 1200 },
+            road_speed: 25,
+        }
+    }
+
+    fn machines(&self) -> Vec<Machine> {
+        let mut machines = vec![];
+        for berth in 0..self.berths {
+            for at in 0..self.cranes_per_berth {
+                machines.push(quay_crane(&format!("quay crane {berth}.{at}"), berth));
+            }
+            machines.push(machine(&format!("lane {berth}"), Kind::GateLane { check_time: 45 }));
+        }
+        for block in 0..self.berths * self.blocks_per_berth {
+            let kind = Kind::YardCrane { block, lift_time: self.yard_lift_time };
+            machines.push(machine(&format!("yard crane {block}"), kind));
+        }
+        let trucks = 0..self.berths * self.trucks_per_berth;
+        machines.extend(trucks.map(|at| truck(&format!("truck {at}"))));
+        machines
+    }
+}
+
+struct Traffic {
+    state: u64,
+    containers: i64,
+}
+
+impl Traffic {
+    /// A linear congruential generator, which is plenty for sample data.
+    fn below(&mut self, limit: i64) -> i64 {
+        self.state = self.state.wrapping_mul(6364136223846793005).wrapping_add(1442695040888963407);
+        (self.state >> 33) as i64 % limit
+    }
+
+    fn new_containers(&mut self) -> Vec<i64> {
+        let first = self.containers;
+        self.containers += CALL_SIZE as i64;
+        (first..self.containers).collect()
+    }
+
+    /// Exports come in the two days before their ship, and imports go in the days after it.
+    fn add_ship(&mut self, scenario: &mut Scenario, berth: usize, arrives: i64) {
+        let (unload, load) = (self.new_containers(), self.new_containers());
+        for &container in &load {
+            let arrives = arrives - 4 * HOUR - self.below(2 * DAY);
+            if arrives < 0 {
+                self.put_in_yard(&mut scenario.layout, container);
+            } else {
+                let errand = Errand::DropOff;
+                scenario.gate_arrivals.push(GateArrival { arrives, errand, container });
+            }
+        }
+        for &container in &unload {
+            let arrives = arrives + 12 * HOUR + self.below(2 * DAY);
+            if arrives < 7 * DAY {
+                let errand = Errand::PickUp;
+                scenario.gate_arrivals.push(GateArrival { arrives, errand, container });
+            }
+        }
+        let name = format!("Ship {}", scenario.ships.len() + 1);
+        scenario.ships.push(Ship { name, berth, arrives, max_cranes: 4, unload, load });
+    }
+
+    fn put_in_yard(&mut self, layout: &mut Layout, container: i64) {
+        loop {
+            let block = self.below(layout.blocks.len() as i64) as usize;
+            let stack = self.below(STACKS_PER_BLOCK as i64) as usize;
+            let stack = &mut layout.blocks[block].stacks[stack];
+            if (stack.len() as i64) < STACK_HEIGHT {
+                return stack.push(container);
+            }
+        }
+    }
+}
