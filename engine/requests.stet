@@ -128,7 +128,21 @@ pub fn can_help(world: World, block: Size, call: Call) -> Bool {
   false
 }
 
-pub fn request_for(world: World, id: Size) -> Request {
+// Listing the ships' exports is the costliest part of a request, and after a change every waiting
+// truck is shown the same list. So it's kept until the next change.
+pub type Memo { changes: Int? = none, ships: List<ShipView> = [] }
+
+pub fn Memo.new() -> Memo { Memo {} }
+
+fn Memo.ships_in(edit self, world: World) -> List<ShipView> {
+  if @changes != world.changes {
+    self = Memo { changes: world.changes, ships: ship_views(world) }
+  }
+
+  @ships
+}
+
+pub fn request_for(world: World, id: Size, edit memo: Memo) -> Request {
   worker = world.workers[id]
   position = worker.position
   view: View = match worker.machine.kind {
@@ -136,7 +150,7 @@ pub fn request_for(world: World, id: Size) -> Request {
     :truck(_, _) if worker.task is :loaded(container) => {
       :loaded_truck(LoadedTruckView { position, container, blocks: block_views(world) })
     }
-    :truck(_, _) => :empty_truck(EmptyTruckView { position, ships: ship_views(world) })
+    :truck(_, _) => :empty_truck(EmptyTruckView { position, ships: memo.ships_in(world) })
     :yard_crane(block, _) => :yard_crane(yard_view(world, block))
     :gate_lane(_) => {
       :gate_lane(GateView { queue: waiting_trucks(world.gate_queue), blocks: block_views(world) })
