@@ -1,6 +1,7 @@
 import ./engine/samples {
   drop_off, first_truck, pick_up, quay_crane, ship, small_port, with_outage, yard_crane,
 }
+import ./engine/scenario { Point, Ship }
 import ./tests/dispatchers { first_come }
 
 const week = 7 * 24 * 3600
@@ -99,4 +100,27 @@ test "breakdowns alone don't keep a stuck run going" {
   for edit each in port.machines { each.breakdowns = :random(10, 1000) }
   var run = Run.new(port)
   expect run.play_until(week, _ => :wait) is :gridlock(_)
+}
+
+test "a new machine is news to the machines that were told to wait" {
+  // The truck is held back while the berth has no crane, and the second ship keeps the run alive.
+  var port = small_port([ship([1], []), ship([], [], 9000)])
+  crane = port.machines.remove(quay_crane)
+  var run = Run.new(port)
+  expect run.play_until(100, _ => :wait) == :paused
+  _ = run.add_machine(crane)
+  expect run.play_until(week, first_come) == :finished and run.report()[0].departed == 160
+}
+
+test "an empty scenario is finished from the start" { expect finish_time(small_port([])) == 0 }
+
+test "the largest times and distances don't overflow" {
+  var port = small_port([Ship { ..ship([1, 2], []), max_cranes: 1_000_000_000 }])
+  port.layout.blocks[0].position = Point { x: i32.min_value(), y: i32.max_value() }
+  port.layout.blocks[0].height = 1_000_000_000
+  port.machines[first_truck].kind = :truck(1, port.layout.berths[0])
+  var run = Run.new(with_outage(port, first_truck, 70, 1_000_000_000))
+  expect run.play_until(1_000_000_000, first_come) == :paused
+  expect run.report()[0].time_in_port == 1_000_000_000
+  expect run.report()[0].causes[0].cause == :truck_breakdown
 }

@@ -181,6 +181,7 @@ pub fn World.add_machine(edit self, machine: Machine) -> Size fails SetupError {
   while downtime is some(past) and past.to <= @now { downtime = calendar.next() }
   @workers.push(Worker { machine, position, stopped: @now, calendar, downtime })
   @break_down_if_due(id)
+  @changes += 1
   id
 }
 
