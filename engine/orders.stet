@@ -97,9 +97,10 @@ fn describe(place: Place) -> Text {
 pub fn give(edit world: World, id: Size, order: Order) fails Refusal {
   claim if fails { identical(world, old world) }
 
-  // No yard crane is let lift from under another container.
+  // A yard crane never lifts from under another container.
   claim if succeeds and order is :shift(container, _) | :retrieve(container) {
-    (old world).inventory.is_reachable(container)
+    (old world).inventory.place_of(container) is :stack(block, stack)
+      and (old world).inventory.contents(:stack(block, stack)).last() == container
   }
 
   check(world, id, order)
