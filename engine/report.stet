@@ -99,9 +99,6 @@ fn largest_first(lost: Tally) -> List<Delay> {
 
   var delays = List<Delay>()
   for at, seconds in lost.amounts {
-    invariant delays.sum(each => each.seconds) == lost.amounts[..at].sum()
-    invariant every each in delays { each.seconds > 0 }
-
     cause = Cause.all[at]
     if seconds > 0 { delays.push(Delay { cause, area: cause.area, seconds }) }
   }

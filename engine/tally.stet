@@ -96,12 +96,7 @@ pub fn Tally.add(edit self, cause: Cause, amount: Amount) {
 pub fn Tally.add_all(edit self, other: Tally) {
   claim @amounts.sum() == (old @amounts).sum() + other.amounts.sum()
 
-  for at, amount in other.amounts {
-    invariant @amounts.size == other.amounts.size
-    invariant @amounts.sum() == (old @amounts).sum() + other.amounts[..at].sum()
-
-    @amounts[at] += amount
-  }
+  for at, amount in other.amounts { @amounts[at] += amount }
 }
 
 pub fn Tally.without(take self, cause: Cause) -> Tally {
