@@ -12,3 +12,20 @@
 5. Compared runs face the same arrivals and the same breakdowns, whatever I order or buy.
 6. Pausing or copying a run changes nothing about it, and what I do to a copy never touches the original.
 7. A run that can't go on says so, and says who is waiting for what.
+
+## Other rules
+- A drive takes the distance along the two axes at the truck's speed, rounded up to a second. Roads never jam.
+- A crane stays at its berth or block, and every lift takes its `lift_time`. Cranes don't get in each other's way.
+- Ships take their berth in the order they arrive, and ties go by the order in the scenario. Mooring takes no time.
+- A ship's containers may be unloaded and loaded in any order. Trucks can't be sent for a ship until it's at its berth.
+- Nothing is set down on the quay. A crane holds an import until an empty truck is there, and the ship doesn't sail until then.
+- A truck is free as soon as a crane starts to lift its container off. A road truck's way out isn't modeled.
+- Every container goes by way of the yard, even from one ship to another. One that nobody takes away stays there.
+- A container that's still on its way off another ship counts as late cargo.
+- Sending a container to a block promises it a slot. Leaving room to dig is up to the dispatcher.
+- A road truck whose container isn't in the yard yet parks outside, and joins the gate's queue when it is.
+- Breakdowns go by the clock, and follow from the seed and the machine's name and description. Uptimes and repairs are exponential. A breakdown pauses a lift or a drive, and a broken truck can still be loaded and unloaded.
+- A machine that's added midweek has the breakdowns it would have had from the start, so it may arrive broken.
+- Machines that need orders at the same moment are asked in the scenario's order. One that was told to wait is asked again at the next change that finds work for it, and a change of dispatcher isn't one.
+- Gridlock is reported once the whole terminal has stopped. A dispatcher that keeps shifting containers or setting timers never stops, so its run is paused at the time that was asked for.
+- A scenario's times, durations, speeds, heights and crane spots are at most 1,000,000,000, so that sums can't overflow.
