@@ -12,22 +12,22 @@ import ../engine/scenario { Scenario, Ship }
 import ../terminal { Run }
 import ./dispatchers { first_come }
 
-const week = 7 * 24 * 3600
+pub const week = 7 * 24 * 3600
 
-fn play(scenario: Scenario, dispatch: fn(Request) -> Order) -> List<ShipReport> {
+pub fn play(scenario: Scenario, dispatch: fn(Request) -> Order) -> List<ShipReport> {
   var run = Run.new(scenario)
   expect run.play_until(week, dispatch) == :finished
   run.report()
 }
 
-fn causes(report: ShipReport) -> Text {
+pub fn causes(report: ShipReport) -> Text {
   report.causes.map(each => "{each.cause.name} {each.seconds}").join(", ")
 }
 
 fn blame(scenario: Scenario) -> Text { causes(play(scenario, first_come)[0]) }
 
 // Adds trucks until there are this many.
-fn with_trucks(take scenario: Scenario, count: Size) -> Scenario {
+pub fn with_trucks(take scenario: Scenario, count: Size) -> Scenario {
   for number in 2..=count { scenario.machines.push(truck("truck {number}")) }
   scenario
 }
