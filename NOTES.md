@@ -1,19 +1,19 @@
 # Notes
 
 ## Open questions
-- **What is a delay measured against?** The spec gives no due times. Here it's a ship's time in port, less the time that its lifts would take with as many cranes as fit on it. So buying a crane doesn't move the yardstick.
-- **Should a ship sail without late cargo?** Here it never does: it waits, and the wait is blamed on the cargo.
+- **Which container decides while several are still to come?** Nobody knows yet which will be last. Here it's one by road if there is one, and otherwise one on the ship that arrives last. So a paused report may show late cargo that the finished one puts down to a holdup.
 
 ## Rules that must always hold
 1. Every container is in exactly one place.
 2. An impossible order is refused with a reason, and changes nothing.
 3. A ship's causes add up to its delay, to the second.
-4. Blame lands on the real holdup: a crane waiting on a truck stuck at the yard is a yard delay.
+4. Blame lands on the real holdup: a crane waiting on a truck stuck at the yard is a yard delay. That holds when it reaches my ship by way of another ship, too.
 5. Compared runs face the same arrivals and the same breakdowns, whatever I order or buy.
 6. Pausing or copying a run changes nothing about it, and what I do to a copy never touches the original.
 7. A run that can't go on says so, and says who is waiting for what.
 
 ## Other rules
+- A ship never sails without its cargo.
 - A drive takes the distance along the two axes at the truck's speed, rounded up to a second. Roads never jam.
 - A crane stays at its berth or block, and every lift takes its `lift_time`. Cranes don't get in each other's way.
 - Ships take their berth in the order they arrive, and ties go by the order in the scenario. Mooring takes no time.
@@ -21,7 +21,9 @@
 - Nothing is set down on the quay. A crane holds an import until an empty truck is there, and the ship doesn't sail until then.
 - A truck is free as soon as a crane starts to lift its container off. A road truck's way out isn't modeled.
 - Every container goes by way of the yard, even from one ship to another. One that nobody takes away stays there.
-- A container that's still on its way off another ship counts as late cargo.
+- A container has come when it's handed from its ship's crane to a truck, or when its road truck gets to the gate. If one comes each way in the same second, the road decides.
+- Late cargo that a ship takes over from the one ahead of it at the berth stays late cargo, whatever brings its own exports.
+- A wait for cargo is followed from ship to ship until it leads back to a berth that it has been through. That last wait stays late cargo, and so does a ship's wait for a container of its own.
 - Sending a container to a block promises it a slot. Leaving room to dig is up to the dispatcher.
 - A road truck whose container isn't in the yard yet parks outside, and joins the gate's queue when it is.
 - Breakdowns go by the clock, and follow from the seed and the machine's name and description. Uptimes and repairs are exponential. A breakdown pauses a lift or a drive, and a broken truck can still be loaded and unloaded.

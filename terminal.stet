@@ -5,14 +5,14 @@ import ./engine/clock
 import ./engine/gridlock { Stuck }
 import ./engine/inventory { Container, Place }
 import ./engine/orders { Order, Refusal }
-import ./engine/report { ShipReport }
+import ./engine/report { History, ShipReport }
 import ./engine/requests { Request }
 import ./engine/scenario { Machine, Scenario, Time }
 import ./engine/setup { SetupError }
 import ./engine/world { Breakdown, World }
 
 // One playing of a scenario.
-pub type Run { world: World, books: Books }
+pub type Run { world: World, books: Books, history: History }
 
 pub type Outcome =
   // The time that was asked for has come, and there's more to do.
@@ -33,7 +33,7 @@ pub Refused is Shown {
 export fn Run.new(scenario: Scenario) -> Run fails SetupError {
   var world = World.new(scenario)
   clock.advance(edit world, 0)
-  Run { books: Books.new(world), world }
+  Run { books: Books.new(world), history: History.new(), world }
 }
 
 // Plays until a time, or until the work is done or stuck. `dispatch` is called whenever a machine
@@ -67,6 +67,7 @@ export fn Run.play_until(edit self, until: Time, dispatch: fn(Request) -> Order)
 
     @books.catch_up(@world, next)
     clock.advance(edit @world, next)
+    @history.catch_up(@world, @books)
   }
 }
 
@@ -83,7 +84,7 @@ export fn Run.add_machine(edit self, machine: Machine) -> Size fails SetupError 
 export fn Run.report(self) -> List<ShipReport> {
   var books = copy @books
   books.catch_up(@world, @world.now)
-  report.ship_reports(@world, books)
+  report.ship_reports(@world, books, @history)
 }
 
 // Lists the breakdowns that have begun so far, in the order that the run met them.

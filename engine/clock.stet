@@ -3,7 +3,7 @@
 import ./inventory { Container, Place }
 import ./requests
 import ./scenario { drive_time }
-import ./world { Call, Drive, Worker, World, remove }
+import ./world { Call, Drive, Landing, Worker, World, remove }
 
 // Returns when something next happens, apart from a breakdown or a repair.
 fn next_work_event(world: World) -> Int? {
@@ -61,7 +61,9 @@ pub fn advance(edit world: World, time: Int) {
 
   while world.expected_ships.last() is some(ship) and world.voyages[ship].plan.arrives == time {
     _ = world.expected_ships.pop()
-    world.berths[world.voyages[ship].plan.berth].anchored.push(ship)
+    edit berth = world.berths[world.voyages[ship].plan.berth]
+    world.voyages[ship].ahead = berth.anchored.last() else berth.ship
+    berth.anchored.push(ship)
     world.changes += 1
   }
 
@@ -181,8 +183,18 @@ fn hand_over_imports(edit world: World, berth: Size) {
     world.stand(truck, :loaded(container))
     world.stand(crane, :idle)
     world.voyages[ship].moves_left -= 1
+    note_landing(edit world, container, ship)
     world.changes += 1
   }
+}
+
+// A container has come off a ship, which matters to any ship that's to load it.
+fn note_landing(edit world: World, container: Container, from: Size) {
+  :ship(ship) = world.takers.get(container) else return
+  edit voyage = world.voyages[ship]
+  _ = voyage.to_land.swap_remove(container)
+  voyage.last_landing = Landing { from, time: world.now }
+  if voyage.to_land.is_empty() { world.supplied.push(ship) }
 }
 
 // Lets a finished ship sail, and brings in the one that has waited longest.
@@ -191,6 +203,7 @@ fn turn_berth_over(edit world: World, berth: Size) {
     if world.berths[berth].ship is some(ship) {
       if world.voyages[ship].moves_left > 0 { return }
       world.voyages[ship].departed = world.now
+      world.sailed.push(ship)
       world.berths[berth].ship = none
     }
 

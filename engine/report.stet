@@ -21,37 +21,98 @@ pub data ShipReport {
 
 pub data Delay { cause: Cause, area: Area, seconds: Int }
 
-pub fn ship_reports(world: World, books: Books) -> List<ShipReport> {
+// Delays that one ship passes on to another, kept from the moment that each stops counting.
+pub type History {
+  // The delay of each ship that has sailed.
+  sailed: Map<Size, Tally>,
+  // For each of the world's supplied ships, its supplier's delay up to the last landing.
+  supplied: Map<Size, Tally>,
+}
+
+pub fn History.new() -> History { History { sailed: Map(), supplied: Map() } }
+
+// Call this after each event, while the books stand at its time.
+pub fn History.catch_up(edit self, world: World, books: Books) {
+  for ship in world.sailed[@sailed.size..] { @sailed[ship] = @delay_of(world, books, ship, []) }
+  for ship in world.supplied[@supplied.size..] {
+    @supplied[ship] = @supplier_delay(world, books, ship, [])
+  }
+}
+
+pub fn ship_reports(world: World, books: Books, history: History) -> List<ShipReport> {
   // Ships take a berth in the order they arrive, so each is reported after the one ahead of it.
   ships = List.filled_by(world.voyages.size, ship => Size(ship))
   var reports = List<(Size, ShipReport)>()
   var delays_ahead = world.berths.map(_ => Tally.new())
   for ship in ships.sorted_by(each => world.voyages[each].plan.arrives) {
-    voyage = world.voyages[ship]
-    ledger = books.ledgers[ship]
-    stay = Stay.of(voyage, world.now)
-    anchored = if ledger.has_run_dry {
-      Tally.only(:late_cargo, stay.anchored)
-    } else {
-      blame_anchorage(stay.anchored, delays_ahead[voyage.plan.berth])
-    }
-
-    report = report_on(voyage, stay, ledger, anchored)
-    delays_ahead[voyage.plan.berth] = tally_of(report.causes)
+    berth = world.voyages[ship].plan.berth
+    report = history.report(world, books, ship, delays_ahead[berth], [])
+    delays_ahead[berth] = tally_of(report.causes)
     reports.push((ship, report))
   }
 
   reports.sorted_by(((ship, _)) => ship).map(((_, report)) => report)
 }
 
-// Had the ship ahead not been delayed, the berth would have been free that much sooner. So its
-// causes are passed on, and only the rest of the wait is for want of a berth.
-fn blame_anchorage(waited: Amount, delay_ahead: Tally) -> Tally {
+// `followed` lists the berths whose waits for cargo have been followed to get to this ship.
+fn History.report(
+  self,
+  world: World,
+  books: Books,
+  ship: Size,
+  delay_ahead: Tally,
+  followed: [Size],
+) -> ShipReport {
+  voyage = world.voyages[ship]
+  ledger = books.ledgers[ship]
+  supplier_delay = if ledger.lost.of(:late_cargo) > 0 {
+    @supplier_delay(world, books, ship, followed)
+  } else {
+    Tally.new()
+  }
+
+  report_on(voyage, Stay.of(voyage, world.now), ledger, delay_ahead, supplier_delay)
+}
+
+// Returns a ship's delay so far, by working down the line from the last ship to sail.
+fn History.delay_of(self, world: World, books: Books, ship: Size, followed: [Size]) -> Tally {
+  var line = List<Size>(), next: Size? = ship, delay = Tally.new()
+  while next is some(each) {
+    if @sailed.get(each) is some(known) {
+      delay = known
+      break
+    }
+
+    line.push(each)
+    next = world.voyages[each].ahead
+  }
+
+  for each in reverse line {
+    delay = tally_of(@report(world, books, each, delay, followed).causes)
+  }
+
+  delay
+}
+
+// Returns the delay of the ship that brings this one's last export, up to when that came off.
+fn History.supplier_delay(self, world: World, books: Books, ship: Size, followed: [Size]) -> Tally {
+  if @supplied.get(ship) is some(known) { return known }
+  supplier = world.last_supplier(ship) else return Tally.new()
+
+  // A wait that leads back to one of these berths has gone round a ring, and stays late cargo.
+  berths = followed + [world.voyages[ship].plan.berth]
+  if berths.has(world.voyages[supplier].plan.berth) { return Tally.new() }
+  @delay_of(world, books, supplier, berths)
+}
+
+// Had the other ship not been delayed, a wait for it would have ended that much sooner. So its
+// causes are passed on, and only the rest of the wait has a cause of its own.
+fn pass_on(waited: Amount, other_delay: Tally, rest: Cause) -> Tally {
   claim result.amounts.sum() == waited
 
-  inherited = min(waited, delay_ahead.total())
-  var blame = delay_ahead.scaled_to(inherited)
-  blame.add(:berth_taken, waited - inherited)
+  inherited = min(waited, other_delay.total())
+  var blame = other_delay.scaled_to(inherited)
+  blame.add(rest, waited - inherited)
   blame
 }
 
@@ -70,8 +131,13 @@ fn Stay.of(voyage: Voyage, now: Int) -> Stay {
   Stay { anchored: berthed - voyage.plan.arrives, alongside: (voyage.departed else now) - berthed }
 }
 
-fn report_on(voyage: Voyage, stay: Stay, ledger: Ledger, anchored: Tally) -> ShipReport {
-  require anchored.total() == stay.anchored
+fn report_on(
+  voyage: Voyage,
+  stay: Stay,
+  ledger: Ledger,
+  delay_ahead: Tally,
+  supplier_delay: Tally,
+) -> ShipReport {
   require ledger.lifting + ledger.lost.total() == stay.alongside * ticks_per_second
   claim result.time_in_port == stay.anchored + stay.alongside
   claim result.lifting + result.delay == result.time_in_port
@@ -79,8 +145,14 @@ fn report_on(voyage: Voyage, stay: Stay, ledger: Ledger, anchored: Tally) -> Shi
   claim every each in result.causes { each.seconds > 0 }
 
   lifting = portion(ledger.lifting, 1, ticks_per_second)
-  var lost = ledger.lost.scaled_to(stay.alongside - lifting)
-  lost.add_all(anchored)
+  alongside = ledger.lost.scaled_to(stay.alongside - lifting)
+
+  // A ship that ran out of cargo would have gained nothing by getting its berth sooner.
+  for_berth = if ledger.has_run_dry { 0 } else { stay.anchored }
+  for_cargo = alongside.of(:late_cargo) + stay.anchored - for_berth
+  var lost = alongside.without(:late_cargo)
+  lost.add_all(pass_on(for_berth, delay_ahead, :berth_taken))
+  lost.add_all(pass_on(for_cargo, supplier_delay, :late_cargo))
   ShipReport {
     name: voyage.plan.name,
     arrives: voyage.plan.arrives,

@@ -25,7 +25,7 @@ pub table Cause        | area: Area {
   yard_crane_breakdown | :yard
   // An export had come to the terminal, but hadn't got from the gate to its block.
   gate                 | :gate
-  // An export hadn't come to the terminal, or was still on its way off another ship.
+  // An export hadn't come by road or off another ship, and no delay of that ship explains it.
   late_cargo           | :cargo
   // A machine could have helped, and was told to wait.
   told_to_wait         | :dispatch

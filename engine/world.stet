@@ -74,6 +74,8 @@ pub data Yard {
 // How far a ship has got.
 pub data Voyage {
   plan: Ship,
+  // The ship that was last in line for its berth when it came.
+  ahead: Size? = none,
   berthed: Int? = none,
   departed: Int? = none,
   // Imports that no crane has started on.
@@ -86,7 +88,15 @@ pub data Voyage {
   missing: Set<Container>,
   // Imports that aren't on a truck yet, and exports that aren't aboard.
   moves_left: Size,
+  // Exports that haven't come off the ships that bring them, each with its ship.
+  to_land: Map<Container, Size>,
+  last_landing: Landing? = none,
+  // When the last of the exports that come by road gets to the gate.
+  last_by_road: Int?,
 }
+
+// A container came off a ship, and onto a truck.
+pub data Landing { from: Size, time: Int }
 
 // A road truck between the gate and a block.
 pub data Drive { call: Call, block: Size, due: Int }
@@ -120,6 +130,10 @@ pub data World {
   gate_queue: List<Call> = [],
   drives: List<Drive> = [],
   breakdowns: List<Breakdown> = [],
+  // Ships that have sailed, in that order.
+  sailed: List<Size> = [],
+  // Ships whose last export off a ship has been landed, in that order.
+  supplied: List<Size> = [],
   now: Int = 0,
   // Counts orders and events, so that a waiting machine is only asked again when there's news.
   changes: Int = 0,
@@ -145,6 +159,15 @@ pub fn World.new(scenario: Scenario) -> World fails SetupError {
       to_fetch: plan.load.filter(each => inventory.place_of(each) is :stack(_, _)),
       missing: Set.of(plan.load.filter(each => inventory.place_of(each) is not :stack(_, _))),
       moves_left: plan.unload.size + plan.load.size,
+      to_land: Map.of_pairs(plan.load.filter_map(each => {
+        if inventory.place_of(each) is :ship(from) { (each, from) } else { none }
+      })),
+      last_by_road: plan.load
+        .filter_map(each => {
+          :road_truck(visit) = inventory.place_of(each) else return none
+          Int(scenario.gate_arrivals[visit].arrives)
+        })
+        .max(),
     }),
     expected_ships: latest_first(scenario.ships.map(ship => ship.arrives)),
     visits: scenario.gate_arrivals.map(plan => Visit { plan }),
@@ -247,6 +270,21 @@ pub fn World.is_finished(self) -> Bool {
 
 pub fn World.is_alongside(self, ship: Size) -> Bool {
   @berths[@voyages[ship].plan.berth].ship == ship
+}
+
+// Returns the ship that brings the last of a ship's exports to come, unless that comes by road.
+// Nobody knows the order of those that are still to come. So the road is taken to be last, as it is
+// in a tie, and otherwise the ship that arrives last.
+pub fn World.last_supplier(self, ship: Size) -> Size? {
+  voyage = @voyages[ship]
+  if voyage.to_land.is_empty() {
+    landing = try voyage.last_landing
+    if voyage.last_by_road is some(time) and time >= landing.time { return none }
+    return landing.from
+  }
+
+  if voyage.last_by_road is some(time) and time > @now { return none }
+  try voyage.to_land.values().max_by(from => (@voyages[from].plan.arrives, from))
 }
 
 pub fn World.busy_cranes(self, berth: Size) -> Size {
