@@ -3,7 +3,9 @@
 import random
 import ../engine/inventory { Container }
 import ../engine/report { ShipReport }
-import ../engine/samples { machine, quay, quay_crane, ship, small_port, with_outage, yard_crane }
+import ../engine/samples {
+  drop_off, machine, quay, quay_crane, ship, small_port, with_outage, yard_crane,
+}
 import ../engine/scenario { Scenario, Ship, Time }
 import ../engine/tally { Cause }
 import ../terminal { Run }
@@ -71,6 +73,101 @@ test "the other ship's waits for trucks and the yard are passed on" {
     "5600: yard_crane_breakdown 5000, truck_travel 240, late_cargo 120, too_few_trucks 100, "
       + "yard_lift 80",
   ]
+}
+
+test "the other ship's wait for its berth is passed on" {
+  ships = [ship_at(0, [1], []), ship_at(0, [2], []), ship_at(1, [], [2])]
+  expect sailings(with_outage(port_for(ships, 3), quay_crane, 10, 5000))[2]
+    == "5460: quay_crane_breakdown 5000, truck_travel 200, yard_lift 80, berth_taken 60, "
+      + "late_cargo 60"
+}
+
+test "what delays the other ship after the container came off isn't passed on" {
+  port = port_for([ship_at(0, [1, 2], []), ship_at(1, [], [1])])
+  expect sailings(with_outage(port, quay_crane, 70, 5000))
+    == ["5120: quay_crane_breakdown 5000", "400: truck_travel 200, yard_lift 80, late_cargo 60"]
+}
+
+test "a breakdown is passed on even if it makes no difference to the ship that had it" {
+  var port = port_for([ship_at(0, [1], [2]), ship_at(1, [], [1])])
+  port.gate_arrivals = [drop_off(2, 9000)]
+  reports = play(with_outage(port, quay_crane, 10, 5000), first_come)
+  expect seconds_of(reports[0], :quay_crane_breakdown) == 0
+  expect seconds_of(reports[1], :quay_crane_breakdown) == 5000
+}
+
+test "of two ships, the one whose container comes last decides" {
+  port =
+    port_for([ship_at(0, [1], []), ship_at(1, [2], [], each(1000, 9000)), ship_at(2, [], [1, 2])])
+  reports = play(with_outage(port, quay_crane, 10, 5000), first_come)
+  is_broken_last = port.ships[1].arrives == 1000
+  expect seconds_of(reports[2], :quay_crane_breakdown) == if is_broken_last { 5000 } else { 0 }
+}
+
+// The second ship also loads a container that comes by road. The first one's comes off at 5,060.
+fn connection_and_road(arrives: Time) -> Scenario {
+  var port = with_outage(connection(), quay_crane, 10, 5000)
+  port.ships[1].load.push(2)
+  port.gate_arrivals = [drop_off(2, arrives)]
+  port
+}
+
+test "if the last container comes by road, the whole wait is late cargo" {
+  for (arrives, passed_on) in [(1000, 5000), (5059, 5000), (5060, 0), (9000, 0)] {
+    report = play(connection_and_road(arrives), first_come)[1]
+    expect seconds_of(report, :quay_crane_breakdown) == passed_on
+  }
+}
+
+test "nothing is passed on while a container is still to come by road" {
+  var run = Run.new(connection_and_road(4000))
+  expect run.play_until(3000, first_come) == :paused
+  expect causes(run.report()[1]) == "late_cargo 3000"
+  expect run.play_until(4000, first_come) == :paused
+  expect causes(run.report()[1]) == "quay_crane_breakdown 3990, late_cargo 10"
+}
+
+test "late cargo that's taken over from the ship ahead isn't put down to another ship" {
+  // The last ship's container is in the yard long before it gets its berth.
+  var port = port_for([ship_at(0, [1], []), ship_at(1, [], [2]), ship_at(1, [], [1])])
+  port.gate_arrivals = [drop_off(2, 9000)]
+  report = play(with_outage(port, quay_crane, 10, 5000), first_come)[2]
+  expect seconds_of(report, :late_cargo) == 9000 and seconds_of(report, :quay_crane_breakdown) == 0
+}
+
+test "ships that swap containers aren't a ring" {
+  // With a spot for a second crane, each waits for the other's container while it lifts its own.
+  var port = port_for([ship_at(0, [1], [2]), ship_at(1, [2], [1])])
+  for edit each in port.ships { each.max_cranes = 2 }
+  var run = Run.new(with_outage(port, quay_crane, 10, 5000))
+  for until in [5, 30, 3000, week] {
+    _ = run.play_until(until, first_come)
+    first = run.report()[1].causes[0]
+    expect if until < 3000 { first.seconds < 30 } else { first.cause == :quay_crane_breakdown }
+  }
+
+  expect run.report().all(report => report.departed is not none)
+}
+
+test "a ship that waits for the one behind it is still reported" {
+  var run = Run.new(port_for([ship_at(0, [2], [1]), ship_at(0, [1], [], 1000)]))
+  expect run.play_until(week, first_come) is :gridlock(_)
+  expect run.report().map(causes) == ["late_cargo 940", ""]
+}
+
+test "a ring across two berths is still reported" {
+  var port =
+    port_for([ship_at(0, [], [1]), ship_at(1, [], [2]), ship_at(0, [2], []), ship_at(1, [1], [])])
+  port.gate_arrivals = [drop_off(3, 830)]
+  var run = Run.new(port)
+  expect run.play_until(week, first_come) is :gridlock(_)
+  expect run.report().all(report => causes(report) == "late_cargo 1000")
+}
+
+test "a ship's wait for a container of its own isn't passed back to it" {
+  port = port_for([Ship { ..ship_at(0, [1], [1]), max_cranes: 2 }])
+  report = play(with_outage(port, quay_crane, 10, 5000), first_come)[0]
+  expect seconds_of(report, :late_cargo) == 30
 }
 
 fn seconds_of(report: ShipReport, cause: Cause) -> Int {
