@@ -68,3 +68,68 @@ fn a_truck_can_be_parked_until_the_latest_time() {
     let mut run = Run::new(&connection()).unwrap();
     assert_eq!(park_first_truck(&mut run, 1_000_000_000).unwrap(), Outcome::Finished);
 }
+
+/// The largest ship, block or stack number that README.md allows.
+const LARGEST_POSITION: usize = 1 << 56;
+
+/// Lists each kind of order, with every mix of ordinary and extreme numbers.
+fn all_orders() -> Vec<Order> {
+    use Order::*;
+    let mut orders = vec![Wait];
+    let numbers = [i64::MIN, -1, 0, 1, 1_000_000_000, 1_000_000_001, 1 << 57, i64::MAX];
+    let positions = [0, 1, 4, 1 << 32, LARGEST_POSITION];
+    for n in numbers {
+        orders.extend([WaitUntil(n), Unload(n), Load(n), Fetch(n), Retrieve(n), AdmitPickUp(n)]);
+    }
+    for at in positions {
+        orders.extend([Collect { ship: at }, Deliver { block: at }]);
+        for container in numbers {
+            orders.push(Store { container, stack: at });
+            orders.push(Shift { container, stack: at });
+            orders.push(AdmitDropOff { container, block: at });
+        }
+    }
+    orders
+}
+
+#[test]
+fn any_order_at_any_turn_is_taken_or_else_refused_with_nothing_changed() {
+    let mut scenario = connection();
+    scenario.machines.push(Machine {
+        name: "lane".into(),
+        kind: Kind::GateLane { check_time: 30 },
+        breakdowns: Breakdowns::Scheduled(vec![]),
+    });
+    scenario.gate_arrivals.push(GateArrival { arrives: 0, errand: Errand::DropOff, container: 0 });
+
+    // Gives `odd` at one turn, and sensible orders at the others. It lists what was asked.
+    let play = |run: &mut Run, asked: &mut Vec<Request>, odd: Option<(usize, &Order)>| {
+        run.play_until(DAY, |request| {
+            let order = match odd {
+                Some((turn, order)) if turn == asked.len() => order.clone(),
+                _ => Rules::Simple.order(&request),
+            };
+            asked.push(request);
+            Ok(order)
+        })
+    };
+
+    let (mut undisturbed, mut turns) = (Run::new(&scenario).unwrap(), vec![]);
+    assert_eq!(play(&mut undisturbed, &mut turns, None).unwrap(), Outcome::Finished);
+    for turn in 0..turns.len() {
+        for order in all_orders() {
+            let (mut run, mut asked) = (Run::new(&scenario).unwrap(), vec![]);
+            match play(&mut run, &mut asked, Some((turn, &order))) {
+                Ok(_) => assert!(run.report().is_ok()),
+                Err(stet::Error::Failed(refused)) => {
+                    assert_eq!((refused.machine, &refused.order), (turns[turn].machine, &order));
+                    let mut rest = vec![];
+                    assert_eq!(play(&mut run, &mut rest, None).unwrap(), Outcome::Finished);
+                    assert_eq!(rest, turns[turn..]);
+                    assert_eq!(run.report().unwrap(), undisturbed.report().unwrap());
+                }
+                Err(error) => panic!("{order:?} at turn {turn}: {error}"),
+            }
+        }
+    }
+}
