@@ -5,7 +5,7 @@
 
 ## Rules that must always hold
 1. Every container is in exactly one place.
-2. An impossible order is refused with a reason, and changes nothing.
+2. An impossible order is refused with a reason, changes nothing, and never costs me the run. The one exception is a ship, block or stack number above 2^56, as README.md says.
 3. A ship's causes add up to its delay, to the second.
 4. Blame lands on the real holdup: a crane waiting on a truck stuck at the yard is a yard delay. That holds when it reaches my ship by way of another ship, too.
 5. Compared runs face the same arrivals and the same breakdowns, whatever I order or buy.

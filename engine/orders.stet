@@ -1,14 +1,16 @@
 // What a dispatcher can tell a machine to do, and when that's refused.
 
 import ./inventory { Container, Place }
-import ./scenario { Errand, Kind, Time }
+import ./scenario { Errand, Kind, latest_time }
 import ./world { Call, World, remove }
 
+// A number outside its type closes the run before it can be refused, so these types are as wide as
+// they can be. Positions are Sizes because those are Rust's usize, and they stop at 2^56.
 pub type Order =
   // Any machine: do nothing. It's asked again when something changes and there's work for it.
   | wait
   // Any machine: do nothing until this time, and then ask again.
-  | wait_until(Time)
+  | wait_until(Int)
   // A quay crane: lift an import off the ship, and hold it until an empty truck comes.
   | unload(Container)
   // A quay crane: take an export off a truck at the berth, and put it aboard.
@@ -34,6 +36,7 @@ pub type Order =
 pub type Refusal =
   | wrong_machine
   | time_has_passed
+  | past_latest_time
   | no_such_container
   | no_such_ship
   | no_such_block
@@ -61,6 +64,9 @@ pub Refusal is Shown {
     match self {
       :wrong_machine => "that order is for another kind of machine"
       :time_has_passed => "that time isn't in the future"
+      :past_latest_time => {
+        "that time is past the latest that a run can reach, {latest_time.with_commas()}"
+      }
       :no_such_container => "there's no such container"
       :no_such_ship => "there's no such ship"
       :no_such_block => "there's no such block"
@@ -97,6 +103,9 @@ fn describe(place: Place) -> Text {
 pub fn give(edit world: World, id: Size, order: Order) fails Refusal {
   claim if fails { identical(world, old world) }
 
+  // A machine can be told to wait until any time that a run may yet reach, and no other.
+  claim if order is :wait_until(time) { succeeds == ((old world).now < time <= 1_000_000_000) }
+
   // A yard crane never lifts from under another container.
   claim if succeeds and order is :shift(container, _) | :retrieve(container) {
     (old world).inventory.place_of(container) is :stack(block, stack)
@@ -121,7 +130,10 @@ fn check(world: World, id: Size, order: Order) fails Refusal {
   if not takes(worker.machine.kind, order) { fail :wrong_machine }
   match order {
     :wait => {}
-    :wait_until(time) => if time <= world.now { fail :time_has_passed }
+    :wait_until(time) => {
+      if time <= world.now { fail :time_has_passed }
+      if time > latest_time { fail :past_latest_time }
+    }
     :unload(container) => check_unload(world, worker.station(), container)
     :load(container) => {
       place = locate(world, container)

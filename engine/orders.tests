@@ -40,6 +40,8 @@ test "orders that make no sense at the start are refused" {
   var world = opened(small_port([ship([1], []), ship([2], [], 500)], [[7]]))
   expect give(edit world, quay_crane, :collect(0)) fails :wrong_machine
   expect give(edit world, quay_crane, :wait_until(0)) fails :time_has_passed
+  expect give(edit world, quay_crane, :wait_until(-1)) fails :time_has_passed
+  expect give(edit world, quay_crane, :wait_until(1_000_000_001)) fails :past_latest_time
   expect give(edit world, quay_crane, :unload(3)) fails :no_such_container
   expect give(edit world, quay_crane, :unload(2)) fails :out_of_reach(:ship(1))
   expect give(edit world, quay_crane, :unload(7)) fails :out_of_reach(:stack(0, 0))

@@ -3,8 +3,11 @@
 
 import ./inventory { Container }
 
-// Seconds since the run began. The limit, about 31 years, keeps sums of times from overflowing.
-pub type Time = Int where 0 <= it <= 1_000_000_000
+// This limit, about 31 years, keeps sums of times from overflowing.
+pub const latest_time = 1_000_000_000
+
+// Seconds since the run began.
+pub type Time = Int where 0 <= it <= latest_time
 
 // How many seconds something takes.
 pub type Span = Int where 1 <= it <= 1_000_000_000
