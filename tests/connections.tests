@@ -186,7 +186,7 @@ fn random_relay(seed: u64) -> Scenario {
       ships.push(ship_at(berths, [container], earlier.unload))
       berths += 1
     } else {
-      // It comes a second after the one ahead, so that the scenario's order doesn't matter.
+      // It comes later than the ships ahead of it, so that the scenario's order doesn't matter.
       ships.push(ship_at(earlier.berth, [container], [], container))
     }
   }
