@@ -76,15 +76,29 @@ export fn Run.fork(self) -> Run { self }
 
 // Adds a machine from now on, and returns its position among the machines.
 export fn Run.add_machine(edit self, machine: Machine) -> Size fails SetupError {
-  @books.catch_up(@world, @world.now)
-  @world.add_machine(machine)
+  claim if fails { identical(self, old self) }
+  claim if succeeds {
+    result == (old @world).workers.size and @world.workers[result].machine == machine
+  }
+
+  // The time so far is booked without the new machine. Booking it at a pause can change how it's
+  // rounded, so the books are only kept if the machine is.
+  books = @books_to_date()
+  id = @world.add_machine(machine)
+  @books = books
+  id
 }
 
 // Returns each ship's delay so far, in the order of the scenario's ships.
 export fn Run.report(self) -> List<ShipReport> {
+  report.ship_reports(@world, @books_to_date(), @history)
+}
+
+// Returns a copy of the books that also covers the time since the last event.
+fn Run.books_to_date(self) -> Books {
   var books = copy @books
   books.catch_up(@world, @world.now)
-  report.ship_reports(@world, books, @history)
+  books
 }
 
 // Lists the breakdowns that have begun so far, in the order that the run met them.

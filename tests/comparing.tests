@@ -2,8 +2,8 @@
 
 import ../engine/orders { Order }
 import ../engine/requests { Request }
-import ../engine/samples { truck }
-import ../engine/scenario { Machine }
+import ../engine/samples { machine, truck }
+import ../engine/scenario { Machine, Outage }
 import ../terminal { Outcome, Run }
 import ./dispatchers { first_come }
 import ./ports { container_count, random_port }
@@ -17,8 +17,8 @@ fn snapshot(run: Run) -> Text {
 }
 
 // Lists a machine's breakdowns in the first 3,000 seconds.
-fn bad_luck(run: Run, machine: Size) -> List<(Int, Int)> {
-  own = run.breakdowns().filter(each => each.machine == machine and each.from <= 3000)
+fn bad_luck(run: Run, id: Size) -> List<(Int, Int)> {
+  own = run.breakdowns().filter(each => each.machine == id and each.from <= 3000)
   own.map(each => (each.from, each.to))
 }
 
@@ -50,6 +50,32 @@ test "pauses, reports and refusals change nothing" (seed: u64, pauses: [u8]) {
   expect snapshot(paused) == snapshot(straight)
 }
 
+// Has a machine for each reason that a drawn port can refuse one.
+fn unusable_machines() -> List<Machine> {
+  outage = Outage { starts: 10, lasts: 5 }
+  [
+    truck("machine 0"),
+    machine("extra", :quay_crane(9, 60)),
+    machine("extra", :yard_crane(9, 40)),
+    Machine { ..truck("extra"), breakdowns: :scheduled([outage, outage]) },
+  ]
+}
+
+// A slip here only moves a second or two in a few ports, so the ports are fixed and many.
+test "a machine that's refused changes nothing" {
+  for seed in 0..300 {
+    var straight = Run.new(random_port(u64(seed))), tried = straight.fork()
+    outcome = straight.play_until(day, first_come)
+    var result: Outcome = :paused
+    while result is :paused {
+      for extra in unusable_machines() { expect tried.add_machine(extra) fails _ }
+      result = tried.play_until(tried.now() + 13, first_come)
+    }
+
+    expect result == outcome and snapshot(tried) == snapshot(straight)
+  }
+}
+
 test "a copy plays out as the original would, and never touches it" (seed: u64, midweek: u8) {
   var run = Run.new(random_port(seed))
   _ = run.play_until(Int(midweek) * 10, first_come)
@@ -75,9 +101,7 @@ test "a machine's bad luck is the same whatever the orders and the other machine
   port.machines.reverse()
   var idle = Run.new(port)
   _ = idle.play_until(day, dawdle)
-  for machine in 0..count {
-    expect bad_luck(busy, machine) == bad_luck(idle, count - machine)
-  }
+  for id in 0..count { expect bad_luck(busy, id) == bad_luck(idle, count - id) }
 }
 
 test "a machine that's bought midweek has the luck that it would have had" (seed: u64, bought: u8) {
