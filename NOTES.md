@@ -1,8 +1,5 @@
 # Notes
 
-## Open questions
-- **Which container decides while several are still to come?** Nobody knows yet which will be last. Here it's one by road if there is one, and otherwise one on the ship that arrives last. So a paused report may show late cargo that the finished one puts down to a holdup.
-
 ## Rules that must always hold
 1. Every container is in exactly one place.
 2. An impossible order is refused with a reason, changes nothing, and never costs me the run. The one exception is a ship, block or stack number above 2^56, as README.md says.
@@ -22,6 +19,7 @@
 - A truck is free as soon as a crane starts to lift its container off. A road truck's way out isn't modeled.
 - Every container goes by way of the yard, even from one ship to another. One that nobody takes away stays there.
 - A container has come when it's handed from its ship's crane to a truck, or when its road truck gets to the gate. If one comes each way in the same second, the road decides.
+- While several containers are still to come, one by road decides if there is one, and otherwise one on the ship that arrives last. Of ships that arrive together, that's the one listed last. So a paused report may show late cargo that the finished one puts down to a holdup.
 - Late cargo that a ship takes over from the one ahead of it at the berth stays late cargo, whatever brings its own exports.
 - A wait for cargo is followed from ship to ship until it leads back to a berth that it has been through. That last wait stays late cargo, and so does a ship's wait for a container of its own.
 - Sending a container to a block promises it a slot. Leaving room to dig is up to the dispatcher.

@@ -276,6 +276,15 @@ pub fn World.is_alongside(self, ship: Size) -> Bool {
 // Nobody knows the order of those that are still to come. So the road is taken to be last, as it is
 // in a tie, and otherwise the ship that arrives last.
 pub fn World.last_supplier(self, ship: Size) -> Size? {
+  spec to_land = @voyages[ship].to_land
+  spec is_road_to_come = @voyages[ship].last_by_road is some(time) and time > @now
+  claim if not to_land.is_empty() { (result is none) == is_road_to_come }
+  claim if not to_land.is_empty() and result is some(last) {
+    to_land.values().has(last) and every other in to_land.values() {
+      @voyages[other].plan.arrives <= @voyages[last].plan.arrives
+    }
+  }
+
   voyage = @voyages[ship]
   if voyage.to_land.is_empty() {
     landing = try voyage.last_landing

@@ -104,6 +104,61 @@ test "of two ships, the one whose container comes last decides" {
   expect seconds_of(reports[2], :quay_crane_breakdown) == if is_broken_last { 5000 } else { 0 }
 }
 
+// The last ship loads a container off each of the others. Their cranes take 900 seconds a lift,
+// and break at 1,010 and 1,500, so the delay that's passed on shows which ship decided.
+fn two_suppliers(first_arrives: Time, second_arrives: Time) -> Scenario {
+  var port = port_for([
+    ship_at(0, [1], [], first_arrives),
+    ship_at(1, [2], [], second_arrives),
+    ship_at(2, [], each([1, 2], [2, 1])),
+  ])
+
+  second_crane = port.machines.find_where(each => each.name == "quay 1") else panic("it has one")
+  port.machines[quay_crane].kind = :quay_crane(0, 900)
+  port.machines[second_crane].kind = :quay_crane(1, 900)
+  with_outage(with_outage(port, quay_crane, 1010, 9000), second_crane, 1500, 5000)
+}
+
+const first_decides = "quay_crane_breakdown 1990, late_cargo 1010"
+const second_decides = "quay_crane_breakdown 1500, late_cargo 1500"
+
+fn last_ship_at(time: Time, port: Scenario) -> Text {
+  var run = Run.new(port)
+  expect run.play_until(time, first_come) == :paused
+  causes(run.report()[2])
+}
+
+test "of two ships whose containers are still to come, the one that arrives last decides" {
+  expect last_ship_at(3000, two_suppliers(1000, 999)) == first_decides
+  expect last_ship_at(3000, two_suppliers(999, 1000)) == second_decides
+}
+
+test "of two that arrive together, the one that's listed last decides" {
+  expect last_ship_at(3000, two_suppliers(1000, 1000)) == second_decides
+}
+
+test "a ship that hasn't arrived decides, and has no delay to pass on" {
+  expect last_ship_at(3000, two_suppliers(1000, 4000)) == "late_cargo 3000"
+}
+
+test "a ship that arrived last stops deciding once its container has come" {
+  // The second ship's container comes off at 6,900.
+  port = two_suppliers(999, 1000)
+  expect last_ship_at(6899, port) == "quay_crane_breakdown 5000, late_cargo 1899"
+  expect last_ship_at(6900, port) == "quay_crane_breakdown 5890, late_cargo 1010"
+}
+
+test "a container that's still to come by road decides over two ships" {
+  // Another comes by road at once, and takes 60 seconds to load.
+  cases = [(3000, "quay_crane_breakdown 1990, late_cargo 950"), (3001, "late_cargo 2940")]
+  for (arrives, expected) in cases {
+    var port = two_suppliers(1000, 999)
+    port.ships[2].load += [3, 4]
+    port.gate_arrivals = [drop_off(3, 0), drop_off(4, Time(arrives))]
+    expect last_ship_at(3000, port) == expected
+  }
+}
+
 // The second ship also loads a container that comes by road. The first one's comes off at 5,060.
 fn connection_and_road(arrives: Time) -> Scenario {
   var port = with_outage(connection(), quay_crane, 10, 5000)
