@@ -13,12 +13,12 @@ import ./blame { causes, play, week, with_trucks }
 import ./dispatchers { first_come }
 import ./ports { random_port }
 
-fn ship_at(berth: Size, unload: [Container], load: [Container], arrives: Time = 0) -> Ship {
+pub fn ship_at(berth: Size, unload: [Container], load: [Container], arrives: Time = 0) -> Ship {
   Ship { ..ship(unload, load, arrives), berth }
 }
 
 // A small port with as many berths as its ships use, all at one spot and each with a crane.
-fn port_for(ships: [Ship], trucks: Size = 2) -> Scenario {
+pub fn port_for(ships: [Ship], trucks: Size = 2) -> Scenario {
   var port = small_port(ships, [[], [], [], []])
   for berth in 1..=(ships.map(each => each.berth).max() else 0) {
     port.layout.berths.push(quay)
@@ -225,7 +225,7 @@ test "a ship's wait for a container of its own isn't passed back to it" {
   expect seconds_of(report, :late_cargo) == 30
 }
 
-fn seconds_of(report: ShipReport, cause: Cause) -> Int {
+pub fn seconds_of(report: ShipReport, cause: Cause) -> Int {
   report.causes.filter(each => each.cause == cause).sum(each => each.seconds)
 }
 
