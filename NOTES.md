@@ -20,6 +20,10 @@
 - Every container goes by way of the yard, even from one ship to another. One that nobody takes away stays there.
 - A container has come when it's handed from its ship's crane to a truck, or when its road truck gets to the gate. If one comes each way in the same second, the road decides.
 - While several containers are still to come, one by road decides if there is one, and otherwise one on the ship that arrives last. Of ships that arrive together, that's the one listed last. So a paused report may show late cargo that the finished one puts down to a holdup.
+- While a ship has containers without a truck, its wait for one is blamed by its own trucks or by the whole fleet, whichever has the larger share stuck. After that, only its own count.
+- A holdup of trucks that no crane has felt yet is blamed later for one round trip at most. That's the slowest truck's, from the ship's berth to the farthest block.
+- A truck that stands under a crane that's waiting for another truck takes no share of the blame. One that's kept under a broken crane, while another crane has no truck, counts as that breakdown.
+- A wait for room in the yard is a full yard, even if a breakdown is what keeps it full.
 - Late cargo that a ship takes over from the one ahead of it at the berth stays late cargo, whatever brings its own exports.
 - A wait for cargo is followed from ship to ship until it leads back to a berth that it has been through. That last wait stays late cargo, and so does a ship's wait for a container of its own.
 - Sending a container to a block promises it a slot. Leaving room to dig is up to the dispatcher.

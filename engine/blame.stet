@@ -59,14 +59,15 @@ fn record(edit ledger: Ledger, world: World, ship: Size, trucks: [Cause?], ticks
   ledger.lifting += useful
   lost = ticks - useful
 
-  crew = crew_of(world, ship, trucks)
+  wait: Wait? = if lost > 0 { find_wait(world, ship) } else { none }
+  crew = crew_of(world, ship, trucks, wait == :truck)
   stuck = stuck_in(crew)
   if stuck.total() > 0 {
     ledger.lag.add_all(stuck.scaled_to(portion(ticks, stuck.total(), crew.total())))
   }
 
-  if lost > 0 {
-    match find_wait(world, ship) {
+  if wait is some(reason) {
+    match reason {
       :truck => charge_trucks(edit ledger, world, ship, crew, lost)
       :cargo => {
         cause = holdups.cargo_holdup(world, ship, trucks)
@@ -132,8 +133,9 @@ fn has_truck_to_serve(world: World, ship: Size) -> Bool {
   trucks.size > empty or empty > world.cranes_unloading(berth)
 }
 
-// Counts the trucks that a ship depends on, by what's holding each one up.
-fn crew_of(world: World, ship: Size, trucks: [Cause?]) -> Tally {
+// Counts the trucks that a ship depends on, by what's holding each one up. `is_waiting` says that
+// one of its cranes is waiting for a truck.
+fn crew_of(world: World, ship: Size, trucks: [Cause?], is_waiting: Bool) -> Tally {
   needs_trucks = world.voyages[ship].needs_trucks()
   var own = Tally.new(), fleet = Tally.new()
   for id, holdup in trucks {
@@ -141,9 +143,11 @@ fn crew_of(world: World, ship: Size, trucks: [Cause?]) -> Tally {
     truck = world.workers[id]
     is_its = truck.task.is_for_ship(ship)
 
-    // A truck that's already under the ship's cranes can't be what they're waiting for.
+    // A truck that's already under the ship's cranes can't be what they're waiting for, unless one
+    // crane keeps it from going round for the container that another is waiting to move.
     is_there = is_its and truck.due is none and truck.task is not :fetching(_, _, _)
-    cause: Cause = if is_there and found != :gridlock { :truck_travel } else { found }
+    is_missed = found == :gridlock or (is_waiting and needs_trucks)
+    cause: Cause = if is_there and not is_missed { :truck_travel } else { found }
     will_return = needs_trucks and truck.last_ship == ship and truck.task is not :idle
     if is_its or will_return { own.add(cause, 1) }
     fleet.add(cause, 1)

@@ -10,9 +10,10 @@ pub fn survey_trucks(world: World) -> List<Cause?> {
   var holdups = List.filled_by(world.workers.size, id => truck_holdup(world, id))
 
   // A truck under cranes that hold imports is only stuck for good if no other truck can come.
+  // Otherwise it's waiting for those trucks just as the cranes are, so it has no say in the blame.
   for id, worker in world.workers {
     if worker.is_truck() and holdups[id] != :gridlock {
-      return holdups.map(holdup => if holdup == :gridlock { :truck_travel } else { holdup })
+      return holdups.map(holdup => if holdup == :gridlock { none } else { holdup })
     }
   }
 
