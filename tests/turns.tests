@@ -1,0 +1,138 @@
+// Plays drawn ports one turn at a time, so that a test can look into the terminal at each.
+
+import random
+import ../engine/clock
+import ../engine/orders { Order }
+import ../engine/requests { Memo, Request, View }
+import ../engine/world { World }
+import ./dispatchers { first_come }
+import ./ports { container_count, random_port }
+
+// Lists the jobs that a view shows to be possible, as its dispatcher would read it.
+pub fn offered(view: View) -> List<Order> {
+  var jobs = List<Order>()
+  match view {
+    :quay_crane(quay) => {
+      for container in quay.to_unload { jobs.push(:unload(container)) }
+      for container in quay.to_load { jobs.push(:load(container)) }
+    }
+    :empty_truck(truck) => for ship in truck.ships {
+      if ship.to_collect > 0 { jobs.push(:collect(ship.ship)) }
+      for each in ship.to_fetch { jobs.push(:fetch(each.container)) }
+    }
+    :loaded_truck(truck) => for block in truck.blocks {
+      if block.room > 0 { jobs.push(:deliver(block.block)) }
+    }
+    :yard_crane(yard) => for at, stack in yard.stacks {
+      for truck in yard.queue {
+        container = truck.container
+        if truck.errand is :drop_off and stack.room > 0 { jobs.push(:store(container, at)) }
+        if stack.containers.last() == container { jobs.push(:retrieve(container)) }
+      }
+
+      top = stack.containers.last() else continue
+      for to, other in yard.stacks {
+        if to != at and other.room > 0 { jobs.push(:shift(top, to)) }
+      }
+    }
+    :gate_lane(gate) => for truck in gate.queue {
+      if truck.errand is :pick_up { jobs.push(:admit_pick_up(truck.container)) }
+      for block in gate.blocks {
+        if truck.errand is :drop_off and block.room > 0 {
+          jobs.push(:admit_drop_off(truck.container, block.block))
+        }
+      }
+    }
+  }
+
+  jobs
+}
+
+pub type Moment =
+  // A machine is about to be given an order.
+  | asking(Request)
+  | ordered(Order)
+  // Every machine has had its order, and time is about to move on or the run to end.
+  | settled
+  | advanced
+
+// Half of the orders are sensible, and most of the rest are any job that's on offer.
+fn choose(request: Request, edit rng: random.Rng) -> Order {
+  if rng.chance(0.5) { return first_come(request) }
+  if rng.chance(0.1) { return :wait_until(request.now + rng.between(1, 200)) }
+  rng.choice(offered(request.view)) else :wait
+}
+
+pub fn play_turns(seed: u64, look: fn(World, Moment)) {
+  var world = World.new(random_port(seed)), memo = Memo.new(), rng = random.stream(seed, 2)
+  var next: Int? = 0
+  while next is some(time) and time < 6000 {
+    clock.advance(edit world, time)
+    look(world, :advanced)
+    while requests.next_to_ask(world) is some(id) {
+      request = requests.request_for(world, id, edit memo)
+      look(world, :asking(request))
+      order = choose(request, edit rng)
+      orders.give(edit world, id, order) catch reason { panic("{order} was refused: {reason}") }
+      look(world, :ordered(order))
+    }
+
+    look(world, :settled)
+    next = if clock.is_stalled(world) { none } else { clock.next_event(world) }
+  }
+}
+
+// Lists every job with every number that a drawn port has, and one more.
+fn all_jobs() -> List<Order> {
+  var jobs = List<Order>()
+  for at in 0..=4 { jobs += [:collect(at), :deliver(at)] }
+  for each in 0..=container_count {
+    jobs += [:unload(each), :load(each), :fetch(each), :retrieve(each), :admit_pick_up(each)]
+    for block in 0..=3 { jobs.push(:admit_drop_off(each, block)) }
+    for stack in 0..=12 { jobs += [:store(each, stack), :shift(each, stack)] }
+  }
+
+  jobs
+}
+
+fn accepted(world: World, id: Size, jobs: [Order]) -> Set<Order> {
+  var trial = copy world, found = Set<Order>()
+  for job in jobs {
+    orders.give(edit trial, id, job) catch _ { continue }
+    found.add(job)
+    trial = world
+  }
+
+  found
+}
+
+test "a job is accepted if the view offers it, and is refused if not" {
+  jobs = all_jobs()
+  for seed in 0..25 {
+    play_turns(u64(seed), (world, moment) => {
+      :asking(request) = moment else return
+      expect accepted(world, request.machine, jobs) == Set.of(offered(request.view))
+    })
+  }
+}
+
+test "time never moves on while a machine has a job that it hasn't been shown" (seed: u64) {
+  var shown = Map<Size, View>()
+  play_turns(seed, (world, moment) => {
+    if moment is :asking(request) {
+      worker = world.workers[request.machine]
+      expect worker.is_free() and not worker.is_down and worker.asleep_until <= request.now
+      shown[request.machine] = request.view
+    }
+
+    if moment is not :settled { return }
+    for id, worker in world.workers {
+      if not worker.is_free() or worker.is_down or worker.asleep_until > world.now { continue }
+      var memo = Memo.new()
+      view = requests.request_for(world, id, edit memo).view
+
+      // A yard crane can nearly always shift something, so that's no reason to ask it again.
+      if offered(view).any(job => job is not :shift(_, _)) { expect shown.get(id) == view }
+    }
+  })
+}
