@@ -33,6 +33,12 @@ pub fn Inventory.contents(self, place: Place) -> [Container] { pile_at(@piles, p
 
 // Counts the containers on top of one. Only a yard stack buries anything.
 pub fn Inventory.buried_under(self, container: Container) -> Size {
+  claim if @place_of(container) is :stack(block, stack) {
+    @contents(:stack(block, stack)).reversed().get(result) == container
+  } else {
+    result == 0
+  }
+
   place = @place_of(container) else return 0
   if place is not :stack(_, _) { return 0 }
   pile = @contents(place)
@@ -50,6 +56,11 @@ pub fn Inventory.is_reachable(self, container: Container) -> Bool {
 pub fn Inventory.add(edit self, container: Container, place: Place) -> Bool {
   claim result == ((old self).place_of(container) is none)
   claim if result { @place_of(container) == place } else { identical(self, old self) }
+  claim every each: Place {
+    @contents(each)
+      == (old self).contents(each) + if result and each == place { [container] } else { [] }
+  }
+
   claim every other: Container {
     other == container or @place_of(other) == (old self).place_of(other)
   }
@@ -66,6 +77,17 @@ pub fn Inventory.move(edit self, container: Container, to: Place) {
   claim @place_of(container) == to and @contents(to).last() == container
   claim every other: Container {
     other == container or @place_of(other) == (old self).place_of(other)
+  }
+
+  // It leaves a stack from the top, and everything else stays in its order.
+  spec source = (old self).place_of(container)
+  claim every place: Place {
+    place == source or place == to or @contents(place) == (old self).contents(place)
+  }
+
+  claim if to != source { @contents(to) == (old self).contents(to) + [container] }
+  claim if source is some(place) and place is :stack(_, _) {
+    (old self).contents(place) == @contents(place) + if to == place { [] } else { [container] }
   }
 
   from = @places.get(container) else panic("the container exists")
