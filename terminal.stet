@@ -13,6 +13,8 @@ import ./engine/world { Breakdown, World }
 
 // One playing of a scenario.
 pub type Run { world: World, books: Books, history: History }
+  claim @world.stacks_fit()
+  claim every method { identical(@world.layout, (old self).world.layout) }
 
 pub type Outcome =
   // The time that was asked for has come, and there's more to do.
@@ -31,6 +33,8 @@ pub Refused is Shown {
 }
 
 export fn Run.new(scenario: Scenario) -> Run fails SetupError {
+  claim if succeeds { result.world.layout == scenario.layout }
+
   var world = World.new(scenario)
   clock.advance(edit world, 0)
   Run { books: Books.new(world), history: History.new(), world }
@@ -113,4 +117,11 @@ export fn Run.place_of(self, container: Container) -> Place? {
 }
 
 // Lists the containers at a place. A stack's are listed from the bottom up.
-export fn Run.contents(self, place: Place) -> List<Container> { @world.inventory.contents(place) }
+export fn Run.contents(self, place: Place) -> List<Container> {
+  // Whatever the orders, a stack is never higher than its block allows.
+  claim if place is :stack(block, _) and @world.layout.blocks.get(block) is some(plan) {
+    result.size <= plan.height
+  }
+
+  @world.inventory.contents(place)
+}

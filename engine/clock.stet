@@ -51,15 +51,20 @@ fn sooner(known: Int?, time: Int) -> Int { min(known else time, time) }
 // Jumps to a time, which mustn't be after the next event.
 pub fn advance(edit world: World, time: Int) {
   require time >= world.now
+  claim if (old world).stacks_fit() { world.stacks_fit() }
 
   world.now = time
   for id in 0..world.workers.size {
+    invariant if (old world).stacks_fit() { world.stacks_fit() }
+
     if world.workers[id].due == time { finish_task(edit world, id) }
     repair_if_due(edit world.workers[id], time)
     world.break_down_if_due(id)
   }
 
   while world.expected_ships.last() is some(ship) and world.voyages[ship].plan.arrives == time {
+    invariant if (old world).stacks_fit() { world.stacks_fit() }
+
     _ = world.expected_ships.pop()
     edit berth = world.berths[world.voyages[ship].plan.berth]
     world.voyages[ship].ahead = berth.anchored.last() else berth.ship
@@ -68,30 +73,40 @@ pub fn advance(edit world: World, time: Int) {
   }
 
   while world.expected_visits.last() is some(visit) and world.visits[visit].plan.arrives == time {
+    invariant if (old world).stacks_fit() { world.stacks_fit() }
+
     _ = world.expected_visits.pop()
     world.visits[visit].has_arrived = true
     join_gate_queue(edit world, visit)
   }
 
   while world.drives.find_where(drive => drive.due == time) is some(at) {
+    invariant if (old world).stacks_fit() { world.stacks_fit() }
+
     drive = world.drives.remove(at)
     world.yards[drive.block].queue.push(drive.call)
     world.changes += 1
   }
 
   for berth in 0..world.berths.size {
+    invariant if (old world).stacks_fit() { world.stacks_fit() }
+
     hand_over_imports(edit world, berth)
     turn_berth_over(edit world, berth)
   }
 }
 
 fn repair_if_due(edit worker: Worker, now: Int) {
+  claim worker.task == (old worker).task and worker.machine == (old worker).machine
+
   if worker.downtime?.to != now { return }
   worker.is_down = false
   worker.downtime = worker.calendar.next()
 }
 
 fn finish_task(edit world: World, id: Size) {
+  claim if (old world).stacks_fit() { world.stacks_fit() }
+
   world.changes += 1
   task = world.workers[id].task
   match task {
@@ -136,6 +151,8 @@ fn finish_task(edit world: World, id: Size) {
 
 // A container has reached the yard, so whoever is to take it away can come for it.
 fn tell_taker(edit world: World, container: Container) {
+  claim if (old world).stacks_fit() { world.stacks_fit() }
+
   taker = world.takers.get(container) else return
   match taker {
     :ship(ship) => {
@@ -148,6 +165,8 @@ fn tell_taker(edit world: World, container: Container) {
 
 // A truck whose container isn't in the yard yet parks outside, so that it holds nobody up.
 fn join_gate_queue(edit world: World, visit: Size) {
+  claim if (old world).stacks_fit() { world.stacks_fit() }
+
   plan = world.visits[visit].plan
   if plan.errand is :pick_up and world.block_of(plan.container) is none { return }
   world.gate_queue.push(Call {
@@ -161,6 +180,8 @@ fn join_gate_queue(edit world: World, visit: Size) {
 
 // A truck has been given the container that it came to the yard for.
 fn send_off(edit world: World, truck: Place) {
+  claim if (old world).stacks_fit() { world.stacks_fit() }
+
   if truck is :road_truck(visit) {
     world.visits[visit].served = world.now
     return
@@ -172,8 +193,12 @@ fn send_off(edit world: World, truck: Place) {
 }
 
 fn hand_over_imports(edit world: World, berth: Size) {
+  claim if (old world).stacks_fit() { world.stacks_fit() }
+
   ship = world.berths[berth].ship else return
   for at in 0..world.berths[berth].cranes.size {
+    invariant if (old world).stacks_fit() { world.stacks_fit() }
+
     crane = world.berths[berth].cranes[at]
     if world.workers[crane].is_down { continue }
     :holding(container) = world.workers[crane].task else continue
@@ -199,7 +224,11 @@ fn note_landing(edit world: World, container: Container, from: Size) {
 
 // Lets a finished ship sail, and brings in the one that has waited longest.
 fn turn_berth_over(edit world: World, berth: Size) {
+  claim if (old world).stacks_fit() { world.stacks_fit() }
+
   loop {
+    invariant if (old world).stacks_fit() { world.stacks_fit() }
+
     if world.berths[berth].ship is some(ship) {
       if world.voyages[ship].moves_left > 0 { return }
       world.voyages[ship].departed = world.now

@@ -102,6 +102,7 @@ fn describe(place: Place) -> Text {
 // Gives a free machine its next job.
 pub fn give(edit world: World, id: Size, order: Order) fails Refusal {
   claim if fails { identical(world, old world) }
+  claim if (old world).stacks_fit() { world.stacks_fit() }
 
   // A machine can be told to wait until any time that a run may yet reach, and no other.
   claim if order is :wait_until(time) { succeeds == ((old world).now < time <= 1_000_000_000) }

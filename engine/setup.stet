@@ -59,17 +59,46 @@ pub fn check_berth(user: Str, berth: Size, layout: Layout) fails SetupError {
   if berth >= layout.berths.size { fail :no_such_berth(user, berth) }
 }
 
+spec fn is_within_heights(inventory: Inventory, layout: Layout) -> Bool {
+  every block in 0..layout.blocks.size {
+    every stack: Size {
+      inventory.contents(:stack(block, stack)).size <= layout.blocks[block].height
+    }
+  }
+}
+
 pub fn starting_inventory(scenario: Scenario) -> Inventory fails SetupError {
+  claim if succeeds { is_within_heights(result, scenario.layout) }
+
   var inventory = Inventory.new()
   for block, plan in scenario.layout.blocks {
+    invariant is_within_heights(inventory, scenario.layout)
+    invariant every later: Size, stack: Size {
+      later < block or inventory.contents(:stack(later, stack)).size == 0
+    }
+
     for stack, containers in plan.stacks {
+      invariant is_within_heights(inventory, scenario.layout)
+      invariant every later: Size, each: Size {
+        later < block
+          or (later == block and each < stack)
+          or inventory.contents(:stack(later, each)).size == 0
+      }
+
       if containers.size > plan.height { fail :stack_too_high(block, stack) }
       add_all(edit inventory, containers, :stack(block, stack))
     }
   }
 
-  for ship, plan in scenario.ships { add_all(edit inventory, plan.unload, :ship(ship)) }
+  for ship, plan in scenario.ships {
+    invariant is_within_heights(inventory, scenario.layout)
+
+    add_all(edit inventory, plan.unload, :ship(ship))
+  }
+
   for visit, arrival in scenario.gate_arrivals {
+    invariant is_within_heights(inventory, scenario.layout)
+
     if arrival.errand is :drop_off {
       add_all(edit inventory, [arrival.container], :road_truck(visit))
     }
@@ -79,7 +108,20 @@ pub fn starting_inventory(scenario: Scenario) -> Inventory fails SetupError {
 }
 
 fn add_all(edit inventory: Inventory, containers: [Container], place: Place) fails SetupError {
-  for container in containers {
+  claim every each: Place {
+    each == place or inventory.contents(each) == (old inventory).contents(each)
+  }
+
+  claim if succeeds {
+    inventory.contents(place) == (old inventory).contents(place) + containers
+  }
+
+  for at, container in containers {
+    invariant inventory.contents(place) == (old inventory).contents(place) + containers[..at]
+    invariant every each: Place {
+      each == place or inventory.contents(each) == (old inventory).contents(each)
+    }
+
     if not inventory.add(container, place) { fail :starts_in_two_places(container) }
   }
 }

@@ -1,9 +1,14 @@
 // The whole state of a run, as one plain value.
 
+part world_lemmas
+
 import ./inventory { Container, Inventory, Place }
 import ./luck { Calendar, Downtime }
 import ./scenario { Errand, GateArrival, Layout, Machine, Point, Scenario, Ship, drive_time }
 import ./setup { SetupError, Taker }
+
+// One of the terminal's trucks, or a road truck.
+pub type Truck = Place where it is :machine(_) | :road_truck(_)
 
 pub type Task =
   | idle
@@ -14,7 +19,7 @@ pub type Task =
   // A yard crane.
   | storing(container: Container, stack: Size)
   | shifting(container: Container, stack: Size)
-  | retrieving(container: Container, truck: Place)
+  | retrieving(container: Container, truck: Truck)
   // A truck. Each errand is a drive, and then a wait for a crane.
   | collecting(ship: Size)
   | loaded(Container)
@@ -59,7 +64,7 @@ pub data Berth {
 }
 
 // A truck that wants to drop off or pick up a container.
-pub data Call { truck: Place, errand: Errand, container: Container }
+pub data Call { truck: Truck, errand: Errand, container: Container }
 
 pub data Yard {
   cranes: List<Size> = [],
@@ -139,7 +144,37 @@ pub data World {
   changes: Int = 0,
 }
 
+// Says whether this is a crane of that block, with a container for that stack on its hook.
+pub spec fn Worker.is_bound_for(self, block: Int, stack: Int) -> Bool {
+  (@machine.kind is :yard_crane(its, _) and its == block)
+    and (@task is :storing(_, target) | :shifting(_, target) and target == stack)
+}
+
+// No stack is higher than its block allows, or will be once the cranes have set down what they
+// hold. The other two parts are what it takes for `stack_room` to know of every such crane.
+pub spec fn World.stacks_fit(self) -> Bool {
+  (every block in 0..@layout.blocks.size {
+    every stack: Size {
+      @inventory.contents(:stack(block, stack)).size
+          + @workers.count(worker => worker.is_bound_for(block, stack))
+        <= @layout.blocks[block].height
+    }
+  })
+    and (every worker in @workers {
+      if worker.task is :storing(_, _) | :shifting(_, _) {
+        worker.machine.kind is :yard_crane(_, _)
+      }
+    })
+    and (every id, worker in @workers {
+      if worker.machine.kind is :yard_crane(block, _) {
+        block < @yards.size and @yards[block].cranes.has(id)
+      }
+    })
+}
+
 pub fn World.new(scenario: Scenario) -> World fails SetupError {
+  claim if succeeds { result.stacks_fit() and result.layout == scenario.layout }
+
   layout = scenario.layout
   for ship in scenario.ships { setup.check_berth(ship.name, ship.berth, layout) }
   inventory = setup.starting_inventory(scenario)
@@ -184,6 +219,8 @@ fn latest_first(times: [scenario.Time]) -> List<Size> {
 }
 
 pub fn World.add_machine(edit self, machine: Machine) -> Size fails SetupError {
+  claim if (old self).stacks_fit() { @stacks_fit() }
+
   setup.check_machine(machine, @layout, @workers.map(worker => worker.machine))
   id = @workers.size
   position = match machine.kind {
@@ -210,6 +247,8 @@ pub fn World.add_machine(edit self, machine: Machine) -> Size fails SetupError {
 
 // A breakdown pauses a lift or a drive, which goes on after the repair.
 pub fn World.break_down_if_due(edit self, id: Size) {
+  claim if (old self).stacks_fit() { @stacks_fit() }
+
   edit worker = @workers[id]
   Downtime { from, to } = worker.downtime else return
   if worker.is_down or from > @now { return }
@@ -232,6 +271,10 @@ pub fn Worker.is_free(self) -> Bool { @task is :idle | :loaded(_) }
 
 // Gives a machine a task that lasts until something else ends it.
 pub fn World.stand(edit self, id: Size, task: Task) {
+  claim if (old self).stacks_fit() and task is not (:storing(_, _) | :shifting(_, _)) {
+    @stacks_fit()
+  }
+
   edit worker = @workers[id]
   worker.task = task
   if worker.due is not none { worker.stopped = @now }
@@ -247,6 +290,10 @@ pub fn World.start(edit self, id: Size, task: Task) {
 }
 
 pub fn World.drive(edit self, id: Size, task: Task, to: Point) {
+  claim if (old self).stacks_fit() and task is not (:storing(_, _) | :shifting(_, _)) {
+    @stacks_fit()
+  }
+
   :truck(speed, _) = @workers[id].machine.kind else panic("only a truck drives")
   from = replace(edit @workers[id].position, to)
   @begin(id, task, drive_time(from, to, speed))
@@ -345,9 +392,22 @@ pub fn World.block_of(self, container: Container) -> Size? {
 
 // How many more containers fit on a stack, after those that cranes are bringing to it.
 pub fn World.stack_room(self, block: Size, stack: Size) -> Int {
+  claim if @stacks_fit() {
+    result
+        + @inventory.contents(:stack(block, stack)).size
+        + @workers.count(worker => worker.is_bound_for(block, stack))
+      <= @layout.blocks[block].height
+  }
+
   coming = @yards[block].cranes.count(crane => {
     @workers[crane].task is :storing(_, target) | :shifting(_, target) and target == stack
   })
+
+  prove if @stacks_fit() {
+    @workers.count(worker => worker.is_bound_for(block, stack)) <= coming
+  } by {
+    listed_are_counted(@workers, @yards[block].cranes, block, stack, @workers.size)
+  }
 
   @layout.blocks[block].height - @inventory.contents(:stack(block, stack)).size - coming
 }
