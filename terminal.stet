@@ -16,6 +16,11 @@ pub type Run { world: World, books: Books, history: History }
   claim @world.stacks_fit()
   claim every method { identical(@world.layout, (old self).world.layout) }
 
+  // No container is ever lost, and none appears.
+  claim every method {
+    @world.inventory.has_same_containers((old self).world.inventory)
+  }
+
 pub type Outcome =
   // The time that was asked for has come, and there's more to do.
   | paused
@@ -95,6 +100,9 @@ export fn Run.add_machine(edit self, machine: Machine) -> Size fails SetupError 
 
 // Returns each ship's delay so far, in the order of the scenario's ships.
 export fn Run.report(self) -> List<ShipReport> {
+  claim every each in result { each.adds_up() }
+  claim result.size == @world.voyages.size
+
   report.ship_reports(@world, @books_to_date(), @history)
 }
 

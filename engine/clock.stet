@@ -52,6 +52,7 @@ fn sooner(known: Int?, time: Int) -> Int { min(known else time, time) }
 pub fn advance(edit world: World, time: Int) {
   require time >= world.now
   claim if (old world).stacks_fit() { world.stacks_fit() }
+  claim world.inventory.has_same_containers((old world).inventory)
 
   world.now = time
   for id in 0..world.workers.size {
@@ -106,6 +107,7 @@ fn repair_if_due(edit worker: Worker, now: Int) {
 
 fn finish_task(edit world: World, id: Size) {
   claim if (old world).stacks_fit() { world.stacks_fit() }
+  claim world.inventory.has_same_containers((old world).inventory)
 
   world.changes += 1
   task = world.workers[id].task
@@ -194,6 +196,7 @@ fn send_off(edit world: World, truck: Place) {
 
 fn hand_over_imports(edit world: World, berth: Size) {
   claim if (old world).stacks_fit() { world.stacks_fit() }
+  claim world.inventory.has_same_containers((old world).inventory)
 
   ship = world.berths[berth].ship else return
   for at in 0..world.berths[berth].cranes.size {

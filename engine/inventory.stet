@@ -28,6 +28,10 @@ pub fn Inventory.new() -> Inventory { Inventory { places: Map(), piles: Map() } 
 
 pub fn Inventory.place_of(self, container: Container) -> Place? { @places.get(container) }
 
+pub spec fn Inventory.has_same_containers(self, other: Inventory) -> Bool {
+  every container: Container { @places.has(container) == other.places.has(container) }
+}
+
 // Lists what's at a place, in the order that it was put there, so a stack's top comes last.
 pub fn Inventory.contents(self, place: Place) -> [Container] { pile_at(@piles, place) }
 

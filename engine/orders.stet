@@ -103,6 +103,20 @@ fn describe(place: Place) -> Text {
 pub fn give(edit world: World, id: Size, order: Order) fails Refusal {
   claim if fails { identical(world, old world) }
   claim if (old world).stacks_fit() { world.stacks_fit() }
+  claim world.inventory.has_same_containers((old world).inventory)
+
+  // No order changes who is to arrive, or when a machine breaks down.
+  claim world.expected_ships == (old world).expected_ships
+  claim world.expected_visits == (old world).expected_visits
+  claim every ship, voyage in world.voyages { voyage.plan == (old world).voyages[ship].plan }
+  claim every at, visit in world.visits { visit.plan == (old world).visits[at].plan }
+  claim world.workers.size == (old world).workers.size
+  claim every at, worker in world.workers {
+    spec before = (old world).workers[at]
+    identical(worker.calendar, before.calendar)
+      and worker.downtime == before.downtime
+      and worker.is_down == before.is_down
+  }
 
   // A machine can be told to wait until any time that a run may yet reach, and no other.
   claim if order is :wait_until(time) { succeeds == ((old world).now < time <= 1_000_000_000) }

@@ -19,6 +19,12 @@ pub data ShipReport {
   causes: List<Delay>,
 }
 
+pub spec fn ShipReport.adds_up(self) -> Bool {
+  @causes.sum(each => each.seconds) == @delay
+    and @lifting + @delay == @time_in_port
+    and every each in @causes { each.seconds > 0 }
+}
+
 pub data Delay { cause: Cause, area: Area, seconds: Int }
 
 // Delays that one ship passes on to another, kept from the moment that each stops counting.
@@ -40,6 +46,9 @@ pub fn History.catch_up(edit self, world: World, books: Books) {
 }
 
 pub fn ship_reports(world: World, books: Books, history: History) -> List<ShipReport> {
+  claim result.size == world.voyages.size
+  claim every each in result { each.adds_up() }
+
   // Ships take a berth in the order they arrive, so each is reported after the one ahead of it.
   ships = List.filled_by(world.voyages.size, ship => Size(ship))
   var reports = List<(Size, ShipReport)>()
@@ -63,6 +72,8 @@ fn History.report(
   delay_ahead: Tally,
   followed: [Size],
 ) -> ShipReport {
+  claim result.adds_up()
+
   voyage = world.voyages[ship]
   ledger = books.ledgers[ship]
   supplier_delay = if ledger.lost.of(:late_cargo) > 0 {
