@@ -168,3 +168,9 @@ test "a breakdown isn't blamed if the ship would have had to wait for its cargo 
   expect blame(port) == expected
   expect blame(with_outage(port, quay_crane, 10, 500)) == expected
 }
+
+test "a wait for the berth isn't blamed if the ship would have had to wait for its cargo anyway" {
+  port = small_port([ship([1], []), ship([], [2], 10)], [[], []], [drop_off(2, 5000)])
+  expect causes(play(with_outage(port, quay_crane, 10, 500), first_come)[1])
+    == "late_cargo 4990, gate 130, truck_travel 100, yard_lift 80"
+}

@@ -82,6 +82,14 @@ test "the other ship's wait for its berth is passed on" {
       + "late_cargo 60"
 }
 
+test "that wait goes to the ship just ahead of it, however long the line" {
+  // The second ship has the breakdown. The third also waits 40 seconds for a truck from the yard.
+  ships = [ship_at(0, [1], []), ship_at(0, [2], []), ship_at(0, [3], []), ship_at(1, [], [3])]
+  expect sailings(with_outage(port_for(ships, 4), quay_crane, 70, 5000))[3]
+    == "5560: quay_crane_breakdown 5000, truck_travel 240, berth_taken 120, yard_lift 80, "
+      + "late_cargo 60"
+}
+
 test "what delays the other ship after the container came off isn't passed on" {
   port = port_for([ship_at(0, [1, 2], []), ship_at(1, [], [1])])
   expect sailings(with_outage(port, quay_crane, 70, 5000))

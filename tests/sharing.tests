@@ -8,6 +8,7 @@ import ../terminal { Run }
 import ./blame { causes, play, week }
 import ./connections { port_for, seconds_of, ship_at }
 import ./dispatchers { first_come }
+import ./holdups { holding_back }
 import ./ports { random_port }
 
 fn named(port: Scenario, name: Str) -> Size {
@@ -53,6 +54,21 @@ test "a truck that's stuck under another berth's broken crane is a crane breakdo
   port = port_for([ship_at(0, [1, 2], []), ship_at(1, [3], [])])
   expect first_ship(with_outage(port, named(port, "quay 1"), 0, 5000))
     == "quay_crane_breakdown 80, truck_travel 40, too_few_trucks 20"
+}
+
+test "a truck that's stuck at a berth with no crane is a shortage of cranes" {
+  var port = port_for([ship_at(0, [1, 2], []), ship_at(1, [3], [])])
+  _ = port.machines.remove(named(port, "quay 1"))
+  var run = Run.new(port)
+  expect run.play_until(week, first_come) is :gridlock(_)
+  expect causes(run.report()[0]) == "too_few_quay_cranes 80, truck_travel 40, too_few_trucks 20"
+}
+
+test "a truck that's left idle doesn't thin out the share that's stuck" {
+  port = with_trap(two_blocks([ship_at(0, [1, 2], []), ship_at(1, [], [7])], 3))
+  spare = named(port, "truck 3")
+  expect causes(play(port, request => holding_back(spare, request))[0])
+    == "told_to_wait 70, truck_travel 40, yard_crane_breakdown 30"
 }
 
 test "a ship whose containers all have trucks isn't held up by the rest of the fleet" {
