@@ -1,8 +1,13 @@
+import ../engine/gridlock { Stuck }
+import ../engine/inventory { Place }
 import ../engine/orders { Order }
 import ../engine/requests { Request }
-import ../engine/samples { drop_off, first_truck, pick_up, ship, small_port, truck }
+import ../engine/samples { drop_off, first_truck, gate_lane, pick_up, ship, small_port, truck }
+import ../engine/scenario { Scenario }
 import ../terminal { Run }
 import ./dispatchers { first_come }
+import ./ports { random_port }
+import ./turns { offered }
 
 const week = 7 * 24 * 3600
 
@@ -62,4 +67,84 @@ test "a dispatcher that leaves work undone is reported, and a better one can tak
     "truck is waiting for an order",
   ]
   expect run.play_until(week, first_come) == :finished
+}
+
+test "a road truck waits for a lane, unless it would have nowhere to put its container" {
+  for (height, need) in [(2, "a gate lane"), (1, "room in the yard")] {
+    var port = small_port([], [[1]], [pick_up(1), drop_off(2)])
+    port.layout.blocks[0].height = height
+    _ = port.machines.remove(gate_lane)
+    var run = Run.new(port)
+    expect complaints(edit run, first_come) == [
+      "the road truck for container 1 is waiting for a gate lane",
+      "the road truck for container 2 is waiting for {need}",
+    ]
+  }
+}
+
+// Lists the ships and road trucks that haven't been served, and the machines that hold something.
+fn unfinished(run: Run, port: Scenario) -> List<Place> {
+  var places = List<Place>()
+  for ship, report in run.report() {
+    if report.departed is none { places.push(:ship(ship)) }
+  }
+
+  for id in 0..port.machines.size {
+    if not run.contents(:machine(id)).is_empty() { places.push(:machine(id)) }
+  }
+
+  for visit, arrival in port.gate_arrivals {
+    is_empty = run.contents(:road_truck(visit)).is_empty()
+    if is_empty == (arrival.errand is :pick_up) { places.push(:road_truck(visit)) }
+  }
+
+  places
+}
+
+fn audit_need(run: Run, port: Scenario, stuck: Stuck) {
+  expect stuck.since <= run.now()
+  if stuck.who is :ship(ship) {
+    expect (stuck.needs is :berth) == (run.report()[ship].berthed is none)
+    if stuck.needs is :container(wanted) { expect port.ships[ship].load.has(wanted) }
+  }
+
+  if stuck.needs is :container(wanted) {
+    expect run.place_of(wanted) is not :stack(_, _) and run.place_of(wanted) is not none
+    if stuck.who is :road_truck(visit) { expect port.gate_arrivals[visit].container == wanted }
+  }
+
+  // The dispatcher lets in every truck that it can, so a lane is only missed where there's none.
+  if stuck.needs is :gate_lane {
+    expect port.machines.all(each => each.kind is not :gate_lane(_))
+  }
+}
+
+test "a gridlock names all who are stuck and nobody else, and hides no job" {
+  var gridlocks = 0
+  for seed in 0..300 {
+    // With no breakdowns, every free machine is asked again as soon as the run is played on.
+    var port = random_port(u64(seed))
+    for edit each in port.machines { each.breakdowns = :scheduled([]) }
+    var run = Run.new(port)
+    :gridlock(stuck) = run.play_until(week, first_come) else continue
+    gridlocks += 1
+
+    left = unfinished(run, port)
+    expect left.all(place => stuck.count(each => each.who == place) == 1)
+    expect stuck.all(each => each.who is :machine(_) or left.has(each.who))
+    for each in stuck { audit_need(run, port, each) }
+
+    stopped = run.now()
+    outcome = run.play_until(week, request => {
+      if offered(request.view).any(job => job is not :shift(_, _)) {
+        expect stuck.any(each => each.who == :machine(request.machine) and each.needs is :order)
+      }
+
+      :wait
+    })
+
+    expect outcome == :gridlock(stuck) and run.now() == stopped
+  }
+
+  expect gridlocks > 50
 }
