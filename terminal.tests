@@ -1,5 +1,5 @@
 import ./engine/samples {
-  drop_off, first_truck, pick_up, quay_crane, ship, small_port, with_outage, yard_crane,
+  drop_off, first_truck, machine, pick_up, quay_crane, ship, small_port, with_outage, yard_crane,
 }
 import ./engine/scenario { Point, Ship }
 import ./tests/dispatchers { first_come }
@@ -110,6 +110,31 @@ test "a new machine is news to the machines that were told to wait" {
   expect run.play_until(100, _ => :wait) == :paused
   _ = run.add_machine(crane)
   expect run.play_until(week, first_come) == :finished and run.report()[0].departed == 160
+}
+
+test "a machine that's added just as its repair ends is sound" {
+  var port = with_outage(small_port([ship([1], []), ship([], [], 9000)]), quay_crane, 50, 50)
+  crane = port.machines.remove(quay_crane)
+  var run = Run.new(port)
+  expect run.play_until(100, first_come) == :paused
+  _ = run.add_machine(crane)
+  expect run.play_until(week, first_come) == :finished and run.report()[0].departed == 160
+  expect run.breakdowns().is_empty()
+}
+
+test "a hand-over after a repair is news to the crane that waited for the spot" {
+  var port = with_outage(small_port([ship([1, 2], [])]), quay_crane, 60, 500)
+  port.machines.push(machine("second", :quay_crane(0, 60)))
+
+  // From then on every machine only waits, so no order brings news.
+  var run = Run.new(port), asked = List<Size>()
+  _ = run.play_until(week, request => {
+    if request.now < 560 { return first_come(request) }
+    asked.push(request.machine)
+    :wait
+  })
+
+  expect asked.has(4)
 }
 
 test "an empty scenario is finished from the start" { expect finish_time(small_port([])) == 0 }
