@@ -122,19 +122,20 @@ test "a machine that's added just as its repair ends is sound" {
   expect run.breakdowns().is_empty()
 }
 
-test "a hand-over after a repair is news to the crane that waited for the spot" {
-  var port = with_outage(small_port([ship([1, 2], [])]), quay_crane, 60, 500)
+test "a hand-over after a repair is news to a crane that was told to wait" {
+  var port =
+    with_outage(small_port([Ship { ..ship([1, 2], []), max_cranes: 2 }]), quay_crane, 60, 500)
+  second = port.machines.size
   port.machines.push(machine("second", :quay_crane(0, 60)))
 
-  // From then on every machine only waits, so no order brings news.
-  var run = Run.new(port), asked = List<Size>()
+  // From the repair on, every machine only waits, so no order brings news.
+  var run = Run.new(port), times = List<Int>()
   _ = run.play_until(week, request => {
-    if request.now < 560 { return first_come(request) }
-    asked.push(request.machine)
-    :wait
+    if request.machine == second { times.push(request.now) }
+    if request.now < 560 and request.machine != second { first_come(request) } else { :wait }
   })
 
-  expect asked.has(4)
+  expect times.last() == 560
 }
 
 test "an empty scenario is finished from the start" { expect finish_time(small_port([])) == 0 }

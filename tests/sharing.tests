@@ -86,6 +86,22 @@ test "a ship whose own truck is stuck blames that in full, however well the othe
     == "yard_crane_breakdown 500, too_few_trucks 80, truck_travel 40, yard_lift 20"
 }
 
+test "a truck that has gone on to another ship is no longer the first one's own" {
+  // It leaves at 160 and is stuck at once, while the other truck is on its round until 240.
+  var port = with_trap(two_blocks([ship_at(0, [1, 2], []), ship_at(1, [], [3, 7])]))
+  port.layout.blocks[0].stacks[0].push(3)
+  var run = Run.new(port)
+  outcome = run.play_until(230, request => {
+    if request.machine == first_truck and request.now == 160 {
+      :fetch(7)
+    } else {
+      dedicated(request)
+    }
+  })
+
+  expect outcome == :paused and seconds_of(run.report()[0], :yard_crane_breakdown) == 35
+}
+
 // The first ship's only crane is broken until 5,000, and the other ship's truck is stuck until
 // 4,000. That's far more lag than a round trip, and then the first ship waits 560 seconds or more
 // for the one truck that it's given.

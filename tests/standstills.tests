@@ -1,7 +1,9 @@
 // When all the work stops for one breakdown, that breakdown is the real holdup.
 
-import ../engine/samples { machine, quay_crane, ship, small_port, with_outage, yard_crane }
-import ../engine/scenario { Kind, Ship }
+import ../engine/samples {
+  first_truck, machine, quay_crane, ship, small_port, with_outage, yard_crane,
+}
+import ../engine/scenario { Kind, Point, Ship }
 import ../engine/tally { Cause }
 import ../terminal { Run }
 import ./blame { causes, play, week, with_trucks }
@@ -31,6 +33,18 @@ test "a truck that's kept under a broken crane isn't a shortage of trucks" {
   expect causes(play(port, first_come)[0]) == "too_few_trucks 130, truck_travel 40"
   expect causes(play(with_outage(port, quay_crane, 10, 5000), first_come)[0])
     == "quay_crane_breakdown 5000, too_few_trucks 130, truck_travel 40"
+}
+
+test "that crane isn't to blame once every container has a truck" {
+  // The sound crane lifts until 60, and then waits for a truck that has 1,000 seconds to drive. The
+  // other truck stands there with an export from 240.
+  var port = small_port([Ship { ..ship([1], [2]), max_cranes: 2 }], [[2], []])
+  port.machines[first_truck].kind = :truck(18, Point { x: 5000, y: 0 })
+  port = with_trucks(port, 2)
+  port.machines.push(machine("second", :quay_crane(0, 60)))
+  var run = Run.new(with_outage(port, quay_crane, 0, 5000))
+  expect run.play_until(999, first_come) == :paused
+  expect causes(run.report()[0]) == "truck_travel 919, quay_crane_breakdown 30, yard_lift 20"
 }
 
 table cause_of_breakdown(kind: Kind) -> Cause {

@@ -1,5 +1,6 @@
 // Holds drawn ports to the clock, whatever their orders.
 
+import ../engine/inventory { Place }
 import ../engine/luck { Calendar }
 import ../engine/scenario { Point }
 import ../engine/world { Task, Worker, World }
@@ -8,13 +9,15 @@ import ./turns { play_turns }
 // A lift, a check or a drive that's under way.
 data Job { task: Task, began: Int, takes: Int }
 
+fn seconds_between(from: Point, to: Point, speed: Int) -> Int {
+  meters = Int((from.x - to.x).abs() + (from.y - to.y).abs())
+  (18 * meters + 5 * speed - 1) / (5 * speed)
+}
+
 fn seconds_for(worker: Worker, from: Point) -> Int {
   match worker.machine.kind {
     :quay_crane(_, seconds) | :yard_crane(_, seconds) | :gate_lane(seconds) => seconds
-    :truck(speed, _) => {
-      meters = Int((from.x - worker.position.x).abs() + (from.y - worker.position.y).abs())
-      (18 * meters + 5 * speed - 1) / (5 * speed)
-    }
+    :truck(speed, _) => seconds_between(from, worker.position, speed)
   }
 }
 
@@ -41,6 +44,28 @@ test "every lift and drive takes its own time, not counting breakdowns" (seed: u
       }
 
       positions[id] = worker.position
+    }
+  })
+}
+
+test "a truck drives to the block or the berth that its errand needs" (seed: u64) {
+  var on_road = Set<Place>()
+  play_turns(seed, (world, _) => {
+    layout = world.layout
+    for worker in world.workers {
+      if worker.task is :delivering(_, block) | :fetching(_, block, _) {
+        expect worker.position == layout.blocks[block].position
+      }
+
+      if worker.task is :collecting(ship) | :bringing(_, ship) {
+        expect worker.position == layout.berths[world.voyages[ship].plan.berth]
+      }
+    }
+
+    for drive in world.drives.filter(each => not on_road.has(each.call.truck)) {
+      to = layout.blocks[drive.block].position
+      expect drive.due == world.now + seconds_between(layout.gate, to, layout.road_speed)
+      on_road.add(drive.call.truck)
     }
   })
 }
