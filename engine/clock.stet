@@ -64,8 +64,6 @@ pub fn advance(edit world: World, time: Int) {
   }
 
   while world.expected_ships.last() is some(ship) and world.voyages[ship].plan.arrives == time {
-    invariant if (old world).stacks_fit() { world.stacks_fit() }
-
     _ = world.expected_ships.pop()
     edit berth = world.berths[world.voyages[ship].plan.berth]
     world.voyages[ship].ahead = berth.anchored.last() else berth.ship
@@ -74,24 +72,18 @@ pub fn advance(edit world: World, time: Int) {
   }
 
   while world.expected_visits.last() is some(visit) and world.visits[visit].plan.arrives == time {
-    invariant if (old world).stacks_fit() { world.stacks_fit() }
-
     _ = world.expected_visits.pop()
     world.visits[visit].has_arrived = true
     join_gate_queue(edit world, visit)
   }
 
   while world.drives.find_where(drive => drive.due == time) is some(at) {
-    invariant if (old world).stacks_fit() { world.stacks_fit() }
-
     drive = world.drives.remove(at)
     world.yards[drive.block].queue.push(drive.call)
     world.changes += 1
   }
 
   for berth in 0..world.berths.size {
-    invariant if (old world).stacks_fit() { world.stacks_fit() }
-
     hand_over_imports(edit world, berth)
     turn_berth_over(edit world, berth)
   }
@@ -230,8 +222,6 @@ fn turn_berth_over(edit world: World, berth: Size) {
   claim if (old world).stacks_fit() { world.stacks_fit() }
 
   loop {
-    invariant if (old world).stacks_fit() { world.stacks_fit() }
-
     if world.berths[berth].ship is some(ship) {
       if world.voyages[ship].moves_left > 0 { return }
       world.voyages[ship].departed = world.now

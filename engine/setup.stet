@@ -78,7 +78,6 @@ pub fn starting_inventory(scenario: Scenario) -> Inventory fails SetupError {
     }
 
     for stack, containers in plan.stacks {
-      invariant is_within_heights(inventory, scenario.layout)
       invariant every later: Size, each: Size {
         later < block
           or (later == block and each < stack)
@@ -90,15 +89,9 @@ pub fn starting_inventory(scenario: Scenario) -> Inventory fails SetupError {
     }
   }
 
-  for ship, plan in scenario.ships {
-    invariant is_within_heights(inventory, scenario.layout)
-
-    add_all(edit inventory, plan.unload, :ship(ship))
-  }
+  for ship, plan in scenario.ships { add_all(edit inventory, plan.unload, :ship(ship)) }
 
   for visit, arrival in scenario.gate_arrivals {
-    invariant is_within_heights(inventory, scenario.layout)
-
     if arrival.errand is :drop_off {
       add_all(edit inventory, [arrival.container], :road_truck(visit))
     }
@@ -116,12 +109,7 @@ fn add_all(edit inventory: Inventory, containers: [Container], place: Place) fai
     inventory.contents(place) == (old inventory).contents(place) + containers
   }
 
-  for at, container in containers {
-    invariant inventory.contents(place) == (old inventory).contents(place) + containers[..at]
-    invariant every each: Place {
-      each == place or inventory.contents(each) == (old inventory).contents(each)
-    }
-
+  for container in containers {
     if not inventory.add(container, place) { fail :starts_in_two_places(container) }
   }
 }

@@ -16,19 +16,5 @@ proof fn listed_are_counted(workers: [Worker], cranes: [Size], block: Int, stack
   claim workers[..limit].count(worker => worker.is_bound_for(block, stack))
     <= cranes.count(id => is_bound_below(workers, id, limit, block, stack))
 
-  if limit > 0 {
-    listed_are_counted(workers, cranes, block, stack, limit - 1)
-    one_more_counted(workers, cranes, block, stack, limit - 1)
-  }
-}
-
-proof fn one_more_counted(workers: [Worker], cranes: [Size], block: Int, stack: Int, at: Int) {
-  require 0 <= at < workers.size
-  claim cranes.count(id => is_bound_below(workers, id, at + 1, block, stack))
-    >= cranes.count(id => is_bound_below(workers, id, at, block, stack))
-      + Int(cranes.has(at) and workers[at].is_bound_for(block, stack))
-
-  if cranes.size > 0 {
-    one_more_counted(workers, cranes[..cranes.size - 1], block, stack, at)
-  }
+  if limit > 0 { listed_are_counted(workers, cranes, block, stack, limit - 1) }
 }
