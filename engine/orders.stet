@@ -140,7 +140,19 @@ table takes(kind: Kind, order: Order) -> Bool {
   _                 | _                                       => false
 }
 
+// An order to set a container on a stack is for a yard crane, and that stack has a slot to spare.
+spec fn has_slot_for(world: World, id: Size, order: Order) -> Bool {
+  if order is :store(_, stack) | :shift(_, stack) {
+    world.workers.get(id)?.machine.kind is :yard_crane(block, _)
+      and world.spare_slots(block, stack) > 0
+  } else {
+    true
+  }
+}
+
 fn check(world: World, id: Size, order: Order) fails Refusal {
+  claim if succeeds and world.stacks_fit() { has_slot_for(world, id, order) }
+
   worker = world.workers[id]
   if not takes(worker.machine.kind, order) { fail :wrong_machine }
   match order {
@@ -245,6 +257,8 @@ fn find_call(queue: [Call], errand: Errand, container: Container) -> Call? {
 }
 
 fn carry_out(edit world: World, id: Size, order: Order) {
+  claim if (old world).stacks_fit() and has_slot_for(old world, id, order) { world.stacks_fit() }
+
   world.workers[id].declined_at = none
   match order {
     :wait => world.workers[id].declined_at = world.changes
@@ -285,6 +299,12 @@ fn carry_out(edit world: World, id: Size, order: Order) {
       truck = start_on_call(edit world, id, :drop_off, container)
       if truck is :machine(driver) { world.stand(driver, :idle) }
       if truck is :road_truck(visit) { world.visits[visit].served = world.now }
+      prove if (old world).stacks_fit() { world.stacks_fit() }
+      prove world.workers[id].machine.kind == (old world).workers[id].machine.kind
+      prove if world.workers[id].machine.kind is :yard_crane(block, _) {
+        world.spare_slots(block, stack) >= (old world).spare_slots(block, stack)
+      }
+
       world.start(id, :storing(container, stack))
     }
     :shift(container, stack) => {
@@ -311,6 +331,13 @@ fn carry_out(edit world: World, id: Size, order: Order) {
 
 // Puts the container of a waiting truck's call on a yard crane's hook, and returns the truck.
 fn start_on_call(edit world: World, crane: Size, errand: Errand, container: Container) -> Place {
+  claim if (old world).stacks_fit() { world.stacks_fit() }
+  claim identical(world.workers, (old world).workers)
+  claim every block: Size, stack: Size {
+    world.inventory.contents(:stack(block, stack)).size
+      <= (old world).inventory.contents(:stack(block, stack)).size
+  }
+
   block = world.workers[crane].station()
   call = take_call(edit world.yards[block].queue, errand, container)
   world.yards[block].trucks_sent -= 1
@@ -319,6 +346,8 @@ fn start_on_call(edit world: World, crane: Size, errand: Errand, container: Cont
 }
 
 fn admit(edit world: World, lane: Size, errand: Errand, container: Container, block: Size) {
+  claim if (old world).stacks_fit() { world.stacks_fit() }
+
   call = take_call(edit world.gate_queue, errand, container)
   world.yards[block].trucks_sent += 1
   world.start(lane, :checking(call, block))

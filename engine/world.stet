@@ -150,16 +150,17 @@ pub spec fn Worker.is_bound_for(self, block: Int, stack: Int) -> Bool {
     and (@task is :storing(_, target) | :shifting(_, target) and target == stack)
 }
 
-// No stack is higher than its block allows, or will be once the cranes have set down what they
-// hold. The other two parts are what it takes for `stack_room` to know of every such crane.
+// What would be left of a stack's height once the cranes had set down what they hold.
+pub spec fn World.spare_slots(self, block: Size, stack: Size) -> Int {
+  plan = @layout.blocks.get(block) else return 0
+  coming = @workers.count(worker => worker.is_bound_for(block, stack))
+  plan.height - @inventory.contents(:stack(block, stack)).size - coming
+}
+
+// No stack is higher than its block allows, or is about to be. The other two parts are what it
+// takes for `stack_room` to know of every crane that's bound for a stack.
 pub spec fn World.stacks_fit(self) -> Bool {
-  (every block in 0..@layout.blocks.size {
-    every stack: Size {
-      @inventory.contents(:stack(block, stack)).size
-          + @workers.count(worker => worker.is_bound_for(block, stack))
-        <= @layout.blocks[block].height
-    }
-  })
+  (every block: Size, stack: Size { @spare_slots(block, stack) >= 0 })
     and (every worker in @workers {
       if worker.task is :storing(_, _) | :shifting(_, _) {
         worker.machine.kind is :yard_crane(_, _)
@@ -275,6 +276,17 @@ pub fn World.stand(edit self, id: Size, task: Task) {
     @stacks_fit()
   }
 
+  // A crane that stops gives up the slot that it was bound for.
+  claim if task is not (:storing(_, _) | :shifting(_, _)) {
+    every block in 0..@layout.blocks.size {
+      every stack: Size {
+        @spare_slots(block, stack)
+          == (old self).spare_slots(block, stack)
+            + Int((old @workers)[id].is_bound_for(block, stack))
+      }
+    }
+  }
+
   edit worker = @workers[id]
   worker.task = task
   if worker.due is not none { worker.stopped = @now }
@@ -283,6 +295,17 @@ pub fn World.stand(edit self, id: Size, task: Task) {
 
 // Starts a crane or a gate lane on one cycle of its work.
 pub fn World.start(edit self, id: Size, task: Task) {
+  claim if (old self).stacks_fit() {
+    if task is :storing(_, stack) | :shifting(_, stack) {
+      if (old @workers)[id].machine.kind is :yard_crane(block, _)
+          and (old self).spare_slots(block, stack) > 0 {
+        @stacks_fit()
+      }
+    } else {
+      @stacks_fit()
+    }
+  }
+
   match @workers[id].machine.kind {
     :quay_crane(_, span) | :yard_crane(_, span) | :gate_lane(span) => @begin(id, task, span)
     :truck(_, _) => panic("a truck drives")
@@ -392,12 +415,7 @@ pub fn World.block_of(self, container: Container) -> Size? {
 
 // How many more containers fit on a stack, after those that cranes are bringing to it.
 pub fn World.stack_room(self, block: Size, stack: Size) -> Int {
-  claim if @stacks_fit() {
-    result
-        + @inventory.contents(:stack(block, stack)).size
-        + @workers.count(worker => worker.is_bound_for(block, stack))
-      <= @layout.blocks[block].height
-  }
+  claim if @stacks_fit() { result <= @spare_slots(block, stack) }
 
   coming = @yards[block].cranes.count(crane => {
     @workers[crane].task is :storing(_, target) | :shifting(_, target) and target == stack
