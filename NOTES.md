@@ -1,13 +1,17 @@
 # Notes
 
+## Open questions
+- **Should blame be followed past a full yard?** Here a wait for room is a full yard, even if a broken gate lane or crane is what keeps it full. Rule 4 could be read as asking for that breakdown.
+
 ## Rules that must always hold
-1. Every container is in exactly one place.
-2. An impossible order is refused with a reason, changes nothing, and never costs me the run. The one exception is a ship, block or stack number above 2^56, as README.md says.
+1. Every container is in exactly one place. A stack only changes at its top, and stays within its height.
+2. An impossible order is refused with a reason, changes nothing, and never costs me the run. The one exception is a ship, block or stack number above 2^56, as README.md says. A machine that's refused changes nothing either.
 3. A ship's causes add up to its delay, to the second.
 4. Blame lands on the real holdup: a crane waiting on a truck stuck at the yard is a yard delay. That holds when it reaches my ship by way of another ship, too.
 5. Compared runs face the same arrivals and the same breakdowns, whatever I order or buy.
 6. Pausing or copying a run changes nothing about it, and what I do to a copy never touches the original.
 7. A run that can't go on says so, and says who is waiting for what.
+8. A view shows the terminal as it is, and every job that it offers is accepted.
 
 ## Other rules
 - A ship never sails without its cargo.
@@ -23,7 +27,6 @@
 - While a ship has containers without a truck, its wait for one is blamed by its own trucks or by the whole fleet, whichever has the larger share stuck. After that, only its own count.
 - A holdup of trucks that no crane has felt yet is blamed later for one round trip at most. That's the slowest truck's, from the ship's berth to the farthest block.
 - A truck that stands under a crane that's waiting for another truck takes no share of the blame. One that's kept under a broken crane, while another crane has no truck, counts as that breakdown.
-- A wait for room in the yard is a full yard, even if a breakdown is what keeps it full.
 - Late cargo that a ship takes over from the one ahead of it at the berth stays late cargo, whatever brings its own exports.
 - A wait for cargo is followed from ship to ship until it leads back to a berth that it has been through. That last wait stays late cargo, and so does a ship's wait for a container of its own.
 - Sending a container to a block promises it a slot. Leaving room to dig is up to the dispatcher.
