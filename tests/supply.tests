@@ -1,8 +1,10 @@
 // A ship can't load faster than its exports reach the yard, so what paces them is the real holdup.
 
+import random
 import ../engine/inventory { Container }
-import ../engine/samples { drop_off, gate_lane, quay_crane }
+import ../engine/samples { drop_off, gate_lane, machine, quay_crane }
 import ../engine/scenario { Scenario, Ship, Span, Time }
+import ../engine/tally { Area }
 import ./blame { causes, play }
 import ./connections { port_for, ship_at }
 import ./dispatchers { first_come }
@@ -49,4 +51,41 @@ test "exports that trickle off another ship take over that ship's delay" {
     "too_few_quay_cranes 900",
     "too_few_quay_cranes 900, late_cargo 660, truck_travel 200, yard_lift 80",
   ]
+}
+
+// Gives the last ship more cranes, and the port more road trucks to share its block with.
+fn busier(take port: Scenario, edit rng: random.Rng, lasting: Int) -> Scenario {
+  edit last = port.ships[port.ships.size - 1]
+  last.max_cranes = rng.between(1, 3)
+  for at in 1..last.max_cranes {
+    port.machines.push(machine("extra {at}", :quay_crane(last.berth, 60)))
+  }
+
+  port.layout.blocks[0].stacks.grow_by(100, [])
+  for other in 0..rng.below(lasting / 1000) {
+    port.gate_arrivals.push(drop_off(-1 - other, Time(rng.below(lasting))))
+  }
+
+  port
+}
+
+test "what paces a ship's exports takes the blame, and trucks that keep up don't" (seed: u64) {
+  var rng = random.new(seed)
+  count = Size(rng.between(30, 50))
+  gap = Span(rng.between(150, 600))
+  cases: List<(Scenario, List<Area>)> = [
+    (by_road(count, gap), [:cargo]),
+    (by_slow_gate(count, gap), [:gate]),
+    (by_feeder(count, gap), [:quay_cranes, :cargo]),
+  ]
+
+  for (port, pacing) in cases {
+    report = play(busier(port, edit rng, count * gap), first_come).last() else panic("it has ships")
+    paced = report.causes.filter(each => pacing.has(each.area)).sum(each => each.seconds)
+    on_trucks = report.causes.filter(each => each.area is :trucks).sum(each => each.seconds)
+    expect paced > report.delay / 2
+
+    // However many exports there are, trucks only count while the last is in a lane or on a drive.
+    expect on_trucks <= gap + 3 * 100
+  }
 }
