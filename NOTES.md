@@ -27,6 +27,7 @@
 - While a ship has containers without a truck, its wait for one is blamed by its own trucks or by the whole fleet, whichever has the larger share stuck. After that, only its own count.
 - A holdup of trucks that no crane has felt yet is blamed later for one round trip at most. That's the slowest truck's, from the ship's berth to the farthest block.
 - A truck that stands under a crane that's waiting for another truck takes no share of the blame. One that's kept under a broken crane, while another crane has no truck, counts as that breakdown.
+- Of a ship's exports that haven't reached the yard, the nearest one that's held up decides the blame. But a queue at the gate outranks a queue or digging at the yard.
 - Late cargo that a ship takes over from the one ahead of it at the berth stays late cargo, whatever brings its own exports.
 - A wait for cargo is followed from ship to ship until it leads back to a berth that it has been through. That last wait stays late cargo, and so does a ship's wait for a container of its own.
 - Sending a container to a block promises it a slot. Leaving room to dig is up to the dispatcher.

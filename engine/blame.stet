@@ -21,7 +21,7 @@ pub data Ledger {
   lost: Tally = Tally.new(),
   // How far behind the ship's trucks are and why, less what its cranes have already waited.
   lag: Tally = Tally.new(),
-  // It has stood with nothing to do but wait for cargo that hadn't come.
+  // It has waited for cargo that hadn't come, with all that had come aboard or on the move.
   has_run_dry: Bool = false,
 }
 
@@ -67,13 +67,13 @@ fn record(edit ledger: Ledger, world: World, ship: Size, trucks: [Cause?], ticks
   }
 
   if wait is some(reason) {
+    // More trucks are no use to a ship that's keeping up. It's waiting for what isn't in the yard.
+    is_keeping_up = world.is_keeping_up(ship)
+    needs_cargo = reason is :cargo or (reason is :truck and is_keeping_up)
+    cargo: Cause? = if needs_cargo { holdups.cargo_holdup(world, ship, trucks) } else { none }
     match reason {
-      :truck => charge_trucks(edit ledger, world, ship, crew, lost)
-      :cargo => {
-        cause = holdups.cargo_holdup(world, ship, trucks)
-        ledger.lost.add(cause, lost)
-        if cause is :late_cargo and lifting == 0 { run_dry(edit ledger) }
-      }
+      :truck => charge_trucks(edit ledger, world, ship, crew, cargo, lost)
+      :cargo => ledger.lost.add(cargo else holdups.cargo_leg(world, ship), lost)
       :order => ledger.lost.add(:told_to_wait, lost)
       :more_cranes => ledger.lost.add(:too_few_quay_cranes, lost)
       :repair => {
@@ -84,6 +84,8 @@ fn record(edit ledger: Ledger, world: World, ship: Size, trucks: [Cause?], ticks
         ledger.lost.add(:too_few_quay_cranes, lost - broken)
       }
     }
+
+    if cargo == :late_cargo and is_keeping_up and stuck.total() == 0 { run_dry(edit ledger) }
   }
 
   // Lag that no crane has felt within a round trip was absorbed by spare trucks.
@@ -91,8 +93,8 @@ fn record(edit ledger: Ledger, world: World, ship: Size, trucks: [Cause?], ticks
   if ledger.lag.total() > longest_lag { ledger.lag = ledger.lag.scaled_to(longest_lag) }
 }
 
-// Nothing that slowed the ship before it ran out of cargo has made it any later: without that, it
-// would only have waited longer for the cargo.
+// Nothing that slowed the ship before it caught up with its cargo has made it any later: without
+// that, it would only have waited longer for the rest.
 fn run_dry(edit ledger: Ledger) {
   claim ledger.ticks() == (old ledger).ticks()
 
@@ -161,14 +163,27 @@ fn crew_of(world: World, ship: Size, trucks: [Cause?], is_waiting: Bool) -> Tall
 
 fn stuck_in(crew: Tally) -> Tally { crew.without(:truck_travel).without(:yard_lift) }
 
-// Charges a wait for trucks to the holdups that made them late, and the rest to their round itself.
-fn charge_trucks(edit ledger: Ledger, world: World, ship: Size, crew: Tally, lost: Amount) {
+// Charges a wait for trucks to the holdups that made them late. The rest goes to `cargo` if that's
+// why no more of them are on their way, and otherwise to their round itself.
+fn charge_trucks(
+  edit ledger: Ledger,
+  world: World,
+  ship: Size,
+  crew: Tally,
+  cargo: Cause?,
+  lost: Amount,
+) {
   claim ledger.ticks() == (old ledger).ticks() + lost
 
   late = ledger.lag.withdraw(lost)
   ledger.lost.add_all(late)
 
   rest = lost - late.total()
+  if cargo is some(cause) {
+    ledger.lost.add(cause, rest)
+    return
+  }
+
   on_round = crew.of(:yard_lift) + crew.of(:truck_travel)
   at_yard = if on_round == 0 { 0 } else { portion(rest, crew.of(:yard_lift), on_round) }
   ledger.lost.add(:yard_lift, at_yard)

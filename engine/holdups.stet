@@ -1,5 +1,6 @@
 // Follows a wait back from the quay, to what's holding up a truck or a container at this moment.
 
+import ./inventory { Container }
 import ./requests
 import ./tally { Cause }
 import ./world { World }
@@ -76,12 +77,30 @@ fn berth_holdup(world: World, berth: Size) -> Cause {
   :gridlock
 }
 
-// Why the nearest of a ship's missing exports isn't in the yard yet.
-pub fn cargo_holdup(world: World, ship: Size, trucks: [Cause?]) -> Cause {
-  missing = world.voyages[ship].missing
-  for id, worker in world.workers {
-    if worker.task is :storing(container, _) and missing.has(container) {
-      return lift_holdup(world, id)
+// What's keeping a ship's missing exports from the yard, or none if they're all on the move. One
+// that's moving has no say, since the ship has to wait for those behind it too.
+pub fn cargo_holdup(world: World, ship: Size, trucks: [Cause?]) -> Cause? {
+  voyage = world.voyages[ship]
+  if voyage.missing.is_empty() { return none }
+
+  // The yard's queues come and go. While there's one at the gate too, that one sets the pace.
+  inside = holdup_inside(world, voyage.missing, trucks)
+  if inside is none or inside is :yard_queue | :digging {
+    if world.gate_queue.any(call => voyage.missing.has(call.container)) {
+      return gate_holdup(world)
+    }
+  }
+
+  if inside is not none { return inside }
+  is_road_to_come = voyage.last_by_road is some(time) and time > world.now
+  if is_road_to_come or not voyage.to_land.is_empty() { :late_cargo } else { none }
+}
+
+// What's holding up the nearest of the missing exports that have been let in or landed.
+fn holdup_inside(world: World, missing: Set<Container>, trucks: [Cause?]) -> Cause? {
+  for worker in world.workers {
+    if worker.is_down and worker.task is :storing(container, _) and missing.has(container) {
+      return :yard_crane_breakdown
     }
   }
 
@@ -91,15 +110,30 @@ pub fn cargo_holdup(world: World, ship: Size, trucks: [Cause?]) -> Cause {
 
   for id, worker in world.workers {
     if worker.task is :loaded(container) | :delivering(container, _) and missing.has(container) {
-      return trucks[id] else panic("a loaded truck is in use")
+      holdup = trucks[id] else panic("a loaded truck is in use")
+      if holdup != :truck_travel { return holdup }
     }
 
-    if worker.task is :checking(call, _) and missing.has(call.container) { return :gate }
+    if worker.is_down and worker.task is :checking(call, _) and missing.has(call.container) {
+      return :gate
+    }
   }
 
-  if world.drives.any(drive => missing.has(drive.call.container)) { return :gate }
-  if world.gate_queue.any(call => missing.has(call.container)) { return gate_holdup(world) }
-  :late_cargo
+  none
+}
+
+// How the nearest of a ship's missing exports is moving, when none of them is held up.
+pub fn cargo_leg(world: World, ship: Size) -> Cause {
+  missing = world.voyages[ship].missing
+  if world.workers.any(each => each.task is :storing(container, _) and missing.has(container)) {
+    return :yard_lift
+  }
+
+  if world.workers.any(each => each.task is :delivering(container, _) and missing.has(container)) {
+    return :truck_travel
+  }
+
+  :gate
 }
 
 // Why a truck that has come to drop off is still in the gate's queue.

@@ -383,6 +383,14 @@ pub fn World.cranes_unloading(self, berth: Size) -> Size {
 // Says whether a ship has a container that's ready for a truck, and has none.
 pub fn Voyage.needs_trucks(self) -> Bool { @uncollected > 0 or not @to_fetch.is_empty() }
 
+// Says whether a ship has landed all its imports, and has a truck for every export in the yard.
+pub fn World.is_keeping_up(self, ship: Size) -> Bool {
+  voyage = @voyages[ship]
+  voyage.to_unload.is_empty()
+    and @cranes_unloading(voyage.plan.berth) == 0
+    and voyage.to_fetch.is_empty()
+}
+
 // How many cranes could usefully work on a ship now.
 pub fn Voyage.crane_spots(self) -> Int { min(@plan.max_cranes, @moves_left) }
 

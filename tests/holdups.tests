@@ -24,7 +24,7 @@ pub fn holding_back(id: Size, request: Request) -> Order {
   if request.machine == id and request.now == 0 { :wait_until(5000) } else { first_come(request) }
 }
 
-fn blame_at(time: u16, port: Scenario, dispatch: fn(Request) -> Order) -> Text {
+pub fn blame_at(time: u16, port: Scenario, dispatch: fn(Request) -> Order) -> Text {
   var run = Run.new(port)
   expect run.play_until(time, dispatch) == :paused
   causes(run.report()[0])

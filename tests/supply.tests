@@ -2,12 +2,15 @@
 
 import random
 import ../engine/inventory { Container }
-import ../engine/samples { drop_off, gate_lane, machine, quay_crane }
+import ../engine/samples {
+  drop_off, first_truck, gate_lane, machine, quay_crane, with_outage, yard_crane,
+}
 import ../engine/scenario { Scenario, Ship, Span, Time }
 import ../engine/tally { Area }
 import ./blame { causes, play }
 import ./connections { port_for, ship_at }
 import ./dispatchers { first_come }
+import ./holdups { blame_at }
 
 fn exports(count: Size) -> List<Container> { List.filled_by(count, each => Int(each)) }
 
@@ -88,4 +91,24 @@ test "what paces a ship's exports takes the blame, and trucks that keep up don't
     // However many exports there are, trucks only count while the last is in a lane or on a drive.
     expect on_trucks <= gap + 3 * 100
   }
+}
+
+test "the gate's queue outranks one at the yard, but not a breakdown there" {
+  // The yard crane stores the first export from 300 to 1,300. The second waits for it from 500, and
+  // the last leaves the gate's queue at 800.
+  var port = by_slow_gate(5, 200)
+  port.machines[yard_crane].kind = :yard_crane(0, 1000)
+  expect blame_at(900, port, first_come) == "gate 800, yard_queue 100"
+  expect blame_at(900, with_outage(port, yard_crane, 600, 5000), first_come)
+    == "gate 600, yard_crane_breakdown 300"
+}
+
+test "late cargo doesn't hide an export whose truck is stuck" {
+  // One export is in the yard, and its truck sets off at once. The other comes at 2,000.
+  var port = by_road(2, 2000)
+  port.layout.blocks[0].stacks[0].push(port.gate_arrivals.remove(0).container)
+  expect blame_at(2000, with_outage(port, first_truck, 50, 5000), first_come)
+    == "truck_breakdown 1950, late_cargo 50"
+  expect blame_at(2000, with_outage(port, yard_crane, 50, 5000), first_come)
+    == "yard_crane_breakdown 1900, late_cargo 100"
 }
