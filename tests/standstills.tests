@@ -1,9 +1,11 @@
 // When all the work stops for one breakdown, that breakdown is the real holdup.
 
+import ../engine/orders { Order }
+import ../engine/requests { Request }
 import ../engine/samples {
-  first_truck, machine, quay_crane, ship, small_port, with_outage, yard_crane,
+  drop_off, first_truck, machine, pick_up, quay_crane, ship, small_port, with_outage, yard_crane,
 }
-import ../engine/scenario { Kind, Point, Ship }
+import ../engine/scenario { Kind, Point, Scenario, Ship }
 import ../engine/tally { Cause }
 import ../terminal { Run }
 import ./blame { causes, play, week, with_trucks }
@@ -11,19 +13,54 @@ import ./connections { seconds_of }
 import ./dispatchers { first_come }
 import ./ports { random_port }
 
-test "a truck that stands under a waiting crane takes no blame from one that's stuck at the yard" {
-  // The crane holds its second import from 120. One truck took the first to the yard, and is stuck
-  // there from 160 to 5,150. The other stands under the crane with an export from 240.
-  var port = with_trucks(small_port([ship([1, 2], [3])], [[3], []]), 2)
-  port = with_outage(port, yard_crane, 150, 5000)
-  reports = play(port, request => match request.view {
-    :quay_crane(_) if request.now == 60 => :unload(2)
+// The crane holds its second import from 120. One truck took the first to the yard, and is stuck
+// there from 160 to 5,150. The other stands under the crane with an export from 240.
+fn crossed_port() -> Scenario {
+  port = with_trucks(small_port([ship([1, 2], [3])], [[3], []]), 2)
+  with_outage(port, yard_crane, 150, 5000)
+}
+
+fn crossed_orders(request: Request) -> Order {
+  match request.view {
+    :quay_crane(_) if request.now == 60 and request.machine == quay_crane => :unload(2)
     :empty_truck(view) if request.now == 0 and view.ships[0].trucks == 1 => :fetch(3)
     else => first_come(request)
-  })
+  }
+}
 
-  expect causes(reports[0])
+test "a truck that stands under a waiting crane takes no blame from one that's stuck at the yard" {
+  expect causes(play(crossed_port(), crossed_orders)[0])
     == "yard_crane_breakdown 4950, truck_travel 100, too_few_trucks 70, yard_lift 10"
+}
+
+test "a spare crane that has no spot on the ship isn't blamed for being broken" {
+  var port = crossed_port()
+  port.machines.push(machine("spare", :quay_crane(0, 60)))
+  spare = port.machines.size - 1
+  expect play(with_outage(port, spare, 0, 9000), crossed_orders) == play(port, crossed_orders)
+}
+
+test "a crane that breaks while its truck is stuck at the yard is still a yard delay" {
+  port = with_outage(small_port([ship([], [1])], [[1]]), yard_crane, 100, 5000)
+  expect causes(play(with_outage(port, quay_crane, 200, 4000), first_come)[0])
+    == "yard_crane_breakdown 5000, truck_travel 200, yard_lift 40"
+}
+
+test "a yard crane that has no room to dig isn't blamed for being broken" {
+  port = small_port([ship([], [2])], [[1, 2, 3], [4, 5, 6]], [pick_up(6, 5000)])
+  expect play(with_outage(port, yard_crane, 0, 5000), first_come) == play(port, first_come)
+}
+
+test "a truck that has nowhere to go isn't blamed for being broken" {
+  port = small_port([ship([1, 2], [])], [[4, 5, 6]], [pick_up(6, 5000), pick_up(5, 5000)])
+  expect play(with_outage(port, first_truck, 100, 4000), first_come) == play(port, first_come)
+}
+
+test "a truck's breakdown that was made up before the cargo came isn't blamed after it" {
+  // There are trucks to spare, so the crane never waits for the broken one.
+  imports = [1, 2, 3, 4, 5, 6, 7, 8]
+  port = with_trucks(small_port([ship(imports, [9])], [[], [], []], [drop_off(9, 5000)]), 6)
+  expect play(with_outage(port, first_truck, 100, 500), first_come) == play(port, first_come)
 }
 
 test "a truck that's kept under a broken crane isn't a shortage of trucks" {
