@@ -113,3 +113,33 @@ test "every ship that waits out a long breakdown blames it for nearly all of its
 
   expect waited > 400
 }
+
+fn blame_after_idle_outage(port: Scenario, broken: Size) -> List<Text> {
+  var run = Run.new(with_outage(port, broken, standstill / 10, standstill / 2))
+  _ = run.play_until(2 * standstill, first_come)
+  run.report().map(causes)
+}
+
+test "a machine that breaks and is repaired within a standstill changes no blame" {
+  set_time_limit(120s)
+  var blamed = 0
+  for seed in 0..100 {
+    var port = random_port(u64(seed))
+    for edit each in port.machines { each.breakdowns = :scheduled([]) }
+
+    // A crane at a berth that no ship uses has the same outage, so that the rounding is the same.
+    count = port.machines.size
+    port.machines.push(machine("unused", :quay_crane(port.layout.berths.size, 60)))
+    port.layout.berths.push(Point { x: 0, y: 0 })
+    for first in 0..count {
+      stopped = with_outage(port, first, 300, standstill)
+      expected = blame_after_idle_outage(stopped, count)
+      blamed += expected.count(each => each.contains("breakdown"))
+      for second in 0..count {
+        if second != first { expect blame_after_idle_outage(stopped, second) == expected }
+      }
+    }
+  }
+
+  expect blamed > 100
+}
