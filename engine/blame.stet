@@ -9,6 +9,7 @@
 // charged to that first. One stuck truck out of five adds a fifth of a second each second.
 
 import ./holdups
+import ./requests
 import ./scenario { drive_time }
 import ./tally { Amount, Cause, Tally, portion }
 import ./world { World }
@@ -59,12 +60,14 @@ fn record(edit ledger: Ledger, world: World, ship: Size, trucks: [Cause?], ticks
   ledger.lifting += useful
   lost = ticks - useful
 
-  wait: Wait? = if lost > 0 { find_wait(world, ship) } else { none }
+  var wait: Wait? = if lost > 0 { find_wait(world, ship) } else { none }
   crew = crew_of(world, ship, trucks, wait == :truck)
   stuck = stuck_in(crew)
   if stuck.total() > 0 {
     ledger.lag.add_all(stuck.scaled_to(portion(ticks, stuck.total(), crew.total())))
   }
+
+  if wait == :repair and is_cut_off(world, ship, crew) { wait = :truck }
 
   if wait is some(reason) {
     // More trucks are no use to a ship that's keeping up. It's waiting for what isn't in the yard.
@@ -100,6 +103,7 @@ fn run_dry(edit ledger: Ledger) {
 
   so_far = ledger.lost.total()
   ledger.lost = Tally.only(:late_cargo, so_far)
+  ledger.lag = Tally.new()
   ledger.has_run_dry = true
 }
 
@@ -163,6 +167,12 @@ fn crew_of(world: World, ship: Size, trucks: [Cause?], is_waiting: Bool) -> Tall
 
 fn stuck_in(crew: Tally) -> Tally { crew.without(:truck_travel).without(:yard_lift) }
 
+// Says whether every truck that could come is held up, so that a repaired crane would only wait.
+fn is_cut_off(world: World, ship: Size, crew: Tally) -> Bool {
+  if crew.total() == 0 { return truck_shortage(world, ship) is :too_few_trucks }
+  stuck_in(crew).total() == crew.total()
+}
+
 // Charges a wait for trucks to the holdups that made them late. The rest goes to `cargo` if that's
 // why no more of them are on their way, and otherwise to their round itself.
 fn charge_trucks(
@@ -192,8 +202,13 @@ fn charge_trucks(
 
 fn truck_shortage(world: World, ship: Size) -> Cause {
   if not world.voyages[ship].needs_trucks() { return :truck_travel }
-  has_spare = world.workers.any(each => each.is_truck() and each.task is :idle and not each.is_down)
-  if has_spare { :told_to_wait } else { :too_few_trucks }
+  for id, worker in world.workers {
+    if worker.is_truck() and worker.task is :idle and not requests.is_missed(world, id) {
+      return :told_to_wait
+    }
+  }
+
+  :too_few_trucks
 }
 
 // The longest that a holdup can take to be felt at a berth.

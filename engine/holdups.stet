@@ -5,7 +5,7 @@ import ./requests
 import ./tally { Cause }
 import ./world { World }
 
-// Says what each machine would make a ship wait for, if it's a truck that's in use or broken.
+// Says what each machine would make a ship wait for, if it's a truck that's in use or missed.
 // A truck that's making its round as it should has `truck_travel` or `yard_lift`.
 pub fn survey_trucks(world: World) -> List<Cause?> {
   var holdups = List.filled_by(world.workers.size, id => truck_holdup(world, id))
@@ -41,7 +41,7 @@ fn truck_holdup(world: World, id: Size) -> Cause? {
     }
   }
 
-  if truck.is_down { return :truck_breakdown }
+  if requests.is_missed(world, id) { return :truck_breakdown }
   if truck.task is :idle { return none }
   if truck.task is not :loaded(_) { return :truck_travel }
   if world.yard_has_room() { :told_to_wait } else { :yard_full }
@@ -54,7 +54,7 @@ fn lift_holdup(world: World, crane: Size) -> Cause {
 // Why the trucks in a block's queue are still there.
 fn block_holdup(world: World, block: Size) -> Cause {
   yard = world.yards[block]
-  if yard.cranes.any(id => world.workers[id].is_down) { return :yard_crane_breakdown }
+  if yard.cranes.any(id => requests.is_missed(world, id)) { return :yard_crane_breakdown }
   if yard.cranes.any(id => world.workers[id].task is :shifting(_, _)) { return :digging }
   if not yard.cranes.any(id => world.workers[id].is_free()) { return :yard_queue }
   if yard.queue.any(call => requests.can_help(world, block, call)) {
@@ -69,7 +69,7 @@ fn berth_holdup(world: World, berth: Size) -> Cause {
   cranes = world.berths[berth].cranes
   if cranes.is_empty() { return :too_few_quay_cranes }
   if world.cranes_lifting(berth) > 0 { return :truck_travel }
-  if cranes.any(id => world.workers[id].is_down) { return :quay_crane_breakdown }
+  if cranes.any(id => requests.is_missed(world, id)) { return :quay_crane_breakdown }
   if cranes.any(id => world.workers[id].is_free() and requests.has_work(world, id)) {
     return :told_to_wait
   }
@@ -139,9 +139,10 @@ pub fn cargo_leg(world: World, ship: Size) -> Cause {
 // Why a truck that has come to drop off is still in the gate's queue.
 fn gate_holdup(world: World) -> Cause {
   if not world.yard_has_room() { return :yard_full }
-  has_free_lane = world.workers.any(worker => {
-    worker.machine.kind is :gate_lane(_) and worker.is_free() and not worker.is_down
-  })
+  for id, worker in world.workers {
+    is_lane = worker.machine.kind is :gate_lane(_)
+    if is_lane and worker.is_free() and not requests.is_missed(world, id) { return :told_to_wait }
+  }
 
-  if has_free_lane { :told_to_wait } else { :gate }
+  :gate
 }

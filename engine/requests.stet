@@ -115,6 +115,15 @@ pub fn has_work(world: World, id: Size) -> Bool {
   }
 }
 
+// Says whether a machine is broken, and would be getting on with something if it weren't.
+pub fn is_missed(world: World, id: Size) -> Bool {
+  worker = world.workers[id]
+  if not worker.is_down { return false }
+  if worker.is_free() { return needs_order(world, id) and has_work(world, id) }
+  if worker.task is :holding(_) { return world.empty_truck_at(worker.station()) is not none }
+  worker.due is not none
+}
+
 // Says whether a yard crane could serve a truck now, or dig toward its container.
 pub fn can_help(world: World, block: Size, call: Call) -> Bool {
   // A truck is only sent to drop off at a block that has a slot for it.

@@ -3,7 +3,8 @@
 import ../engine/orders { Order }
 import ../engine/requests { Request }
 import ../engine/samples {
-  drop_off, first_truck, machine, pick_up, quay_crane, ship, small_port, with_outage, yard_crane,
+  drop_off, first_truck, gate_lane, machine, pick_up, quay_crane, ship, small_port, with_outage,
+  yard_crane,
 }
 import ../engine/scenario { Kind, Point, Scenario, Ship }
 import ../engine/tally { Cause }
@@ -11,6 +12,7 @@ import ../terminal { Run }
 import ./blame { causes, play, week, with_trucks }
 import ./connections { seconds_of }
 import ./dispatchers { first_come }
+import ./holdups { blame_at }
 import ./ports { random_port }
 
 // The crane holds its second import from 120. One truck took the first to the yard, and is stuck
@@ -54,6 +56,22 @@ test "a yard crane that has no room to dig isn't blamed for being broken" {
 test "a truck that has nowhere to go isn't blamed for being broken" {
   port = small_port([ship([1, 2], [])], [[4, 5, 6]], [pick_up(6, 5000), pick_up(5, 5000)])
   expect play(with_outage(port, first_truck, 100, 4000), first_come) == play(port, first_come)
+}
+
+test "a crane isn't blamed for being broken while the port has no trucks" {
+  var port = small_port([ship([1], [])], [[]], [drop_off(2, 5000)])
+  _ = port.machines.remove(first_truck)
+  expect blame_at(1000, with_outage(port, quay_crane, 100, 500), first_come)
+    == "too_few_trucks 1000"
+}
+
+test "a machine that was told to wait isn't blamed for breaking while it does" {
+  // Container 2 is still to come, which keeps the run going.
+  by_truck = small_port([ship([1], [])], [[]], [drop_off(2, 5000)])
+  by_lane = small_port([ship([], [1])], [[]], [drop_off(1), drop_off(2, 5000)])
+  for (port, id) in [(by_truck, first_truck), (by_lane, gate_lane)] {
+    expect blame_at(1000, with_outage(port, id, 100, 500), _ => :wait) == "told_to_wait 1000"
+  }
 }
 
 test "a truck's breakdown that was made up before the cargo came isn't blamed after it" {
