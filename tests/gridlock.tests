@@ -2,7 +2,9 @@ import ../engine/gridlock { Stuck }
 import ../engine/inventory { Place }
 import ../engine/orders { Order }
 import ../engine/requests { Request }
-import ../engine/samples { drop_off, first_truck, gate_lane, pick_up, ship, small_port, truck }
+import ../engine/samples {
+  drop_off, first_truck, gate_lane, pick_up, ship, small_port, truck, with_outage,
+}
 import ../engine/scenario { Scenario }
 import ../terminal { Run }
 import ./dispatchers { first_come }
@@ -57,6 +59,14 @@ test "a ship that needs a container from the ship behind it is reported" {
   var run = Run.new(small_port([ship([], [1]), ship([1], [], 10)]))
   expect complaints(edit run, first_come)
     == ["Ada is waiting for container 1", "Ada is waiting for its berth"]
+}
+
+test "a machine that's out of service, with nothing to do, doesn't hide a gridlock" {
+  port = small_port([ship([], [1]), ship([1], [], 10)])
+  var run = Run.new(with_outage(port, gate_lane, 0, 2 * week))
+  expect complaints(edit run, first_come)
+    == ["Ada is waiting for container 1", "Ada is waiting for its berth"]
+  expect run.now() == 10
 }
 
 test "a dispatcher that leaves work undone is reported, and a better one can take over" {
