@@ -1,7 +1,7 @@
 import ../engine/gridlock { Stuck }
 import ../engine/inventory { Place }
 import ../engine/orders { Order }
-import ../engine/requests { Request }
+import ../engine/requests { Request, View }
 import ../engine/samples {
   drop_off, first_truck, gate_lane, pick_up, ship, small_port, truck, with_outage,
 }
@@ -157,4 +157,35 @@ test "a gridlock names all who are stuck and nobody else, and hides no job" {
   }
 
   expect gridlocks > 50
+}
+
+// A yard crane can nearly always shift something, but that's only of use if a truck is waiting.
+fn has_job(view: View) -> Bool {
+  if view is :yard_crane(yard) and yard.queue.is_empty() { return false }
+  not offered(view).is_empty()
+}
+
+test "a stuck run waits for a repair just when that machine has a job to come back to" {
+  var gridlocks = 0, waits = 0
+  for seed in 0..100 {
+    var port = random_port(u64(seed))
+    for edit each in port.machines { each.breakdowns = :scheduled([]) }
+    for broken in 0..port.machines.size {
+      var run = Run.new(with_outage(port, broken, 0, week))
+      match run.play_until(week - 1, first_come) {
+        :finished => {}
+        :gridlock(stuck) => {
+          expect stuck.all(each => each.who != :machine(broken))
+          gridlocks += 1
+        }
+        :paused => _ = run.play_until(week, request => {
+          expect request.machine == broken and has_job(request.view)
+          waits += 1
+          :wait
+        })
+      }
+    }
+  }
+
+  expect gridlocks > 50 and waits > 50
 }
