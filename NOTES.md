@@ -35,5 +35,5 @@
 - Breakdowns go by the clock, and follow from the seed and the machine's name and description. Uptimes and repairs are exponential. A breakdown pauses a lift or a drive, and a broken truck can still be loaded and unloaded.
 - A machine that's added midweek has the breakdowns it would have had from the start, so it may arrive broken.
 - Machines that need orders at the same moment are asked in the scenario's order. One that was told to wait is asked again at the next change that finds work for it, and a change of dispatcher isn't one.
-- Gridlock is reported once the whole terminal has stopped. A dispatcher that keeps shifting containers or setting timers never stops, so its run is paused at the time that was asked for.
+- Gridlock is reported once the whole terminal has stopped, and no broken machine has work to come back to. A dispatcher that keeps shifting containers or setting timers never stops, so its run is paused at the time that was asked for.
 - A scenario's times, durations, speeds, heights and crane spots are at most 1,000,000,000, so that sums can't overflow.

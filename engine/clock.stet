@@ -34,13 +34,11 @@ pub fn next_event(world: World) -> Int? {
 }
 
 // Says whether no more work will be done, however many breakdowns and repairs are still to come.
+// Call it once every machine that can be asked has had its order.
 pub fn is_stalled(world: World) -> Bool {
   if next_work_event(world) is not none { return false }
-  for id, worker in world.workers {
-    if requests.needs_order(world, id) { return false }
-    if worker.task is :holding(_) and world.empty_truck_at(worker.station()) is not none {
-      return false
-    }
+  for id in 0..world.workers.size {
+    if requests.is_missed(world, id) { return false }
   }
 
   true
