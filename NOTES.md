@@ -1,7 +1,11 @@
 # Notes
 
 ## Open questions
-- **Should blame be followed past a full yard?** Here a wait for room is a full yard, even if a broken gate lane or crane is what keeps it full. Rule 4 could be read as asking for that breakdown.
+- **Who is to blame when trucks queue under another ship's working cranes?** Here they count as in use, so a ship that goes without blames too few trucks. Under "first ship first" rules, one blamed 6.5 h on trucks. Doubling the fleet saved it 0.3 h, and two cranes at the other berth 5.1 h. But under rules that share trucks out evenly, more trucks would reach it. It could go to dispatch, or to those cranes.
+- **Should blame be followed past a full yard?** Here a wait for room is a full yard, even if a broken gate lane or crane is what keeps it full. Rule 4 could be read as asking for that breakdown. And if the dispatcher keeps a few slots to dig with, as the sample one does, the yard is never full, so that wait is `told_to_wait`.
+- **Should a holdup be blamed if another would have kept the ship anyway?** Here it is, unless the other is cargo that hasn't come. At `longhaul` with lanes that take 200 s, 76 h go to too few trucks and 210 h to the gate, but doubling the fleet saves 28 h. Two holdups at once share the blame by estimate.
+- **Should a parked machine put off a gridlock?** Here any `WaitUntil` that's still to come does, even one for 1,000,000,000, so a locked terminal is only `Paused`. Ignoring it could cut off a dispatcher that means to shift containers then.
+- **Is rule 2's exception worth removing?** `usize::MAX` as a ship, block or stack number closes the run. Making those `u64` would let it be refused, but dispatchers would have to be rewritten with casts.
 
 ## Rules that must always hold
 1. Every container is in exactly one place. A stack only changes at its top, and stays within its height.
@@ -28,6 +32,7 @@
 - A holdup of trucks that no crane has felt yet is blamed later for one round trip at most. That's the slowest truck's, from the ship's berth to the farthest block.
 - A truck that stands under a crane that's waiting for another truck takes no share of the blame. One that's kept under a broken crane, while another crane has no truck, counts as that breakdown.
 - Of a ship's exports that haven't reached the yard, the nearest one that's held up decides the blame. But a queue at the gate outranks a queue or digging at the yard.
+- A ship's last few lifts are shared among only as many spots as there are containers left. So with too few cranes, `lifting` is a little more than a full set would take: 185 s and not 120, for eight 60 s lifts with one crane of four.
 - Late cargo that a ship takes over from the one ahead of it at the berth stays late cargo, whatever brings its own exports.
 - A wait for cargo is followed from ship to ship until it leads back to a berth that it has been through. That last wait stays late cargo, and so does a ship's wait for a container of its own.
 - Sending a container to a block promises it a slot. Leaving room to dig is up to the dispatcher.

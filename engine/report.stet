@@ -12,7 +12,7 @@ pub data ShipReport {
   departed: Int?,
   // Seconds from its arrival until it sailed, or until now. It's `lifting` plus `delay`.
   time_in_port: Int,
-  // The seconds that its lifts would have taken with a crane in every spot, and no waiting.
+  // About how long its lifts would have taken with a crane in every spot, and no waiting.
   lifting: Int,
   delay: Int,
   // The parts of the delay, with the largest first.

@@ -16,7 +16,7 @@ pub table Cause        | area: Area {
   truck_breakdown      | :trucks
   // A yard crane was lifting the very container that was wanted.
   yard_lift            | :yard
-  // Yard cranes were serving other trucks.
+  // Yard cranes were serving other trucks, or the block had none.
   yard_queue           | :yard
   // Yard cranes were shifting containers out of the way.
   digging              | :yard
