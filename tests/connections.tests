@@ -33,7 +33,7 @@ fn connection(first_arrives: Time = 0, second_arrives: Time = 0) -> Scenario {
   port_for([ship_at(0, [1], [], first_arrives), ship_at(1, [], [1], second_arrives)])
 }
 
-fn sailing(report: ShipReport) -> Text { "{report.departed else -1}: {causes(report)}" }
+pub fn sailing(report: ShipReport) -> Text { "{report.departed else -1}: {causes(report)}" }
 
 fn sailings(port: Scenario) -> List<Text> { play(port, first_come).map(sailing) }
 

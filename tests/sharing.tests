@@ -11,7 +11,7 @@ import ./dispatchers { first_come }
 import ./holdups { holding_back }
 import ./ports { random_port }
 
-fn named(port: Scenario, name: Str) -> Size {
+pub fn named(port: Scenario, name: Str) -> Size {
   port.machines.find_where(each => each.name == name) else panic("the port has that machine")
 }
 
