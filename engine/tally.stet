@@ -31,6 +31,8 @@ pub table Cause        | area: Area {
   told_to_wait         | :dispatch
   // Every truck was at the quay, under cranes that were holding other containers.
   gridlock             | :dispatch
+  // Containers were ready to move, and trucks were standing in line at another berth.
+  quay_queue           | :dispatch
 }
 
 pub type Amount = Int where it >= 0

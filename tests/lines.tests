@@ -1,14 +1,17 @@
 // Trucks that stand in line at another berth aren't a shortage of trucks.
 
+import ../engine/blame as accounts { Books }
 import ../engine/orders { Order }
 import ../engine/requests { Request }
 import ../engine/samples { first_truck, machine, quay_crane, with_outage, yard }
 import ../engine/scenario { Scenario, Ship }
+import ../engine/world { World }
 import ../terminal { Run }
 import ./blame { causes, play, week }
 import ./connections { port_for, sailing, ship_at }
 import ./dispatchers { first_come }
 import ./sharing { named }
+import ./turns { play_turns }
 
 // Sends every truck to the first ship that has a container for it.
 fn first_ship_first(take request: Request) -> Order {
@@ -118,4 +121,45 @@ test "a truck that has been handed its import has left the line" {
   })
 
   expect causes(run.report()[1]) == "quay_queue 120, too_few_trucks 27, told_to_wait 13"
+}
+
+// Goes by what each machine is doing, and not by the lists that a berth keeps.
+fn berths_with_lines(world: World) -> List<Size> {
+  var lifting = List.filled(world.berths.size, 0), standing = List.filled(world.berths.size, 0)
+  for worker in world.workers {
+    if worker.machine.kind is :quay_crane(berth, _) and worker.due is not none {
+      if not worker.is_down { lifting[berth] += 1 }
+    }
+
+    if worker.task is :collecting(ship) | :bringing(_, ship) and worker.due is none {
+      standing[world.voyages[ship].plan.berth] += 1
+    }
+  }
+
+  berths = List.filled_by(world.berths.size, berth => Size(berth))
+  berths.filter(berth => 1 <= lifting[berth] < standing[berth])
+}
+
+test "a lack of trucks is a quay queue just while another berth has a line" {
+  var queued = 0, short_with_own_line = 0
+  for seed in 0..1000 {
+    play_turns(u64(seed), (world, moment) => {
+      if moment is not :settled { return }
+
+      // New books show what one second of this moment is charged to.
+      var books = Books.new(world)
+      books.catch_up(world, 1)
+      lines = berths_with_lines(world)
+      for ship, ledger in books.ledgers {
+        own = world.voyages[ship].plan.berth
+        is_short = ledger.lost.of(:too_few_trucks) > 0
+        is_queued = ledger.lost.of(:quay_queue) > 0
+        if lines.any(berth => berth != own) { expect not is_short } else { expect not is_queued }
+        if is_queued { queued += 1 }
+        if is_short and lines.has(own) { short_with_own_line += 1 }
+      }
+    })
+  }
+
+  expect queued > 100 and short_with_own_line > 10
 }
