@@ -1,7 +1,7 @@
 # Notes
 
 ## Open questions
-- **Who is to blame when trucks queue under another ship's working cranes?** Here they count as in use, so a ship that goes without blames too few trucks. Under "first ship first" rules, one blamed 6.5 h on trucks. Doubling the fleet saved it 0.3 h, and two cranes at the other berth 5.1 h. But under rules that share trucks out evenly, more trucks would reach it. It could go to dispatch, or to those cranes.
+- **Is a truck still in line once it has been handed its import?** Here it isn't, even if it stays at the berth, since it no longer waits for a crane. What keeps it there is blamed instead: a full yard, an order to wait or its own breakdown. So the loaded trucks in a line are those that have brought an export.
 - **Should blame be followed past a full yard?** Here a wait for room is a full yard, even if a broken gate lane or crane is what keeps it full. Rule 4 could be read as asking for that breakdown. And if the dispatcher keeps a few slots to dig with, as the sample one does, the yard is never full, so that wait is `told_to_wait`.
 - **Should a holdup be blamed if another would have kept the ship anyway?** Here it is, unless the other is cargo that hasn't come. At `longhaul` with lanes that take 200 s, 76 h go to too few trucks and 210 h to the gate, but doubling the fleet saves 28 h. Two holdups at once share the blame by estimate.
 - **Should a parked machine put off a gridlock?** Here any `WaitUntil` that's still to come does, even one for 1,000,000,000, so a locked terminal is only `Paused`. Ignoring it could cut off a dispatcher that means to shift containers then.
@@ -16,6 +16,7 @@
 6. Pausing or copying a run changes nothing about it, and what I do to a copy never touches the original.
 7. A run that can't go on says so, and says who is waiting for what.
 8. A view shows the terminal as it is, and every job that it offers is accepted.
+9. No time that a ship loses at its berth goes to too few trucks while another berth has a line, unless another ship passed it on.
 
 ## Other rules
 - A ship never sails without its cargo.

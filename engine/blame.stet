@@ -208,7 +208,15 @@ fn truck_shortage(world: World, ship: Size) -> Cause {
     }
   }
 
-  :too_few_trucks
+  if has_line_elsewhere(world, ship) { :quay_queue } else { :too_few_trucks }
+}
+
+fn has_line_elsewhere(world: World, ship: Size) -> Bool {
+  for berth in 0..world.berths.size {
+    if berth != world.voyages[ship].plan.berth and world.has_line(berth) { return true }
+  }
+
+  false
 }
 
 // The longest that a holdup can take to be felt at a berth.

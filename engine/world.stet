@@ -376,6 +376,11 @@ pub fn World.cranes_lifting(self, berth: Size) -> Size {
   })
 }
 
+// Says whether a berth has cranes lifting, and more trucks than that standing under its cranes.
+pub fn World.has_line(self, berth: Size) -> Bool {
+  0 < @cranes_lifting(berth) < @berths[berth].trucks.size
+}
+
 pub fn World.cranes_unloading(self, berth: Size) -> Size {
   @berths[berth].cranes.count(crane => @workers[crane].task is :unloading(_) | :holding(_))
 }

@@ -97,10 +97,10 @@ test "one line counts for the ships at all the other berths" {
 }
 
 test "a truck that's on its way isn't in line" {
-  // It gets to the first ship at 100, and stands behind another until 120.
+  // The other two make a line until 60. It comes at 100, and stands behind one of them until 120.
   var port = lined_up()
   port.machines[first_truck].kind = :truck(18, yard)
-  expect sailings(port)[1] == "260: too_few_trucks 140, truck_travel 40, quay_queue 20"
+  expect sailings(port)[1] == "260: too_few_trucks 80, quay_queue 80, truck_travel 40"
 }
 
 test "a truck that has brought an export is in line" {
@@ -141,8 +141,9 @@ fn berths_with_lines(world: World) -> List<Size> {
 }
 
 test "a lack of trucks is a quay queue just while another berth has a line" {
+  set_time_limit(120s)
   var queued = 0, short_with_own_line = 0
-  for seed in 0..1000 {
+  for seed in 0..3000 {
     play_turns(u64(seed), (world, moment) => {
       if moment is not :settled { return }
 

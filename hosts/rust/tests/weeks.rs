@@ -1,5 +1,5 @@
 //! Plays whole weeks at the sample ports.
-use planner::{ports::*, rules::Rules, DAY};
+use planner::{ports::*, rules::Rules, DAY, HOUR};
 use stet_terminal::*;
 
 fn play(scenario: &Scenario, rules: &Rules) -> Run {
@@ -67,4 +67,28 @@ fn where_the_yard_is_blamed_neither_cranes_nor_trucks_help() {
     let (worst, [cranes, trucks, yard]) = blame_and_savings(SLOW_YARD);
     assert_eq!(worst, Area::Yard);
     assert!(yard > 20 && cranes < 5 && trucks < 5, "{cranes} {trucks} {yard}");
+}
+
+#[test]
+fn where_every_truck_goes_to_the_earliest_ship_the_line_is_blamed_and_sharing_helps() {
+    let scenario = Port { cranes_per_berth: 2, trucks_per_berth: 8, ..LONGHAUL }.week(1);
+    let mut run = Run::new(&scenario).unwrap();
+    let outcome = run.play_until(30 * DAY, |mut request| {
+        if let View::EmptyTruck(truck) = &mut request.view {
+            truck.ships.retain(|each| each.to_collect > 0 || !each.to_fetch.is_empty());
+            truck.ships.sort_by_key(|each| scenario.ships[each.ship].arrives);
+            truck.ships.truncate(1);
+        }
+        Ok(Rules::Simple.order(&request))
+    });
+    assert_eq!(outcome.unwrap(), Outcome::Finished);
+
+    let causes: Vec<Delay> = run.report().unwrap().into_iter().flat_map(|s| s.causes).collect();
+    let blamed = |cause: Cause| -> i64 {
+        causes.iter().filter(|each| each.cause == cause).map(|each| each.seconds).sum()
+    };
+    let (in_line, too_few) = (blamed(Cause::QuayQueue), blamed(Cause::TooFewTrucks));
+    assert!((62 * HOUR..64 * HOUR).contains(&in_line) && too_few < HOUR, "{in_line} {too_few}");
+    let saved = time_in_port(&run) - time_in_port(&play(&scenario, &Rules::Simple));
+    assert!(saved > 60 * HOUR, "{saved}");
 }
