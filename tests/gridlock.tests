@@ -13,7 +13,7 @@ import ./turns { offered }
 
 const week = 7 * 24 * 3600
 
-fn complaints(edit run: Run, dispatch: fn(Request) -> Order) -> List<Text> {
+pub fn complaints(edit run: Run, dispatch: fn(Request) -> Order) -> List<Text> {
   :gridlock(stuck) = run.play_until(week, dispatch) else return []
   stuck.map(each => "{each}")
 }
