@@ -1,5 +1,6 @@
 // A machine that's waiting until 1,000,000,000 is parked, and never puts off a gridlock.
 
+import random
 import ../engine/orders { Order }
 import ../engine/requests { Request }
 import ../engine/samples { quay_crane, ship, small_port, with_outage, yard_crane }
@@ -8,6 +9,7 @@ import ../terminal { Run }
 import ./blame { causes, week, with_trucks }
 import ./dispatchers { first_come }
 import ./gridlock { complaints }
+import ./ports { random_port }
 
 const end_of_time = 1_000_000_000
 
@@ -67,4 +69,49 @@ test "a parked machine is asked again if a run lasts until its time" {
   })
 
   expect outcome == :paused and times == [0, end_of_time]
+}
+
+// Gives each machine in `retired` nothing but one order, from its time on.
+fn retiring(retired: Map<Size, Int>, order: Order, request: Request) -> Order {
+  is_retired = retired.get(request.machine) is some(time) and time <= request.now
+  if is_retired { order } else { first_come(request) }
+}
+
+test "whichever machines are parked, broken or not, a run ends as it does after plain waits" {
+  var gridlocks = 0, finished = 0
+  for seed in 0..500 {
+    var port = random_port(u64(seed)), rng = random.stream(u64(seed), 3), retired = Map<Size, Int>()
+    for _ in 0..rng.between(1, 4) {
+      id = rng.below(port.machines.size)
+      retired[id] = rng.below(4) * 400
+      port.machines[id].breakdowns = :scheduled([])
+    }
+
+    var plain = Run.new(port), parked = Run.new(port), timed = Run.new(port)
+    expected = plain.play_until(week, request => retiring(retired, :wait, request))
+    var parked_at = Map<Size, Int>()
+    outcome = parked.play_until(week, request => {
+      expect not parked_at.has(request.machine)
+      order = retiring(retired, :wait_until(end_of_time), request)
+      if order is :wait_until(_) { parked_at[request.machine] = request.now }
+      order
+    })
+
+    expect outcome == expected and parked.now() == plain.now()
+    expect parked.report() == plain.report()
+    if parked_at.is_empty() { continue }
+    if expected is :gridlock(_) { gridlocks += 1 }
+    if expected is :finished { finished += 1 }
+
+    expect timed.play_until(week, request => retiring(retired, :wait_until(week + 1), request))
+      == if expected is :finished { :finished } else { :paused }
+
+    for id, time in parked_at { port = with_outage(port, id, time + 1, 2 * week) }
+    var broken = Run.new(port)
+    expect broken.play_until(week, request => retiring(retired, :wait_until(end_of_time), request))
+      == expected
+    expect broken.now() == plain.now()
+  }
+
+  expect gridlocks > 100 and finished > 50
 }
