@@ -4,7 +4,6 @@
 - **Is a truck still in line once it has been handed its import?** Here it isn't, even if it stays at the berth, since it no longer waits for a crane. What keeps it there is blamed instead: a full yard, an order to wait or its own breakdown. So the loaded trucks in a line are those that have brought an export.
 - **Should blame be followed past a full yard?** Here a wait for room is a full yard, even if a broken gate lane or crane is what keeps it full. Rule 4 could be read as asking for that breakdown. And if the dispatcher keeps a few slots to dig with, as the sample one does, the yard is never full, so that wait is `told_to_wait`.
 - **Should a holdup be blamed if another would have kept the ship anyway?** Here it is, unless the other is cargo that hasn't come. At `longhaul` with lanes that take 200 s, 76 h go to too few trucks and 210 h to the gate, but doubling the fleet saves 28 h. Two holdups at once share the blame by estimate.
-- **Should a parked machine put off a gridlock?** Here any `WaitUntil` that's still to come does, even one for 1,000,000,000, so a locked terminal is only `Paused`. Ignoring it could cut off a dispatcher that means to shift containers then.
 - **Is rule 2's exception worth removing?** `usize::MAX` as a ship, block or stack number closes the run. Making those `u64` would let it be refused, but dispatchers would have to be rewritten with casts.
 
 ## Rules that must always hold
@@ -14,7 +13,7 @@
 4. Blame lands on the real holdup: a crane waiting on a truck stuck at the yard is a yard delay. That holds when it reaches my ship by way of another ship, too.
 5. Compared runs face the same arrivals and the same breakdowns, whatever I order or buy.
 6. Pausing or copying a run changes nothing about it, and what I do to a copy never touches the original.
-7. A run that can't go on says so, and says who is waiting for what.
+7. A run that can't go on says so, and says who is waiting for what, whichever machines I've parked.
 8. A view shows the terminal as it is, and every job that it offers is accepted.
 9. No time that a ship loses at its berth goes to too few trucks while another berth has a line, unless another ship passed it on.
 
@@ -41,5 +40,6 @@
 - Breakdowns go by the clock, and follow from the seed and the machine's name and description. Uptimes and repairs are exponential. A breakdown pauses a lift or a drive, and a broken truck can still be loaded and unloaded.
 - A machine that's added midweek has the breakdowns it would have had from the start, so it may arrive broken.
 - Machines that need orders at the same moment are asked in the scenario's order. One that was told to wait is asked again at the next change that finds work for it, and a change of dispatcher isn't one.
-- Gridlock is reported once the whole terminal has stopped, and no broken machine has work to come back to. A dispatcher that keeps shifting containers or setting timers never stops, so its run is paused at the time that was asked for.
+- Gridlock is reported once the whole terminal has stopped, and no broken machine that isn't parked has work to come back to. A dispatcher that keeps shifting containers or setting timers never stops, so its run is paused at the time that was asked for.
+- A parked machine is asked again only if something else keeps the run going until 1,000,000,000.
 - A scenario's times, durations, speeds, heights and crane spots are at most 1,000,000,000, so that sums can't overflow.

@@ -26,8 +26,8 @@ pub type Outcome =
   | paused
   // Every ship has sailed, and every truck has been served.
   | finished
-  // There's work left, but nothing more will happen. Playing on asks every free machine again, so
-  // other orders or another machine may clear it.
+  // There's work left, but nothing more will happen. Playing on asks every free machine again,
+  // unless it's parked, so other orders or another machine may clear it.
   | gridlock(List<Stuck>)
 
 // A dispatcher gave an impossible order. Nothing came of it, and the run can go on.

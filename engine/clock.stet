@@ -5,7 +5,7 @@ import ./requests
 import ./scenario { drive_time }
 import ./world { Call, Drive, Landing, Worker, World, remove }
 
-// Returns when something next happens, apart from a breakdown or a repair.
+// Returns when something next happens, apart from a breakdown, a repair or the end of a wait.
 fn next_work_event(world: World) -> Int? {
   var next: Int? = none
   if world.expected_ships.last() is some(ship) { next = world.voyages[ship].plan.arrives }
@@ -16,7 +16,6 @@ fn next_work_event(world: World) -> Int? {
   for drive in world.drives { next = sooner(next, drive.due) }
   for worker in world.workers {
     if worker.due is some(due) { next = sooner(next, due) }
-    if worker.asleep_until > world.now { next = sooner(next, worker.asleep_until) }
   }
 
   next
@@ -26,6 +25,7 @@ fn next_work_event(world: World) -> Int? {
 pub fn next_event(world: World) -> Int? {
   var next = next_work_event(world)
   for worker in world.workers {
+    if worker.asleep_until > world.now { next = sooner(next, worker.asleep_until) }
     downtime = worker.downtime else continue
     next = sooner(next, if worker.is_down { downtime.to } else { downtime.from })
   }
@@ -37,8 +37,9 @@ pub fn next_event(world: World) -> Int? {
 // Call it once every machine that can be asked has had its order.
 pub fn is_stalled(world: World) -> Bool {
   if next_work_event(world) is not none { return false }
-  for id in 0..world.workers.size {
-    if requests.is_missed(world, id) { return false }
+  for id, worker in world.workers {
+    if worker.is_parked() { continue }
+    if worker.asleep_until > world.now or requests.is_missed(world, id) { return false }
   }
 
   true

@@ -9,7 +9,8 @@ import ./world { Call, World, remove }
 pub type Order =
   // Any machine: do nothing. It's asked again when something changes and there's work for it.
   | wait
-  // Any machine: do nothing until this time, and then ask again.
+  // Any machine: do nothing until this time, and then ask again. A wait until 1,000,000,000 parks
+  // it, and is the only one that doesn't put off a gridlock.
   | wait_until(Int)
   // A quay crane: lift an import off the ship, and hold it until an empty truck comes.
   | unload(Container)

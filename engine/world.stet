@@ -4,7 +4,9 @@ part world_lemmas
 
 import ./inventory { Container, Inventory, Place }
 import ./luck { Calendar, Downtime }
-import ./scenario { Errand, GateArrival, Layout, Machine, Point, Scenario, Ship, drive_time }
+import ./scenario {
+  Errand, GateArrival, Layout, Machine, Point, Scenario, Ship, drive_time, latest_time,
+}
 import ./setup { SetupError, Taker }
 
 // One of the terminal's trucks, or a road truck.
@@ -269,6 +271,9 @@ pub fn Worker.station(self) -> Size {
 pub fn Worker.is_truck(self) -> Bool { @machine.kind is :truck(_, _) }
 
 pub fn Worker.is_free(self) -> Bool { @task is :idle | :loaded(_) }
+
+// A dispatcher may have plans for the end of any other wait, but not for this one's.
+pub fn Worker.is_parked(self) -> Bool { @asleep_until == latest_time }
 
 // Gives a machine a task that lasts until something else ends it.
 pub fn World.stand(edit self, id: Size, task: Task) {
