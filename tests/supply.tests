@@ -3,7 +3,7 @@
 import random
 import ../engine/inventory { Container }
 import ../engine/samples {
-  drop_off, first_truck, gate_lane, machine, quay_crane, with_outage, yard_crane,
+  drop_off, first_truck, gate_lane, machine, pick_up, quay_crane, with_outage, yard_crane,
 }
 import ../engine/scenario { Scenario, Ship, Span, Time }
 import ../engine/tally { Area }
@@ -101,6 +101,17 @@ test "the gate's queue outranks one at the yard, but not a breakdown there" {
   expect blame_at(900, port, first_come) == "gate 800, yard_queue 100"
   expect blame_at(900, with_outage(port, yard_crane, 600, 5000), first_come)
     == "gate 600, yard_crane_breakdown 300"
+}
+
+test "the gate's queue outranks digging at the yard" {
+  // The yard crane digs for the first road truck from 220 to 380. The first export waits at the
+  // block from 340, while the last is still in the gate's queue.
+  var port = port_for([ship_at(0, [], [1, 2, 3, 4])], 3)
+  port.layout.blocks[0].height = 5
+  port.layout.blocks[0].stacks[0] = [9, 8, 7, 6, 5]
+  port.machines[gate_lane].kind = :gate_lane(120)
+  port.gate_arrivals = [pick_up(9), drop_off(1), drop_off(2), drop_off(3), drop_off(4)]
+  expect blame_at(380, port, first_come) == "gate 380"
 }
 
 test "late cargo doesn't hide an export whose truck is stuck" {
