@@ -2,15 +2,12 @@
 
 ## Open questions
 - **Is a truck still in line once it has been handed its import?** Here it isn't, even if it stays at the berth, since it no longer waits for a crane. What keeps it there is blamed instead: a full yard, an order to wait or its own breakdown. So the loaded trucks in a line are those that have brought an export.
-- **Should blame be followed past a full yard?** Here a wait for room is a full yard, even if a broken gate lane or crane is what keeps it full. Rule 4 could be read as asking for that breakdown. And if the dispatcher keeps a few slots to dig with, as the sample one does, the yard is never full, so that wait is `told_to_wait`.
-- **Should a holdup be blamed if another would have kept the ship anyway?** Here it is, unless the other is cargo that hasn't come. At `longhaul` with lanes that take 200 s, 76 h go to too few trucks and 210 h to the gate, but doubling the fleet saves 28 h. Two holdups at once share the blame by estimate.
-- **Is rule 2's exception worth removing?** `usize::MAX` as a ship, block or stack number closes the run. Making those `u64` would let it be refused, but dispatchers would have to be rewritten with casts.
 
 ## Rules that must always hold
 1. Every container is in exactly one place. A stack only changes at its top, and stays within its height.
 2. An impossible order is refused with a reason, changes nothing, and never costs me the run. The one exception is a ship, block or stack number above 2^56, as README.md says. A machine that's refused changes nothing either.
 3. A ship's causes add up to its delay, to the second.
-4. Blame lands on the real holdup: a crane waiting on a truck stuck at the yard is a yard delay. That holds when it reaches my ship by way of another ship, too.
+4. Blame lands on the real holdup: a crane waiting on a truck stuck at the yard is a yard delay. That holds when it reaches my ship by way of another ship, too. It stops at a full yard, whatever keeps it full.
 5. Compared runs face the same arrivals and the same breakdowns, whatever I order or buy.
 6. Pausing or copying a run changes nothing about it, and what I do to a copy never touches the original.
 7. A run that can't go on says so, and says who is waiting for what, whichever machines I've parked.

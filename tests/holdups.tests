@@ -84,3 +84,27 @@ test "an export that a free lane could let in is the dispatcher's doing" {
   port = with_outage(port, gate_lane, 0, 5000)
   expect blame_at(1000, port, request => holding_back(second, request)) == "told_to_wait 1000"
 }
+
+test "blame stops at a full yard, even if a broken lane keeps it full" {
+  // The truck has the first import from 60, and the road truck that would make room can't get in.
+  port = small_port([ship([1, 2], [])], [[4, 5, 6]], [pick_up(6)])
+  expect blame_at(1000, with_outage(port, gate_lane, 0, 5000), first_come) == "yard_full 940"
+}
+
+test "slots that the rules keep back are the dispatcher's doing" {
+  port = small_port([ship([1, 2], [])], [[4, 5]], [pick_up(5)])
+  blamed = blame_at(1000, with_outage(port, gate_lane, 0, 5000), request => {
+    is_last_slot = request.view is :loaded_truck(view) and view.blocks[0].room == 1
+    if is_last_slot { :wait } else { first_come(request) }
+  })
+
+  expect blamed == "told_to_wait 940"
+}
+
+test "a holdup is blamed even if another would have kept the ship anyway" {
+  // The export is at the gate from the start, and can't get in until 5,000.
+  port = with_outage(small_port([ship([1], [2])], [[], []], [drop_off(2)]), gate_lane, 0, 5000)
+  report = play(with_outage(port, quay_crane, 10, 500), first_come)[0]
+  expect report.departed == play(port, first_come)[0].departed
+  expect causes(report).contains("quay_crane_breakdown 500,")
+}
