@@ -28,13 +28,27 @@ pub data Ledger {
 
 spec fn Ledger.ticks(self) -> Int { @lifting + @lost.amounts.sum() }
 
+spec fn Ledger.shortage(self) -> Int { @lost.of(:too_few_trucks) }
+
+spec fn is_line_elsewhere(world: World, ship: Size) -> Bool {
+  any at, berth in world.berths {
+    world.voyages.get(ship)?.plan.berth != at and 1 <= world.cranes_lifting(at) < berth.trucks.size
+  }
+}
+
 // Has a ledger for each ship.
 pub type Books { pub readonly ledgers: List<Ledger>, kept_until: Int = 0 }
+  claim every ledger in @ledgers { ledger.lag.of(:too_few_trucks) == 0 }
 
 pub fn Books.new(world: World) -> Books { Books { ledgers: world.voyages.map(_ => Ledger {}) } }
 
 // Accounts for the time up to `time`, all through which the world has been as it is now.
 pub fn Books.catch_up(edit self, world: World, time: Int) {
+  // No ship is told that it needs more trucks while some stand in line at another berth.
+  claim every ship, ledger in @ledgers {
+    if is_line_elsewhere(world, ship) { ledger.shortage() <= (old @ledgers)[ship].shortage() }
+  }
+
   ticks = (time - @kept_until) * ticks_per_second
   @kept_until = time
   if ticks == 0 or world.berths.all(berth => berth.ship is none) { return }
@@ -48,9 +62,17 @@ pub fn Books.catch_up(edit self, world: World, time: Int) {
 // What a berth's spots are waiting for, if they aren't all lifting.
 type Wait = truck | cargo | order | repair | more_cranes
 
+// Nothing was charged to too few trucks during a line, or kept as lag that could be charged in one.
+spec fn heeds_lines(before: Ledger, after: Ledger, world: World, ship: Size) -> Bool {
+  if before.lag.of(:too_few_trucks) > 0 { return true }
+  after.lag.of(:too_few_trucks) == 0
+    and (after.shortage() <= before.shortage() or not is_line_elsewhere(world, ship))
+}
+
 fn record(edit ledger: Ledger, world: World, ship: Size, trucks: [Cause?], ticks: Amount) {
   // No time goes unexplained, and none is counted twice.
   claim ledger.ticks() == (old ledger).ticks() + ticks
+  claim if not trucks.has(:too_few_trucks) { heeds_lines(old ledger, ledger, world, ship) }
 
   voyage = world.voyages[ship]
   berth = voyage.plan.berth
@@ -142,6 +164,8 @@ fn has_truck_to_serve(world: World, ship: Size) -> Bool {
 // Counts the trucks that a ship depends on, by what's holding each one up. `is_waiting` says that
 // one of its cranes is waiting for a truck.
 fn crew_of(world: World, ship: Size, trucks: [Cause?], is_waiting: Bool) -> Tally {
+  claim if not trucks.has(:too_few_trucks) { result.of(:too_few_trucks) == 0 }
+
   needs_trucks = world.voyages[ship].needs_trucks()
   var own = Tally.new(), fleet = Tally.new()
   for id, holdup in trucks {
@@ -184,6 +208,7 @@ fn charge_trucks(
   lost: Amount,
 ) {
   claim ledger.ticks() == (old ledger).ticks() + lost
+  claim if cargo != :too_few_trucks { heeds_lines(old ledger, ledger, world, ship) }
 
   late = ledger.lag.withdraw(lost)
   ledger.lost.add_all(late)
@@ -201,6 +226,8 @@ fn charge_trucks(
 }
 
 fn truck_shortage(world: World, ship: Size) -> Cause {
+  claim result != if is_line_elsewhere(world, ship) { :too_few_trucks } else { :quay_queue }
+
   if not world.voyages[ship].needs_trucks() { return :truck_travel }
   for id, worker in world.workers {
     if worker.is_truck() and worker.task is :idle and not requests.is_missed(world, id) {
@@ -208,15 +235,11 @@ fn truck_shortage(world: World, ship: Size) -> Cause {
     }
   }
 
-  if has_line_elsewhere(world, ship) { :quay_queue } else { :too_few_trucks }
-}
-
-fn has_line_elsewhere(world: World, ship: Size) -> Bool {
   for berth in 0..world.berths.size {
-    if berth != world.voyages[ship].plan.berth and world.has_line(berth) { return true }
+    if berth != world.voyages[ship].plan.berth and world.has_line(berth) { return :quay_queue }
   }
 
-  false
+  :too_few_trucks
 }
 
 // The longest that a holdup can take to be felt at a berth.

@@ -8,6 +8,8 @@ import ./world { World }
 // Says what each machine would make a ship wait for, if it's a truck that's in use or missed.
 // A truck that's making its round as it should has `truck_travel` or `yard_lift`.
 pub fn survey_trucks(world: World) -> List<Cause?> {
+  claim not result.has(:too_few_trucks)
+
   var holdups = List.filled_by(world.workers.size, id => truck_holdup(world, id))
 
   // A truck under cranes that hold imports is only stuck for good if no other truck can come.
@@ -80,6 +82,8 @@ fn berth_holdup(world: World, berth: Size) -> Cause {
 // What's keeping a ship's missing exports from the yard, or none if they're all on the move. One
 // that's moving has no say, since the ship has to wait for those behind it too.
 pub fn cargo_holdup(world: World, ship: Size, trucks: [Cause?]) -> Cause? {
+  claim if result == :too_few_trucks { trucks.has(:too_few_trucks) }
+
   voyage = world.voyages[ship]
   if voyage.missing.is_empty() { return none }
 

@@ -97,6 +97,7 @@ pub fn Tally.add(edit self, cause: Cause, amount: Amount) {
 
 pub fn Tally.add_all(edit self, other: Tally) {
   claim @amounts.sum() == (old @amounts).sum() + other.amounts.sum()
+  claim every at, amount in @amounts { amount == (old @amounts)[at] + other.amounts[at] }
 
   for at, amount in other.amounts { @amounts[at] += amount }
 }
@@ -109,6 +110,9 @@ pub fn Tally.without(take self, cause: Cause) -> Tally {
 // Returns a tally with the same proportions and another total.
 pub fn Tally.scaled_to(self, total: Amount) -> Tally {
   claim result.amounts.sum() == total
+  claim every at, amount in @amounts {
+    if amount == 0 { result.amounts[at] == 0 }
+  }
 
   Tally { amounts: split(total, @amounts) }
 }
