@@ -2,6 +2,7 @@
 
 ## Open questions
 - **Is a truck still in line once it has been handed its import?** Here it isn't, even if it stays at the berth, since it no longer waits for a crane. What keeps it there is blamed instead: a full yard, an order to wait or its own breakdown. So the loaded trucks in a line are those that have brought an export.
+- **Should a parked machine's breakdown take blame?** Here it does while there's work that it could do, as during any `WaitUntil`, though a repair wouldn't bring it back. In a port with two trucks, breaking the parked one turns 100 s of told to wait into 75 s of truck breakdown and 25 s of too few trucks. Rule 4 could be read as asking for told to wait.
 
 ## Rules that must always hold
 1. Every container is in exactly one place. A stack only changes at its top, and stays within its height.
