@@ -1,8 +1,7 @@
 # Notes
 
 ## Open questions
-- **Is a truck still in line once it has been handed its import?** Here it isn't, even if it stays at the berth, since it no longer waits for a crane. What keeps it there is blamed instead: a full yard, an order to wait or its own breakdown. So the loaded trucks in a line are those that have brought an export.
-- **Should a parked machine's breakdown take blame?** Here it does while there's work that it could do, as during any `WaitUntil`, though a repair wouldn't bring it back. In a port with two trucks, breaking the parked one turns 100 s of told to wait into 75 s of truck breakdown and 25 s of too few trucks. Rule 4 could be read as asking for told to wait.
+- **Should the sample rules lift a connection before they load an export?** Here "lift those first" means before the ship's other imports. An export that's waiting on a truck at the berth is still loaded before any import, since that frees the truck.
 
 ## Rules that must always hold
 1. Every container is in exactly one place. A stack only changes at its top, and stays within its height.
@@ -14,9 +13,11 @@
 7. A run that can't go on says so, and says who is waiting for what, whichever machines I've parked.
 8. A view shows the terminal as it is, and every job that it offers is accepted.
 9. No time that a ship loses at its berth goes to too few trucks while another berth has a line, unless another ship passed it on.
+10. A ship sails with exactly its own exports and those rolled to it, less those rolled from it. No container is ever booked on two ships, or rolled to one that has sailed.
+11. From its cut-off on, a ship has no export that hasn't come, and none that came in time is ever rolled.
+12. Cut-offs change nothing in a run that has none, or in which none rolls anything.
 
 ## Other rules
-- A ship never sails without its cargo.
 - A drive takes the distance along the two axes at the truck's speed, rounded up to a second. Roads never jam.
 - A crane stays at its berth or block, and every lift takes its `lift_time`. Cranes don't get in each other's way.
 - Ships take their berth in the order they arrive, and ties go by the order in the scenario. Mooring takes no time.
@@ -24,10 +25,15 @@
 - Nothing is set down on the quay. A crane holds an import until an empty truck is there, and the ship doesn't sail until then.
 - A truck is free as soon as a crane starts to lift its container off. A road truck's way out isn't modeled.
 - Every container goes by way of the yard, even from one ship to another. One that nobody takes away stays there.
-- A container has come when it's handed from its ship's crane to a truck, or when its road truck gets to the gate. If one comes each way in the same second, the road decides.
+- A container has come if it started in the yard, when it's handed from its ship's crane to a truck, or when its road truck gets to the gate. If one comes each way in the same second, the road decides.
+- A cut-off comes before all else in its second. It rolls what's still to come to the next ship, or off the books if there's none, and the wait for that cargo keeps the blame that it had then.
+- A container may be rolled to the very ship that's bringing it, which lands it and loads it again.
+- A cut-off that rolls something is a change, so machines that were told to wait are asked again if they have work.
 - While several containers are still to come, one by road decides if there is one, and otherwise one on the ship that arrives last. Of ships that arrive together, that's the one listed last. So a paused report may show late cargo that the finished one puts down to a holdup.
 - While a ship has containers without a truck, its wait for one is blamed by its own trucks or by the whole fleet, whichever has the larger share stuck. After that, only its own count.
 - A holdup of trucks that no crane has felt yet is blamed later for one round trip at most. That's the slowest truck's, from the ship's berth to the farthest block.
+- A truck that has been handed its import isn't in line, even if it stays at the berth.
+- While a machine is waiting until a time, parked or not, its breakdown takes no blame. If it's still broken when the wait ends, it may from then on.
 - A truck that stands under a crane that's waiting for another truck takes no share of the blame. One that's kept under a broken crane, while another crane has no truck, counts as that breakdown.
 - Of a ship's exports that haven't reached the yard, the nearest one that's held up decides the blame. But a queue at the gate outranks a queue or digging at the yard.
 - A ship's last few lifts are shared among only as many spots as there are containers left. So with too few cranes, `lifting` is a little more than a full set would take: 185 s and not 120, for eight 60 s lifts with one crane of four.
@@ -38,6 +44,6 @@
 - Breakdowns go by the clock, and follow from the seed and the machine's name and description. Uptimes and repairs are exponential. A breakdown pauses a lift or a drive, and a broken truck can still be loaded and unloaded.
 - A machine that's added midweek has the breakdowns it would have had from the start, so it may arrive broken.
 - Machines that need orders at the same moment are asked in the scenario's order. One that was told to wait is asked again at the next change that finds work for it, and a change of dispatcher isn't one.
-- Gridlock is reported once the whole terminal has stopped, and no broken machine that isn't parked has work to come back to. A dispatcher that keeps shifting containers or setting timers never stops, so its run is paused at the time that was asked for.
+- Gridlock is reported once the whole terminal has stopped, no cut-off that's to come would roll anything, and no broken machine that isn't parked has work to come back to. A dispatcher that keeps shifting containers or setting timers never stops, so its run is paused at the time that was asked for.
 - A parked machine is asked again only if something else keeps the run going until 1,000,000,000.
 - A scenario's times, durations, speeds, heights and crane spots are at most 1,000,000,000, so that sums can't overflow.
