@@ -143,13 +143,14 @@ fn find_wait(world: World, ship: Size) -> Wait {
     busy = world.busy_cranes(berth)
     is_all_in_hand = voyage.moves_left - voyage.missing.size == busy
     if is_all_in_hand and busy == world.cranes_lifting(berth) { return :cargo }
-    has_free_crane = cranes.any(id => not world.workers[id].is_down and world.workers[id].is_free())
+    has_free_crane =
+      cranes.any(id => not world.is_out_of_action(id) and world.workers[id].is_free())
     if has_free_crane and not is_all_in_hand {
       return if has_truck_to_serve(world, ship) { :order } else { :truck }
     }
   }
 
-  if cranes.any(id => world.workers[id].is_down) { :repair } else { :more_cranes }
+  if cranes.any(id => world.is_out_of_action(id)) { :repair } else { :more_cranes }
 }
 
 // A dispatcher may sensibly leave an import aboard until there's a truck for it. So a free crane

@@ -118,7 +118,7 @@ pub fn has_work(world: World, id: Size) -> Bool {
 // Says whether a machine is broken, and would be getting on with something if it weren't.
 pub fn is_missed(world: World, id: Size) -> Bool {
   worker = world.workers[id]
-  if not worker.is_down { return false }
+  if not world.is_out_of_action(id) { return false }
   if worker.is_free() { return needs_order(world, id) and has_work(world, id) }
   if worker.task is :holding(_) { return world.empty_truck_at(worker.station()) is not none }
   worker.due is not none

@@ -275,6 +275,12 @@ pub fn Worker.is_free(self) -> Bool { @task is :idle | :loaded(_) }
 // A dispatcher may have plans for the end of any other wait, but not for this one's.
 pub fn Worker.is_parked(self) -> Bool { @asleep_until == latest_time }
 
+// Says whether a breakdown is what stops a machine. One that's waiting until a time would stand
+// still anyway.
+pub fn World.is_out_of_action(self, id: Size) -> Bool {
+  @workers[id].is_down and @workers[id].asleep_until <= @now
+}
+
 // Gives a machine a task that lasts until something else ends it.
 pub fn World.stand(edit self, id: Size, task: Task) {
   claim if (old self).stacks_fit() and task is not (:storing(_, _) | :shifting(_, _)) {

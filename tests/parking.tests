@@ -1,14 +1,17 @@
-// A machine that's waiting until 1,000,000,000 is parked, and never puts off a gridlock.
+// A machine that's waiting until 1,000,000,000 is parked, and never puts off a gridlock. Parked or
+// not, one that's waiting until a time isn't blamed for being broken.
 
 import random
 import ../engine/orders { Order }
+import ../engine/report { ShipReport }
 import ../engine/requests { Request }
-import ../engine/samples { quay_crane, ship, small_port, with_outage, yard_crane }
+import ../engine/samples { machine, quay, quay_crane, ship, small_port, with_outage, yard_crane }
 import ../engine/scenario { Scenario }
 import ../terminal { Run }
-import ./blame { causes, week, with_trucks }
+import ./blame { causes, play, week, with_trucks }
 import ./dispatchers { first_come }
 import ./gridlock { complaints }
+import ./holdups { holding_back }
 import ./ports { random_port }
 
 const end_of_time = 1_000_000_000
@@ -114,4 +117,57 @@ test "whichever machines are parked, broken or not, a run ends as it does after 
   }
 
   expect gridlocks > 100 and finished > 50
+}
+
+test "a parked truck's breakdown takes no blame" {
+  var run = Run.new(with_outage(locking_port(), spare, 10, 5000))
+  expect_gridlock_at_160(edit run, request => keeping(spare, end_of_time, request))
+  expect causes(run.report()[0]) == "told_to_wait 100"
+}
+
+test "a breakdown that outlasts a wait is only blamed from the wait's end" {
+  port = with_outage(small_port([ship([1], [])]), quay_crane, 10, 5490)
+  expect causes(play(port, request => holding_back(quay_crane, request))[0])
+    == "told_to_wait 5000, quay_crane_breakdown 500"
+}
+
+test "whichever machine breaks while it waits until a time, the blame is as if it were sound" {
+  var compared = 0
+  for seed in 0..100 {
+    // A crane at a berth that no ship uses has the same outage, so that the rounding is the same.
+    var port = random_port(u64(seed))
+    for edit each in port.machines { each.breakdowns = :scheduled([]) }
+    unused = port.machines.size
+    port.machines.push(machine("unused", :quay_crane(port.layout.berths.size, 60)))
+    port.layout.berths.push(quay)
+
+    from = seed % 3 * 400
+    until = if seed % 2 == 0 { 5000 } else { end_of_time }
+    for id in 0..unused {
+      began = play_with_wait(port, id, from, until).began else continue
+      lasts = until - began - 1
+      expect play_with_wait(with_outage(port, id, began + 1, lasts), id, from, until)
+        == play_with_wait(with_outage(port, unused, began + 1, lasts), id, from, until)
+      compared += 1
+    }
+  }
+
+  expect compared > 500
+}
+
+data Waited { began: Int?, reports: List<ShipReport> }
+
+// Tells one machine to wait, if it's asked in the 1,000 seconds after `from`.
+fn play_with_wait(port: Scenario, id: Size, from: Int, until: Int) -> Waited {
+  var run = Run.new(port), began: Int? = none
+  _ = run.play_until(week, request => {
+    if request.machine != id or not (from <= request.now < from + 1000) {
+      return first_come(request)
+    }
+
+    began = request.now
+    :wait_until(until)
+  })
+
+  Waited { began, reports: run.report() }
 }
