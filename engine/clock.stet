@@ -73,6 +73,8 @@ pub fn advance(edit world: World, time: Int) {
   while world.expected_visits.last() is some(visit) and world.visits[visit].plan.arrives == time {
     _ = world.expected_visits.pop()
     world.visits[visit].has_arrived = true
+    plan = world.visits[visit].plan
+    if plan.errand is :drop_off { note_drop_off(edit world, plan.container) }
     join_gate_queue(edit world, visit)
   }
 
@@ -209,11 +211,20 @@ fn hand_over_imports(edit world: World, berth: Size) {
 
 // A container has come off a ship, which matters to any ship that's to load it.
 fn note_landing(edit world: World, container: Container, from: Size) {
-  :ship(ship) = world.takers.get(container) else return
+  ship = world.booked_ship(container) else return
   edit voyage = world.voyages[ship]
-  _ = voyage.to_land.swap_remove(container)
+  _ = voyage.to_come.swap_remove(container)
   voyage.last_landing = Landing { from, time: world.now }
-  if voyage.to_land.is_empty() { world.supplied.push(ship) }
+
+  // A ship only waits for cargo at its berth, so until then there's no delay to pass on to it.
+  if voyage.to_come.is_empty() and voyage.berthed is not none { world.supplied.push(ship) }
+}
+
+// A container has got to the gate, which matters to any ship that's to load it.
+fn note_drop_off(edit world: World, container: Container) {
+  ship = world.booked_ship(container) else return
+  _ = world.voyages[ship].to_come.swap_remove(container)
+  world.voyages[ship].last_by_road = world.now
 }
 
 // Lets a finished ship sail, and brings in the one that has waited longest.

@@ -96,8 +96,7 @@ pub fn cargo_holdup(world: World, ship: Size, trucks: [Cause?]) -> Cause? {
   }
 
   if inside is not none { return inside }
-  is_road_to_come = voyage.last_by_road is some(time) and time > world.now
-  if is_road_to_come or not voyage.to_land.is_empty() { :late_cargo } else { none }
+  if voyage.to_come.is_empty() { none } else { :late_cargo }
 }
 
 // What's holding up the nearest of the missing exports that have been let in or landed.

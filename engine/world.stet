@@ -95,11 +95,11 @@ pub data Voyage {
   missing: Set<Container>,
   // Imports that aren't on a truck yet, and exports that aren't aboard.
   moves_left: Size,
-  // Exports that haven't come off the ships that bring them, each with its ship.
-  to_land: Map<Container, Size>,
+  // Exports that haven't come, each with the ship that's bringing it, or none if it's by road.
+  to_come: Map<Container, Size?>,
   last_landing: Landing? = none,
-  // When the last of the exports that come by road gets to the gate.
-  last_by_road: Int?,
+  // When an export last got to the gate.
+  last_by_road: Int? = none,
 }
 
 // A container came off a ship, and onto a truck.
@@ -139,7 +139,7 @@ pub data World {
   breakdowns: List<Breakdown> = [],
   // Ships that have sailed, in that order.
   sailed: List<Size> = [],
-  // Ships whose last export off a ship has been landed, in that order.
+  // Ships that were at their berths when their last export to come was landed, in that order.
   supplied: List<Size> = [],
   now: Int = 0,
   // Counts orders and events, so that a waiting machine is only asked again when there's news.
@@ -197,15 +197,7 @@ pub fn World.new(scenario: Scenario) -> World fails SetupError {
       to_fetch: plan.load.filter(each => inventory.place_of(each) is :stack(_, _)),
       missing: Set.of(plan.load.filter(each => inventory.place_of(each) is not :stack(_, _))),
       moves_left: plan.unload.size + plan.load.size,
-      to_land: Map.of_pairs(plan.load.filter_map(each => {
-        if inventory.place_of(each) is :ship(from) { (each, from) } else { none }
-      })),
-      last_by_road: plan.load
-        .filter_map(each => {
-          :road_truck(visit) = inventory.place_of(each) else return none
-          Int(scenario.gate_arrivals[visit].arrives)
-        })
-        .max(),
+      to_come: Map.of_pairs(plan.load.filter_map(each => still_to_come(inventory, each))),
     }),
     expected_ships: latest_first(scenario.ships.map(ship => ship.arrives)),
     visits: scenario.gate_arrivals.map(plan => Visit { plan }),
@@ -214,6 +206,14 @@ pub fn World.new(scenario: Scenario) -> World fails SetupError {
 
   for machine in scenario.machines { _ = world.add_machine(machine) }
   world
+}
+
+fn still_to_come(inventory: Inventory, container: Container) -> (Container, Size?)? {
+  match try inventory.place_of(container) {
+    :ship(from) => (container, from)
+    :road_truck(_) => (container, none)
+    :stack(_, _) | :machine(_) => none
+  }
 }
 
 // Returns positions in `times`. Of equal times, the one that's listed first is popped first.
@@ -357,24 +357,29 @@ pub fn World.is_alongside(self, ship: Size) -> Bool {
 // Nobody knows the order of those that are still to come. So the road is taken to be last, as it is
 // in a tie, and otherwise the ship that arrives last.
 pub fn World.last_supplier(self, ship: Size) -> Size? {
-  spec to_land = @voyages[ship].to_land
-  spec is_road_to_come = @voyages[ship].last_by_road is some(time) and time > @now
-  claim if not to_land.is_empty() { (result is none) == is_road_to_come }
-  claim if not to_land.is_empty() and result is some(last) {
-    to_land.values().has(last) and every other in to_land.values() {
-      @voyages[other].plan.arrives <= @voyages[last].plan.arrives
+  spec sources = @voyages[ship].to_come.values()
+  claim if not sources.is_empty() { (result is none) == sources.has(none) }
+  claim if not sources.is_empty() and result is some(last) {
+    sources.has(last) and every source in sources {
+      source is some(other) and @voyages[other].plan.arrives <= @voyages[last].plan.arrives
     }
   }
 
   voyage = @voyages[ship]
-  if voyage.to_land.is_empty() {
+  if voyage.to_come.is_empty() {
     landing = try voyage.last_landing
     if voyage.last_by_road is some(time) and time >= landing.time { return none }
     return landing.from
   }
 
-  if voyage.last_by_road is some(time) and time > @now { return none }
-  try voyage.to_land.values().max_by(from => (@voyages[from].plan.arrives, from))
+  bringers = voyage.to_come.values()
+  if bringers.has(none) { return none }
+  try bringers.filter_map(from => from).max_by(from => (@voyages[from].plan.arrives, from))
+}
+
+// Returns the ship that's to load a container, or has loaded it.
+pub fn World.booked_ship(self, container: Container) -> Size? {
+  if try @takers.get(container) is :ship(ship) { ship } else { none }
 }
 
 pub fn World.busy_cranes(self, berth: Size) -> Size {
