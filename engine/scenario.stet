@@ -67,8 +67,12 @@ pub data Ship {
   max_cranes: Positive,
   // The containers that it brings.
   unload: List<Container>,
-  // The containers that it won't sail without.
+  // The containers that it won't sail without, unless they miss its cut-off.
   load: List<Container>,
+  // Exports that haven't come before this time are rolled. It may be before the ship arrives.
+  cut_off: Time? = none,
+  // The ship that they're rolled to. With none, they stay in the yard.
+  next_ship: Size? = none,
 }
 
 pub type Errand = drop_off | pick_up

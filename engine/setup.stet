@@ -1,7 +1,7 @@
 // Checks a scenario, and works out where each container starts and where it's bound.
 
 import ./inventory { Container, Inventory, Place }
-import ./scenario { Layout, Machine, Outage, Scenario }
+import ./scenario { Layout, Machine, Outage, Scenario, Ship }
 
 // Why a scenario, or a machine that's added later, can't be used.
 pub type SetupError =
@@ -13,6 +13,11 @@ pub type SetupError =
   | starts_in_two_places(Container)
   | leaves_twice(Container)
   | never_arrives(Container)
+  | next_ship_without_cut_off(ship: Text)
+  | no_such_next_ship(ship: Text, next_ship: Size)
+  | own_next_ship(ship: Text)
+  | next_ship_too_early(ship: Text)
+  | next_cut_off_too_early(ship: Text)
 
 pub SetupError is Shown {
   fn text(self) -> Text {
@@ -25,6 +30,11 @@ pub SetupError is Shown {
       :starts_in_two_places(container) => "container {container} starts in two places"
       :leaves_twice(container) => "container {container} is due to leave twice"
       :never_arrives(container) => "container {container} is due to leave, but nothing brings it"
+      :next_ship_without_cut_off(ship) => "{ship} has a next ship, but no cut-off"
+      :no_such_next_ship(ship, next) => "{ship} rolls to ship {next}, which isn't in the scenario"
+      :own_next_ship(ship) => "{ship} is its own next ship"
+      :next_ship_too_early(ship) => "the cut-off of {ship} isn't before its next ship arrives"
+      :next_cut_off_too_early(ship) => "the cut-off of {ship} isn't before its next ship's cut-off"
     }
   }
 }
@@ -57,6 +67,27 @@ fn are_in_order(outages: [Outage]) -> Bool {
 
 pub fn check_berth(user: Str, berth: Size, layout: Layout) fails SetupError {
   if berth >= layout.berths.size { fail :no_such_berth(user, berth) }
+}
+
+// Whatever a ship rolls goes to another that can't yet have arrived or passed its own cut-off.
+pub spec fn rolls_forward(ships: [Ship], ship: Int) -> Bool {
+  plan = ships.get(ship) else return true
+  at = plan.next_ship else return true
+  next = ships.get(at) else return false
+  cut_off = plan.cut_off else return false
+  at != ship and cut_off < next.arrives and if next.cut_off is some(later) { cut_off < later }
+}
+
+pub fn check_next_ship(ships: [Ship], ship: Size) fails SetupError {
+  claim succeeds == rolls_forward(ships, ship)
+
+  plan = ships[ship]
+  at = plan.next_ship else return
+  cut_off = plan.cut_off else fail :next_ship_without_cut_off(plan.name)
+  next = ships.get(at) else fail :no_such_next_ship(plan.name, at)
+  if at == ship { fail :own_next_ship(plan.name) }
+  if next.arrives <= cut_off { fail :next_ship_too_early(plan.name) }
+  if next.cut_off is some(its) and its <= cut_off { fail :next_cut_off_too_early(plan.name) }
 }
 
 spec fn is_within_heights(inventory: Inventory, layout: Layout) -> Bool {

@@ -179,7 +179,11 @@ pub fn World.new(scenario: Scenario) -> World fails SetupError {
   claim if succeeds { result.stacks_fit() and result.layout == scenario.layout }
 
   layout = scenario.layout
-  for ship in scenario.ships { setup.check_berth(ship.name, ship.berth, layout) }
+  for ship, plan in scenario.ships {
+    setup.check_berth(plan.name, plan.berth, layout)
+    setup.check_next_ship(scenario.ships, ship)
+  }
+
   inventory = setup.starting_inventory(scenario)
   var world = World {
     layout,

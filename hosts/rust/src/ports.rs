@@ -141,7 +141,16 @@ impl Traffic {
             }
         }
         let name = format!("Ship {}", scenario.ships.len() + 1);
-        scenario.ships.push(Ship { name, berth, arrives, max_cranes: 4, unload, load });
+        scenario.ships.push(Ship {
+            name,
+            berth,
+            arrives,
+            max_cranes: 4,
+            unload,
+            load,
+            cut_off: None,
+            next_ship: None,
+        });
     }
 
     fn put_in_yard(&mut self, layout: &mut Layout, container: i64) {

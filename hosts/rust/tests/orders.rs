@@ -20,6 +20,8 @@ fn connection() -> Scenario {
         max_cranes: 1,
         unload,
         load,
+        cut_off: None,
+        next_ship: None,
     };
     Scenario {
         layout: Layout { berths: vec![quay; 2], blocks: vec![block], gate: quay, road_speed: 18 },
