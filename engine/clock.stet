@@ -1,5 +1,6 @@
 // Moves time on, and makes what's due happen.
 
+import ./cut_offs
 import ./inventory { Container, Place }
 import ./requests
 import ./scenario { drive_time }
@@ -18,7 +19,7 @@ fn next_work_event(world: World) -> Int? {
     if worker.due is some(due) { next = sooner(next, due) }
   }
 
-  next
+  cut_offs.next_to_roll(world, next) else next
 }
 
 // Returns when anything next happens, if anything will.
@@ -54,6 +55,7 @@ pub fn advance(edit world: World, time: Int) {
   claim world.inventory.has_same_containers((old world).inventory)
 
   world.now = time
+  cut_offs.roll_due(edit world)
   for id in 0..world.workers.size {
     invariant if (old world).stacks_fit() { world.stacks_fit() }
 

@@ -1,10 +1,11 @@
 // Turns the books into each ship's delay, in whole seconds.
 
 import ./blame { Books, Ledger, ticks_per_second }
+import ./inventory { Container }
 import ./tally { Amount, Area, Cause, Tally, portion }
-import ./world { Voyage, World }
+import ./world { Rolled, Voyage, World }
 
-// A ship's time in port so far. It's all 0 for a ship that hasn't come yet.
+// A ship's time in port so far. That's all 0 for a ship that hasn't come yet.
 pub data ShipReport {
   name: Text,
   arrives: Int,
@@ -17,6 +18,10 @@ pub data ShipReport {
   delay: Int,
   // The parts of the delay, with the largest first.
   causes: List<Delay>,
+  // The exports that missed its cut-off, in order of their numbers.
+  rolled_from: List<Rolled>,
+  // The containers that were rolled to it, in order of their numbers, even if it rolled them again.
+  rolled_to: List<Container>,
 }
 
 pub spec fn ShipReport.adds_up(self) -> Bool {
@@ -173,6 +178,8 @@ fn report_on(
     lifting,
     delay: lost.total(),
     causes: largest_first(lost),
+    rolled_from: voyage.rolled_from.sorted_by(each => each.container),
+    rolled_to: voyage.rolled_to.sorted(),
   }
 }
 

@@ -100,7 +100,18 @@ pub data Voyage {
   last_landing: Landing? = none,
   // When an export last got to the gate.
   last_by_road: Int? = none,
+  rolled_from: List<Rolled> = [],
+  rolled_to: List<Container> = [],
 }
+
+// An export missed its ship's cut-off.
+pub data Rolled {
+  container: Container,
+  // The ship that was bringing it, or none if it was coming by road.
+  brought_by: Size?,
+}
+
+pub data CutOff { ship: Size, time: Int }
 
 // A container came off a ship, and onto a truck.
 pub data Landing { from: Size, time: Int }
@@ -129,6 +140,8 @@ pub data World {
   voyages: List<Voyage>,
   // Ships that haven't arrived, with the next one last.
   expected_ships: List<Size>,
+  // Cut-offs that the clock hasn't dealt with, with the next one last.
+  cut_offs: List<CutOff>,
   visits: List<Visit>,
   // Road trucks that haven't arrived, with the next one last.
   expected_visits: List<Size>,
@@ -204,6 +217,7 @@ pub fn World.new(scenario: Scenario) -> World fails SetupError {
       to_come: Map.of_pairs(plan.load.filter_map(each => still_to_come(inventory, each))),
     }),
     expected_ships: latest_first(scenario.ships.map(ship => ship.arrives)),
+    cut_offs: cut_offs_of(scenario.ships),
     visits: scenario.gate_arrivals.map(plan => Visit { plan }),
     expected_visits: latest_first(scenario.gate_arrivals.map(arrival => arrival.arrives)),
   }
@@ -218,6 +232,15 @@ fn still_to_come(inventory: Inventory, container: Container) -> (Container, Size
     :road_truck(_) => (container, none)
     :stack(_, _) | :machine(_) => none
   }
+}
+
+fn cut_offs_of(ships: [Ship]) -> List<CutOff> {
+  var cut_offs = List<CutOff>()
+  for ship, plan in ships {
+    if plan.cut_off is some(time) { cut_offs.push(CutOff { ship, time }) }
+  }
+
+  cut_offs.sorted_by(each => -each.time)
 }
 
 // Returns positions in `times`. Of equal times, the one that's listed first is popped first.

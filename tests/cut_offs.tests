@@ -1,10 +1,16 @@
 // A ship sails without the exports that miss its cut-off. Each case is worked out by hand.
 
 import ../engine/inventory { Container }
-import ../engine/samples { drop_off, machine, quay, small_port }
+import ../engine/report { ShipReport }
+import ../engine/samples {
+  drop_off, first_truck, machine, quay, quay_crane, small_port, with_outage,
+}
 import ../engine/scenario { Scenario, Ship, Time }
-import ../terminal { Run }
-import ./blame { with_trucks }
+import ../engine/world { Rolled }
+import ../terminal { Refused, Run }
+import ./blame { causes, week, with_trucks }
+import ./connections { sailing }
+import ./dispatchers { first_come }
 
 fn ship_a(unload: [Container], load: [Container]) -> Ship {
   Ship { name: "A", berth: 0, arrives: 0, max_cranes: 1, unload, load }
@@ -73,4 +79,132 @@ test "a ship can't be its own next ship" {
   var port = late_by_road()
   port.ships[1] = closing(ship_c(), 2000, 1)
   expect refusal(port) == "C is its own next ship"
+}
+
+fn finished(port: Scenario) -> Run {
+  var run = Run.new(port)
+  expect run.play_until(week, first_come) == :finished
+  run
+}
+
+fn reports_at(time: Time, port: Scenario) -> List<ShipReport> {
+  var run = Run.new(port)
+  expect run.play_until(time, first_come) == :paused
+  run.report()
+}
+
+fn by_road(container: Container) -> Rolled { Rolled { container, brought_by: none } }
+
+fn by_ship(container: Container, ship: Size) -> Rolled { Rolled { container, brought_by: ship } }
+
+fn has_no_rolls(report: ShipReport) -> Bool {
+  report.rolled_from.is_empty() and report.rolled_to.is_empty()
+}
+
+test "a ship sails at its cut-off, and the next ship takes the export that was late" {
+  before = reports_at(999, late_by_road())
+  expect causes(before[0]) == "late_cargo 939" and before.all(has_no_rolls)
+  expect reports_at(1000, late_by_road())[1].rolled_to == [2]
+
+  run = finished(late_by_road())
+  reports = run.report()
+  expect reports.map(sailing) == ["1000: late_cargo 940", "6300: truck_travel 200, yard_lift 40"]
+  expect run.contents(:ship(0)) == [1] and run.contents(:ship(1)) == [2]
+  expect reports[0].rolled_from == [by_road(2)] and reports[0].rolled_to.is_empty()
+  expect reports[1].rolled_from.is_empty() and reports[1].rolled_to == [2]
+}
+
+test "a ship waits for an export that gets to the gate a second before its cut-off" {
+  run = finished(late_by_road(999))
+  expect sailing(run.report()[0])
+    == "1469: late_cargo 939, truck_travel 200, gate 130, yard_lift 80"
+  expect run.contents(:ship(0)) == [1, 2] and run.report().all(has_no_rolls)
+}
+
+test "getting to the gate in the cut-off's own second is too late" {
+  expect finished(late_by_road(1000)).report() == finished(late_by_road()).report()
+}
+
+test "being handed to a truck in the cut-off's own second is too late" {
+  // A's crane hands it over at 60.
+  cut_off: Time = each(0, 30, 60, 61)
+  run = finished(two_berths([ship_a([1], []), closing(ship_b([], [1]), cut_off, 2), ship_c()]))
+  expect run.place_of(1) == :ship(if cut_off == 61 { 1 } else { 2 })
+}
+
+fn rolled_twice() -> Scenario {
+  var port = late_by_road()
+  port.ships[1].cut_off = 4000
+  port
+}
+
+test "a container may be rolled again, and with no next ship it stays in the yard" {
+  run = finished(rolled_twice())
+  report = run.report()[1]
+  expect report.rolled_to == [2] and report.rolled_from == [by_road(2)]
+  expect report.departed == 6000 and run.contents(:ship(1)).is_empty()
+  expect run.place_of(2) is :stack(_, _)
+}
+
+test "a container that was rolled to no ship isn't an export" {
+  var run = Run.new(rolled_twice())
+  expect run.play_until(week, request => {
+    if request.machine != first_truck { return first_come(request) }
+    if request.now < 5500 { :wait_until(5500) } else { :fetch(2) }
+  }) fails Refused { now: 5500, reason: :not_an_export, .. }
+
+  expect run.place_of(2) is :stack(_, _)
+}
+
+test "a cut-off that would roll nothing doesn't keep a finished run going" {
+  var port = late_by_road()
+  port.ships = [closing(ship_a([], [1, 2]), 500_000)]
+  run = finished(port)
+  expect run.report()[0].departed == 5470 and run.now() == 5470
+  expect run.contents(:ship(0)) == [1, 2]
+}
+
+// A loads a container that's aboard B, which is behind it for the same berth.
+fn behind_it() -> Scenario {
+  two_berths([ship_a([], [1]), Ship { ..ship_b([1], []), berth: 0 }])
+}
+
+test "a cut-off that would roll something puts off a gridlock" {
+  var port = behind_it()
+  port.ships[0].cut_off = 2000
+  run = finished(port)
+  expect run.report().map(sailing) == ["2000: late_cargo 2000", "2060: late_cargo 2000"]
+  expect run.now() == 2200 and run.place_of(1) is :stack(_, _)
+}
+
+test "a cut-off that would roll nothing doesn't put off a gridlock" {
+  var port = behind_it()
+  if each(false, true) { port.ships[1].cut_off = 2000 }
+  var run = Run.new(port)
+  expect run.play_until(week, first_come) is :gridlock(_) and run.now() == 0
+}
+
+test "a ship still lands its imports after its cut-off" {
+  var port = with_outage(late_by_road(), quay_crane, 10, 2000)
+  port.ships[0].unload = [3, 4]
+  run = finished(port)
+  expect run.contents(:ship(0)) == [1] and run.report()[0].rolled_from == [by_road(2)]
+  expect run.place_of(3) is :stack(_, _) and run.place_of(4) is :stack(_, _)
+}
+
+test "a container may be rolled to the ship that's bringing it" {
+  run = finished(two_berths([closing(ship_a([], [1]), 1000, 1), Ship { ..ship_c(), unload: [1] }]))
+  expect run.report().map(each => each.departed) == [1000, 6400] and run.place_of(1) == :ship(1)
+}
+
+test "rolled containers are listed by number, whichever ships they were rolled from" {
+  var port = two_berths([
+    closing(ship_a([], [5, 1, 3]), 10, 2),
+    closing(ship_b([3], [4, 2]), 20, 2),
+    ship_c(),
+  ])
+  port.gate_arrivals = [5, 4, 2, 1].map(container => drop_off(container, 3000))
+  reports = finished(port).report()
+  expect reports[0].rolled_from == [by_road(1), by_ship(3, 1), by_road(5)]
+  expect reports[2].rolled_to == [1, 2, 3, 4, 5]
 }
