@@ -75,6 +75,8 @@ export fn Run.play_until(edit self, until: Time, dispatch: fn(Request) -> Order)
     }
 
     @books.catch_up(@world, next)
+    @world.now = next
+    @history.note_cut_offs(@world, @books)
     clock.advance(edit @world, next)
     @history.catch_up(@world, @books)
   }

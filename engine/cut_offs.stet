@@ -14,6 +14,17 @@ pub fn next_to_roll(world: World, limit: Int?) -> Int? {
   none
 }
 
+// Lists the ships that `roll_due` is about to roll something from.
+pub fn about_to_roll(world: World) -> List<Size> {
+  var ships = List<Size>()
+  for cut_off in reverse world.cut_offs {
+    if cut_off.time > world.now { break }
+    if not world.voyages[cut_off.ship].to_come.is_empty() { ships.push(cut_off.ship) }
+  }
+
+  ships
+}
+
 // Call this before anything else happens in a second, since cargo that comes in it is too late.
 pub fn roll_due(edit world: World) {
   while world.cut_offs.last() is some(cut_off) and cut_off.time <= world.now {

@@ -1,6 +1,7 @@
 // Turns the books into each ship's delay, in whole seconds.
 
 import ./blame { Books, Ledger, ticks_per_second }
+import ./cut_offs
 import ./inventory { Container }
 import ./tally { Amount, Area, Cause, Tally, portion }
 import ./world { Rolled, Voyage, World }
@@ -38,9 +39,20 @@ pub type History {
   sailed: Map<Size, Tally>,
   // For each of the world's supplied ships, its supplier's delay up to the last landing.
   supplied: Map<Size, Tally>,
+  // For each ship that has rolled something, its supplier's delay up to the cut-off.
+  rolled: Map<Size, Tally>,
 }
 
-pub fn History.new() -> History { History { sailed: Map(), supplied: Map() } }
+pub fn History.new() -> History { History { sailed: Map(), supplied: Map(), rolled: Map() } }
+
+// Call this just before each event, while the books and the world stand at its time, and what's
+// about to be rolled is still to come.
+pub fn History.note_cut_offs(edit self, world: World, books: Books) {
+  // All are worked out before any is kept, or ships in a ring would get their own delays back.
+  ships = cut_offs.about_to_roll(world)
+  delays = ships.map(ship => @supplier_delay(world, books, ship, []))
+  for at, ship in ships { @rolled[ship] = delays[at] }
+}
 
 // Call this after each event, while the books stand at its time.
 pub fn History.catch_up(edit self, world: World, books: Books) {
@@ -110,8 +122,10 @@ fn History.delay_of(self, world: World, books: Books, ship: Size, followed: [Siz
   delay
 }
 
-// Returns the delay of the ship that brings this one's last export, up to when that came off.
+// Returns the delay of the ship that brings this one's last export, up to when that came off or was
+// rolled.
 fn History.supplier_delay(self, world: World, books: Books, ship: Size, followed: [Size]) -> Tally {
+  if @rolled.get(ship) is some(known) { return known }
   if @supplied.get(ship) is some(known) { return known }
   supplier = world.last_supplier(ship) else return Tally.new()
 

@@ -9,8 +9,9 @@ import ../engine/scenario { Scenario, Ship, Time }
 import ../engine/world { Rolled }
 import ../terminal { Refused, Run }
 import ./blame { causes, week, with_trucks }
-import ./connections { sailing }
+import ./connections { sailing, seconds_of }
 import ./dispatchers { first_come }
+import ./sharing { named }
 
 fn ship_a(unload: [Container], load: [Container]) -> Ship {
   Ship { name: "A", berth: 0, arrives: 0, max_cranes: 1, unload, load }
@@ -207,4 +208,63 @@ test "rolled containers are listed by number, whichever ships they were rolled f
   reports = finished(port).report()
   expect reports[0].rolled_from == [by_road(1), by_ship(3, 1), by_road(5)]
   expect reports[2].rolled_to == [1, 2, 3, 4, 5]
+}
+
+// B is to load A's import, but A's crane is down until 5,010. B's next ship is C.
+fn missed_connection() -> Scenario {
+  port = two_berths([ship_a([1], []), closing(ship_b([], [1]), 3000, 2), ship_c()])
+  with_outage(port, quay_crane, 10, 5000)
+}
+
+test "a wait for a container that's rolled goes to the other ship's delay up to the cut-off" {
+  run = finished(missed_connection())
+  expect run.report().map(sailing) == [
+    "5060: quay_crane_breakdown 5000",
+    "3000: quay_crane_breakdown 2990, late_cargo 10",
+    "6200: truck_travel 100, yard_lift 40",
+  ]
+
+  expect reports_at(3000, missed_connection())[1] == run.report()[1]
+  expect run.report()[1].rolled_from == [by_ship(1, 0)] and run.place_of(1) == :ship(2)
+}
+
+test "the road decides that wait if one of its containers is rolled too" {
+  for (arrives, passed_on) in [(2999, 2990), (3000, 0), (4000, 0), (9000, 0)] {
+    var port = missed_connection()
+    port.ships[1].load.push(2)
+    port.gate_arrivals = [drop_off(2, arrives)]
+    expect seconds_of(finished(port).report()[1], :quay_crane_breakdown) == passed_on
+  }
+}
+
+test "a container that came in time doesn't take over the wait for one that's rolled" {
+  var port = missed_connection()
+  port.ships[1] = closing(ship_b([], [1, 2]), 5900, 2)
+  port.gate_arrivals = [drop_off(2, 9000)]
+  expect sailing(finished(port).report()[1]) == "5900: late_cargo 5840"
+}
+
+test "the next ship blames its wait for a rolled container as it would for its own" {
+  // C's own export comes off B at 60, long before another is rolled to it.
+  var port = missed_connection()
+  port.ships[1].unload = [2]
+  port.ships[2] = Ship { ..ship_c(), arrives: 4000, load: [2] }
+  report = finished(port).report()[2]
+  expect report.causes[0].cause == :quay_crane_breakdown
+
+  port.ships[1].load = []
+  port.ships[2].load = [2, 1]
+  expect sailing(finished(port).report()[2]) == sailing(report)
+}
+
+test "ships that roll each other's containers in one second keep the blame that they had" {
+  // With a spot for a second crane, each waits for the other's container while it lifts its own.
+  var port = two_berths([ship_a([1], [2]), ship_b([2], [1])])
+  for edit each in port.ships { each.max_cranes = 2 }
+  port.machines[quay_crane].kind = :quay_crane(0, 2000)
+  port.machines[named(port, "quay 1")].kind = :quay_crane(1, 2000)
+  port = with_outage(port, quay_crane, 600, 5000)
+  without = reports_at(1000, port).map(causes)
+  for edit each in port.ships { each.cut_off = 1000 }
+  expect reports_at(1000, port).map(causes) == without
 }
