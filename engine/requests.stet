@@ -19,6 +19,8 @@ pub data QuayView {
   ship: Size?,
   // Imports that this crane may lift. It's empty if the ship has no spot for another crane.
   to_unload: List<Container>,
+  // Those of them that are now booked on a ship with a cut-off, soonest first and then by number.
+  connections: List<Connection>,
   // Exports that this crane may take off the trucks at the berth, in the order they came.
   to_load: List<Container>,
   // Empty trucks that are at the berth or on their way.
@@ -26,6 +28,9 @@ pub data QuayView {
   // Other cranes here that have an import on the hook, and so need one of those trucks.
   cranes_unloading: Size,
 }
+
+// An import that's rolled unless it's handed to a truck before this time.
+pub data Connection { container: Container, cut_off: Int }
 
 pub data EmptyTruckView { position: Point, ships: List<ShipView> }
 
@@ -174,6 +179,7 @@ fn quay_view(world: World, berth: Size) -> QuayView {
     berth,
     ship: world.berths[berth].ship,
     to_unload: [],
+    connections: [],
     to_load: [],
     empty_trucks: 0,
     cranes_unloading: world.cranes_unloading(berth),
@@ -184,9 +190,21 @@ fn quay_view(world: World, berth: Size) -> QuayView {
   if world.has_crane_spot(berth) {
     view.to_unload = world.voyages[ship].to_unload
     view.to_load = world.exports_at(berth)
+
+    // Looking up every import is costly, and none is booked on a ship whose cut-off has passed.
+    if not world.cut_offs.is_empty() { view.connections = connections_among(world, view.to_unload) }
   }
 
   view
+}
+
+fn connections_among(world: World, imports: [Container]) -> List<Connection> {
+  connections = imports.filter_map(container => {
+    ship = try world.booked_ship(container)
+    Connection { container, cut_off: try world.voyages[ship].plan.cut_off }
+  })
+
+  connections.sorted_by(each => (each.cut_off, each.container))
 }
 
 fn ship_views(world: World) -> List<ShipView> {

@@ -2,6 +2,7 @@
 
 import ../engine/inventory { Container }
 import ../engine/report { ShipReport }
+import ../engine/requests { Connection }
 import ../engine/samples {
   drop_off, first_truck, machine, quay, quay_crane, small_port, with_outage,
 }
@@ -267,4 +268,25 @@ test "ships that roll each other's containers in one second keep the blame that 
   without = reports_at(1000, port).map(causes)
   for edit each in port.ships { each.cut_off = 1000 }
   expect reports_at(1000, port).map(causes) == without
+}
+
+test "a crane is shown the cut-offs that its imports are now booked for, soonest first" {
+  var run = Run.new(two_berths([
+    Ship { ..ship_a([1, 2, 3, 4], []), arrives: 1000 },
+    closing(ship_b([], [2]), 500, 3),
+    closing(Ship { ..ship_c(), load: [4, 3] }, 5000),
+    closing(Ship { ..ship_c(), name: "D", arrives: 9000 }, 8000),
+  ]))
+
+  var shown = List<Connection>()
+  outcome = run.play_until(week, request => {
+    if request.now == 1000 and request.view is :quay_crane(view) and view.ship == 0 {
+      shown = view.connections
+    }
+
+    first_come(request)
+  })
+
+  expect shown.map(each => (each.container, each.cut_off)) == [(3, 5000), (4, 5000), (2, 8000)]
+  expect outcome == :finished and run.contents(:ship(3)) == [2]
 }

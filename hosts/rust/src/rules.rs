@@ -88,11 +88,13 @@ impl Rules {
 }
 
 /// A crane that lifts an import with no truck coming may hold it forever, so this one doesn't.
+/// Of the imports, it starts with those that have a cut-off to catch.
 fn work_ship(quay: &QuayView) -> Option<Order> {
     if let Some(&container) = quay.to_load.first() {
         return Some(Order::Load(container));
     }
-    let container = *quay.to_unload.first()?;
+    let urgent = quay.connections.first().map(|each| &each.container);
+    let container = *urgent.or(quay.to_unload.first())?;
     (quay.empty_trucks > quay.cranes_unloading).then_some(Order::Unload(container))
 }
 

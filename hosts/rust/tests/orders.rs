@@ -135,3 +135,14 @@ fn any_order_at_any_turn_is_taken_or_else_refused_with_nothing_changed() {
         }
     }
 }
+
+#[test]
+fn the_sample_rules_lift_a_connection_before_the_other_imports() {
+    // There's only time for one lift before the cut-off.
+    let mut scenario = connection();
+    scenario.ships[0].unload = vec![2, 3, 1];
+    scenario.ships[1].cut_off = Some(61);
+    let mut run = Run::new(&scenario).unwrap();
+    assert_eq!(finish(&mut run)[1].rolled_from, []);
+    assert_eq!(run.place_of(1).unwrap(), Some(Place::Ship(1)));
+}
