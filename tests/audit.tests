@@ -8,7 +8,7 @@ import ../engine/requests { Request }
 import ../engine/scenario { Scenario }
 import ../terminal { Outcome, Run }
 import ./dispatchers { first_come }
-import ./ports { container_count, random_port }
+import ./ports { container_count, either_port, first_ports }
 
 fn random_order(edit rng: random.Rng) -> Order {
   container = rng.below(container_count + 1)
@@ -64,7 +64,13 @@ fn audit_ships(run: Run, port: Scenario) {
     expect report.time_in_port == max(0, (report.departed else run.now()) - plan.arrives)
     expect report.lifting + report.causes.sum(each => each.seconds) == report.time_in_port
     aboard = run.contents(:ship(ship))
-    if report.departed is not none { expect aboard.sorted() == plan.load.sorted() }
+    rolled_from = report.rolled_from.map(each => each.container)
+    if plan.cut_off is none { expect rolled_from.is_empty() }
+    if port.ships.all(each => each.next_ship != ship) { expect report.rolled_to.is_empty() }
+    if report.departed is not none {
+      expect (aboard + rolled_from).sorted() == (plan.load + report.rolled_to).sorted()
+    }
+
     berthed = report.berthed else {
       expect aboard == plan.unload
       continue
@@ -114,7 +120,7 @@ fn play_wildly(edit run: Run, edit rng: random.Rng) -> Outcome {
 }
 
 test "no orders can lose a container, overfill a stack or unbalance a report" (seed: u64) {
-  port = random_port(seed)
+  port = either_port(seed)
   var run = Run.new(port), rng = random.stream(seed, 1)
   for _ in 0..60 {
     outcome = play_wildly(edit run, edit rng)
@@ -127,8 +133,7 @@ test "no orders can lose a container, overfill a stack or unbalance a report" (s
 
 test "a sensible dispatcher finishes most ports, and the rest end in gridlock" {
   var finished = 0
-  for seed in 0..200 {
-    port = random_port(u64(seed))
+  for port in first_ports(200) {
     var run = Run.new(port)
     outcome = run.play_until(24 * 3600, first_come)
     expect outcome is not :paused

@@ -6,7 +6,7 @@ import ../engine/samples { machine, truck }
 import ../engine/scenario { Machine, Outage }
 import ../terminal { Outcome, Run }
 import ./dispatchers { first_come }
-import ./ports { container_count, random_port }
+import ./ports { container_count, either_port, random_port }
 
 const day = 24 * 3600
 
@@ -28,7 +28,8 @@ fn dawdle(request: Request) -> Order {
 }
 
 test "pauses, reports and refusals change nothing" (seed: u64, pauses: [u8]) {
-  var straight = Run.new(random_port(seed)), paused = Run.new(random_port(seed))
+  port = either_port(seed)
+  var straight = Run.new(port), paused = Run.new(port)
   outcome = straight.play_until(day, first_come)
   var result: Outcome = :paused
   for pause in pauses {
@@ -77,7 +78,7 @@ test "a machine that's refused changes nothing" {
 }
 
 test "a copy plays out as the original would, and never touches it" (seed: u64, midweek: u8) {
-  var run = Run.new(random_port(seed))
+  var run = Run.new(either_port(seed))
   _ = run.play_until(Int(midweek) * 10, first_come)
   before = snapshot(run)
 

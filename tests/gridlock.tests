@@ -8,7 +8,7 @@ import ../engine/samples {
 import ../engine/scenario { Scenario }
 import ../terminal { Run }
 import ./dispatchers { first_come }
-import ./ports { random_port }
+import ./ports { first_ports, random_port }
 import ./turns { offered }
 
 const week = 7 * 24 * 3600
@@ -114,8 +114,12 @@ fn unfinished(run: Run, port: Scenario) -> List<Place> {
 fn audit_need(run: Run, port: Scenario, stuck: Stuck) {
   expect stuck.since <= run.now()
   if stuck.who is :ship(ship) {
-    expect (stuck.needs is :berth) == (run.report()[ship].berthed is none)
-    if stuck.needs is :container(wanted) { expect port.ships[ship].load.has(wanted) }
+    report = run.report()[ship]
+    expect (stuck.needs is :berth) == (report.berthed is none)
+    if stuck.needs is :container(wanted) {
+      expect (port.ships[ship].load + report.rolled_to).has(wanted)
+      expect report.rolled_from.all(each => each.container != wanted)
+    }
   }
 
   if stuck.needs is :container(wanted) {
@@ -131,9 +135,9 @@ fn audit_need(run: Run, port: Scenario, stuck: Stuck) {
 
 test "a gridlock names all who are stuck and nobody else, and hides no job" {
   var gridlocks = 0
-  for seed in 0..300 {
+  for drawn in first_ports(300) {
     // With no breakdowns, every free machine is asked again as soon as the run is played on.
-    var port = random_port(u64(seed))
+    var port = copy drawn
     for edit each in port.machines { each.breakdowns = :scheduled([]) }
     var run = Run.new(port)
     :gridlock(stuck) = run.play_until(week, first_come) else continue

@@ -55,6 +55,38 @@ pub fn random_port(seed: u64) -> Scenario {
   Scenario { machines: random_machines(edit rng, layout), layout, ships, gate_arrivals, seed }
 }
 
+// Gives most ships a cut-off, and most of those a next ship if any can be one. The times are round,
+// so that a cut-off often shares its second with an arrival or another cut-off.
+pub fn with_cut_offs(take port: Scenario) -> Scenario {
+  var rng = random.stream(port.seed, 4)
+  for edit ship in port.ships {
+    if rng.chance(0.8) { ship.cut_off = rng.below(20) * 100 }
+  }
+
+  for ship in 0..port.ships.size {
+    cut_off = port.ships[ship].cut_off else continue
+    later = List.filled_by(port.ships.size, at => Size(at)).filter(at => {
+      other = port.ships[at]
+      other.arrives > cut_off and not (other.cut_off is some(its) and its <= cut_off)
+    })
+
+    if rng.chance(0.8) { port.ships[ship].next_ship = rng.choice(later) }
+  }
+
+  port
+}
+
+// A test that calls this is run on the port as it's drawn, and again with cut-offs.
+pub fn either_port(seed: u64) -> Scenario {
+  if each(false, true) { with_cut_offs(random_port(seed)) } else { random_port(seed) }
+}
+
+// The same for the ports of the first few seeds.
+pub fn first_ports(seeds: Size) -> List<Scenario> {
+  ports = List.filled_by(seeds, seed => random_port(u64(seed)))
+  if each(false, true) { ports.map(port => with_cut_offs(port)) } else { ports }
+}
+
 // Places often coincide, so that some drives take no time.
 fn random_point(edit rng: random.Rng) -> Point {
   Point { x: i32(rng.below(2) * 300), y: i32(rng.below(2) * 200) }

@@ -4,9 +4,10 @@ import random
 import ../engine/clock
 import ../engine/orders { Order }
 import ../engine/requests { Memo, Request, View }
+import ../engine/scenario { Scenario }
 import ../engine/world { World }
 import ./dispatchers { first_come }
-import ./ports { container_count, random_port }
+import ./ports { container_count, either_port, first_ports, random_port }
 
 // Lists the jobs that a view shows to be possible, as its dispatcher would read it.
 pub fn offered(view: View) -> List<Order> {
@@ -63,8 +64,10 @@ fn choose(request: Request, edit rng: random.Rng) -> Order {
   rng.choice(offered(request.view)) else :wait
 }
 
-pub fn play_turns(seed: u64, look: fn(World, Moment)) {
-  var world = World.new(random_port(seed)), memo = Memo.new(), rng = random.stream(seed, 2)
+pub fn play_turns(seed: u64, look: fn(World, Moment)) { play_turns_in(random_port(seed), look) }
+
+pub fn play_turns_in(port: Scenario, look: fn(World, Moment)) {
+  var world = World.new(port), memo = Memo.new(), rng = random.stream(port.seed, 2)
   var next: Int? = 0
   while next is some(time) and time < 6000 {
     clock.advance(edit world, time)
@@ -108,8 +111,8 @@ fn accepted(world: World, id: Size, jobs: [Order]) -> Set<Order> {
 
 test "a job is accepted if the view offers it, and is refused if not" {
   jobs = all_jobs()
-  for seed in 0..25 {
-    play_turns(u64(seed), (world, moment) => {
+  for port in first_ports(25) {
+    play_turns_in(port, (world, moment) => {
       :asking(request) = moment else return
       expect accepted(world, request.machine, jobs) == Set.of(offered(request.view))
     })
@@ -118,7 +121,7 @@ test "a job is accepted if the view offers it, and is refused if not" {
 
 test "time never moves on while a machine has a job that it hasn't been shown" (seed: u64) {
   var shown = Map<Size, View>()
-  play_turns(seed, (world, moment) => {
+  play_turns_in(either_port(seed), (world, moment) => {
     if moment is :asking(request) {
       worker = world.workers[request.machine]
       expect worker.is_free() and not worker.is_down and worker.asleep_until <= request.now

@@ -6,8 +6,9 @@ import ../engine/orders { Order }
 import ../engine/requests { BlockView, QuayView, Request, ShipView, WaitingTruck, YardView }
 import ../engine/scenario { Errand }
 import ../engine/world { World }
-import ./ports { container_count }
-import ./turns { play_turns }
+import ./ports { container_count, first_ports }
+import ./rolling { Model }
+import ./turns { play_turns_in }
 
 // The line that a container, or the truck for it, is in.
 type Stage =
@@ -20,7 +21,11 @@ type Stage =
 
 data Progress { container: Container, stage: Stage, since: Int }
 
-type Clerk { given: List<Order> = [], progress: Map<Container, Progress> = Map() }
+type Clerk {
+  given: List<Order> = [],
+  progress: Map<Container, Progress> = Map(),
+  rolling: Model = Model.new(),
+}
 
 fn block_with(world: World, container: Container) -> Size? {
   place = try world.inventory.place_of(container)
@@ -68,11 +73,12 @@ fn Clerk.stage_of(self, world: World, container: Container) -> Stage {
     }
   }
 
-  ship = world.voyages.find_where(each => each.plan.load.has(container)) else return :elsewhere
+  ship = @rolling.booking(world, container).ship else return :elsewhere
   if block_with(world, container) is none { :elsewhere } else { :ready_for(ship) }
 }
 
 fn Clerk.take_note(edit self, world: World) {
+  @rolling.take_note(world)
   for container in 0..container_count {
     stage = @stage_of(world, container)
     if @progress.get(container)?.stage != stage {
@@ -120,6 +126,13 @@ fn Clerk.check_quay(self, world: World, berth: Size, view: QuayView) {
   } else {
     expect view.to_unload.is_empty() and view.to_load.is_empty()
   }
+
+  connections = view.to_unload.filter_map(container => {
+    booked = try @rolling.booking(world, container).ship
+    (Int(try world.voyages[booked].plan.cut_off), container)
+  })
+
+  expect view.connections.map(each => (each.cut_off, each.container)) == connections.sorted()
 }
 
 fn containers_on(world: World, container: Container) -> Int {
@@ -138,7 +151,8 @@ fn Clerk.check_ships(self, world: World, views: [ShipView]) {
       == world.workers.count(each => each.machine.kind is :quay_crane(its, _) and its == plan.berth)
     expect view.trucks == world.workers.count(each => match each.task {
       :collecting(ship) => ship == view.ship
-      :fetching(container, _, _) | :bringing(container, _) => plan.load.has(container)
+      :fetching(container, _, _) | :bringing(container, _) =>
+        @rolling.booking(world, container).ship == view.ship
       else => false
     })
 
@@ -206,9 +220,9 @@ fn Clerk.check(self, world: World, request: Request) {
 
 test "every view shows the terminal as it is" {
   var deepest = 0
-  for seed in 0..100 {
+  for port in first_ports(100) {
     var clerk = Clerk {}
-    play_turns(u64(seed), (world, moment) => {
+    play_turns_in(port, (world, moment) => {
       if moment is :ordered(order) and order is not (:wait | :wait_until(_)) {
         clerk.given.push(order)
       }
