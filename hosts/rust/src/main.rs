@@ -1,6 +1,6 @@
 //! Plays a sample port until Tuesday noon, and then tries each choice on a copy of that run.
 use planner::{ports, rules::Rules, DAY, HOUR};
-use std::{error::Error, process::ExitCode};
+use std::{collections::HashSet, error::Error, process::ExitCode};
 use stet_terminal::{Area, Machine, Outcome, Run, ShipReport};
 
 const TUESDAY_NOON: i64 = DAY + 12 * HOUR;
@@ -34,7 +34,7 @@ fn main() -> Result<ExitCode, Box<dyn Error>> {
 
     let crane = [ports::quay_crane("new crane", 0)];
     let trucks = ["new truck 1", "new truck 2", "new truck 3"].map(ports::truck);
-    println!("\nFrom Tuesday noon   in port    saved  delay, at 4 hours a letter");
+    println!("\nFrom Tuesday noon   in port    saved  rolled  delay, at 4 hours a letter");
     print_choice("no change", &unchanged, &unchanged);
     print_choice("another crane", &finish(&tuesday, &crane, &Rules::Simple)?, &unchanged);
     print_choice("three more trucks", &finish(&tuesday, &trucks, &Rules::Simple)?, &unchanged);
@@ -80,5 +80,12 @@ fn print_choice(choice: &str, ships: &[ShipReport], unchanged: &[ShipReport]) {
         letter.to_string().repeat(letters.round() as usize)
     });
     let saved = in_port(unchanged) - in_port(ships);
-    println!("{choice:<19}{:>6.1} h {saved:>6.1} h  {}", in_port(ships), bar.concat());
+    let rolled = containers_rolled(ships);
+    println!("{choice:<19}{:>6.1} h {saved:>6.1} h {rolled:>7}  {}", in_port(ships), bar.concat());
+}
+
+/// A container counts once, however many ships it misses.
+fn containers_rolled(ships: &[ShipReport]) -> usize {
+    let rolled = ships.iter().flat_map(|ship| &ship.rolled_from);
+    rolled.map(|each| each.container).collect::<HashSet<_>>().len()
 }

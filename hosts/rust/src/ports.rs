@@ -7,6 +7,10 @@ const STACK_HEIGHT: i64 = 5;
 const SHIPS_PER_BERTH: i64 = 6;
 /// How many containers each ship unloads, and how many it loads.
 const CALL_SIZE: usize = 400;
+/// At a hub, this many of a ship's imports go on by another ship.
+const CONNECTIONS: usize = 200;
+/// And this many of its road exports come 20 hours after it.
+const LATE_EXPORTS: usize = 2;
 
 #[derive(Clone, Copy)]
 pub struct Port {
@@ -15,6 +19,8 @@ pub struct Port {
     pub trucks_per_berth: usize,
     pub blocks_per_berth: usize,
     pub yard_lift_time: i64,
+    /// Its ships have cut-offs, connections and a few late road exports.
+    pub is_hub: bool,
 }
 
 /// Its cranes spend much of their time waiting for trucks.
@@ -24,6 +30,7 @@ pub const LONGHAUL: Port = Port {
     trucks_per_berth: 4,
     blocks_per_berth: 4,
     yard_lift_time: 50,
+    is_hub: false,
 };
 
 /// It has plenty of trucks, and two cranes for ships that could take four.
@@ -32,8 +39,11 @@ pub const TWO_CRANES: Port = Port { cranes_per_berth: 2, trucks_per_berth: 10, .
 /// Its trucks queue at slow yard cranes, so neither purchase helps much.
 pub const SLOW_YARD: Port = Port { trucks_per_berth: 12, yard_lift_time: 170, ..LONGHAUL };
 
-pub const SAMPLES: [(&str, Port); 3] =
-    [("longhaul", LONGHAUL), ("two-cranes", TWO_CRANES), ("slow-yard", SLOW_YARD)];
+/// Its ships leave late cargo behind, and more trucks get more connections off in time.
+pub const HUB: Port = Port { is_hub: true, ..LONGHAUL };
+
+pub const SAMPLES: [(&str, Port); 4] =
+    [("longhaul", LONGHAUL), ("two-cranes", TWO_CRANES), ("slow-yard", SLOW_YARD), ("hub", HUB)];
 
 pub fn quay_crane(name: &str, berth: usize) -> Machine {
     machine(name, Kind::QuayCrane { berth, lift_time: 110 })
@@ -64,6 +74,11 @@ impl Port {
                 let arrives = call * 26 * HOUR + traffic.below(10 * HOUR);
                 traffic.add_ship(&mut scenario, berth, arrives);
             }
+        }
+        if self.is_hub {
+            delay_road_exports(&mut scenario, LATE_EXPORTS);
+            add_connections(&mut scenario);
+            add_cut_offs(&mut scenario, HOUR);
         }
         scenario
     }
@@ -100,6 +115,35 @@ impl Port {
         let trucks = 0..self.berths * self.trucks_per_berth;
         machines.extend(trucks.map(|at| truck(&format!("truck {at}"))));
         machines
+    }
+}
+
+/// Makes a few of each ship's road exports come 20 hours after the ship.
+pub fn delay_road_exports(scenario: &mut Scenario, count: usize) {
+    for ship in &scenario.ships {
+        let exports =
+            scenario.gate_arrivals.iter_mut().filter(|a| ship.load.contains(&a.container));
+        exports.take(count).for_each(|arrival| arrival.arrives = ship.arrives + 20 * HOUR);
+    }
+}
+
+/// Books the last of each ship's imports on the ship that arrives next, in place of a road truck.
+fn add_connections(scenario: &mut Scenario) {
+    let mut ships: Vec<&mut Ship> = scenario.ships.iter_mut().collect();
+    ships.sort_by_key(|ship| ship.arrives);
+    for at in 1..ships.len() {
+        let containers = ships[at - 1].unload[CALL_SIZE - CONNECTIONS..].to_vec();
+        scenario.gate_arrivals.retain(|arrival| !containers.contains(&arrival.container));
+        ships[at].load.extend(containers);
+    }
+}
+
+/// Gives each ship a cut-off. Its next ship is the one that's listed next for its berth, if any.
+pub fn add_cut_offs(scenario: &mut Scenario, after: i64) {
+    let ships = &mut scenario.ships;
+    for at in 0..ships.len() {
+        ships[at].cut_off = Some(ships[at].arrives + after);
+        ships[at].next_ship = (at + 1..ships.len()).find(|&n| ships[n].berth == ships[at].berth);
     }
 }
 

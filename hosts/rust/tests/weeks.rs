@@ -17,7 +17,11 @@ fn every_ship_sails_with_its_load_and_a_report_that_adds_up() {
             for (ship, report) in run.report().unwrap().iter().enumerate() {
                 let mut aboard = run.contents(&Place::Ship(ship)).unwrap();
                 aboard.sort();
-                assert_eq!(aboard, scenario.ships[ship].load);
+                let mut booked = [&scenario.ships[ship].load[..], &report.rolled_to].concat();
+                booked.retain(|&c| report.rolled_from.iter().all(|each| each.container != c));
+                booked.sort();
+                assert_eq!(aboard, booked);
+                assert!(port.is_hub || aboard == scenario.ships[ship].load);
                 let delay: i64 = report.causes.iter().map(|each| each.seconds).sum();
                 assert_eq!(report.departed, Some(report.arrives + report.lifting + delay));
             }
@@ -91,4 +95,26 @@ fn where_every_truck_goes_to_the_earliest_ship_the_line_is_blamed_and_sharing_he
     assert!((62 * HOUR..64 * HOUR).contains(&in_line) && too_few < HOUR, "{in_line} {too_few}");
     let saved = time_in_port(&run) - time_in_port(&play(&scenario, &Rules::Simple));
     assert!(saved > 60 * HOUR, "{saved}");
+}
+
+#[test]
+fn cut_offs_keep_one_late_export_a_ship_from_hiding_what_trucks_save() {
+    // Returns the hours of late cargo, and the hours that three more trucks save.
+    let late_and_saved = |scenario: &Scenario| {
+        let base = play(scenario, &Rules::Simple);
+        let causes = base.report().unwrap().into_iter().flat_map(|ship| ship.causes);
+        let late: i64 = causes.filter(|c| c.cause == Cause::LateCargo).map(|c| c.seconds).sum();
+        let mut better = scenario.clone();
+        better.machines.extend(["new truck 1", "new truck 2", "new truck 3"].map(truck));
+        let saved = time_in_port(&base) - time_in_port(&play(&better, &Rules::Simple));
+        (late / HOUR, saved / HOUR)
+    };
+
+    let mut scenario = LONGHAUL.week(1);
+    delay_road_exports(&mut scenario, 1);
+    let (late, saved) = late_and_saved(&scenario);
+    assert!(late > 150 && saved < 15, "{late} {saved}");
+    add_cut_offs(&mut scenario, HOUR);
+    let (late, saved) = late_and_saved(&scenario);
+    assert!(late == 0 && saved > 35, "{late} {saved}");
 }
