@@ -25,17 +25,69 @@ pub fn about_to_roll(world: World) -> List<Size> {
   ships
 }
 
+spec fn has_come(world: World, container: Container) -> Bool {
+  every voyage in world.voyages { not voyage.to_come.has(container) }
+}
+
 // Call this before anything else happens in a second, since cargo that comes in it is too late.
 pub fn roll_due(edit world: World) {
+  // However many cut-offs are due, a container that has come keeps its booking.
+  claim every container: Container {
+    if has_come(old world, container) {
+      world.takers.get(container) == (old world).takers.get(container)
+    }
+  }
+
   while world.cut_offs.last() is some(cut_off) and cut_off.time <= world.now {
+    invariant every container: Container {
+      if has_come(old world, container) {
+        has_come(world, container)
+          and world.takers.get(container) == (old world).takers.get(container)
+      }
+    }
+
     _ = world.cut_offs.pop()
     roll_late_exports(edit world, cut_off.ship)
   }
 }
 
 fn roll_late_exports(edit world: World, ship: Size) {
+  spec before = (old world).voyages[ship]
+  spec next_ship = before.plan.next_ship
+
+  // Each export that hasn't come is booked on the next ship or on none, and no other is rebooked.
+  claim every container: Container {
+    if before.to_come.has(container) {
+      world.booked_ship(container) == next_ship
+    } else {
+      world.takers.get(container) == (old world).takers.get(container)
+    }
+  }
+
+  // The ship stops waiting for them, and only the next ship starts.
+  claim world.voyages.size == (old world).voyages.size
+  claim every at, voyage in world.voyages {
+    every container: Container {
+      voyage.to_come.has(container)
+        == ((at != ship and (old world).voyages[at].to_come.has(container))
+          or (at == next_ship and before.to_come.has(container)))
+    }
+  }
+
   late = replace(edit world.voyages[ship].to_come, Map())
-  for container, brought_by in late { roll(edit world, ship, container, brought_by) }
+  for container, brought_by in late {
+    invariant world.voyages.size == (old world).voyages.size
+    invariant world.voyages[ship].plan.next_ship == next_ship
+    invariant every at, voyage in world.voyages {
+      every each: Container {
+        voyage.to_come.has(each)
+          == ((at != ship and (old world).voyages[at].to_come.has(each))
+            or (at == next_ship and late.has(each) and not _rest.has(each)))
+      }
+    }
+
+    roll(edit world, ship, container, brought_by)
+  }
 }
 
 fn roll(edit world: World, ship: Size, container: Container, brought_by: Size?) {

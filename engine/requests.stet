@@ -199,6 +199,16 @@ fn quay_view(world: World, berth: Size) -> QuayView {
 }
 
 fn connections_among(world: World, imports: [Container]) -> List<Connection> {
+  claim every each in result {
+    imports.has(each.container)
+      and world.booked_ship(each.container) is some(ship)
+      and world.voyages.get(ship)?.plan.cut_off == each.cut_off
+  }
+
+  claim every at in 1..result.size {
+    (result[at - 1].cut_off, result[at - 1].container) <= (result[at].cut_off, result[at].container)
+  }
+
   connections = imports.filter_map(container => {
     ship = try world.booked_ship(container)
     Connection { container, cut_off: try world.voyages[ship].plan.cut_off }

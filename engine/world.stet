@@ -190,6 +190,9 @@ pub spec fn World.stacks_fit(self) -> Bool {
 
 pub fn World.new(scenario: Scenario) -> World fails SetupError {
   claim if succeeds { result.stacks_fit() and result.layout == scenario.layout }
+  claim if succeeds {
+    every ship in 0..scenario.ships.size { setup.rolls_forward(scenario.ships, ship) }
+  }
 
   layout = scenario.layout
   for ship, plan in scenario.ships {
