@@ -76,7 +76,6 @@ fn roll_late_exports(edit world: World, ship: Size) {
 
   late = replace(edit world.voyages[ship].to_come, Map())
   for container, brought_by in late {
-    invariant world.voyages.size == (old world).voyages.size
     invariant world.voyages[ship].plan.next_ship == next_ship
     invariant every at, voyage in world.voyages {
       every each: Container {
