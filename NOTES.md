@@ -26,7 +26,7 @@
 - A truck is free as soon as a crane starts to lift its container off. A road truck's way out isn't modeled.
 - Every container goes by way of the yard, even from one ship to another. One that nobody takes away stays there.
 - A container has come if it started in the yard, when it's handed from its ship's crane to a truck, or when its road truck gets to the gate. If one comes each way in the same second, the road decides.
-- A cut-off comes before all else in its second. It rolls what's still to come to the next ship, or off the books if there's none, and the wait for that cargo keeps the blame that it had then.
+- A cut-off comes before all else in its second. It rolls what's still to come to the next ship, or to no ship if there's none, and the wait for that cargo keeps the blame that it had then.
 - A container may be rolled to the very ship that's bringing it, which lands it and loads it again.
 - A cut-off that rolls something is a change, so machines that were told to wait are asked again if they have work.
 - While several containers are still to come, one by road decides if there is one, and otherwise one on the ship that arrives last. Of ships that arrive together, that's the one listed last. So a paused report may show late cargo that the finished one puts down to a holdup.
