@@ -1,11 +1,11 @@
 # Notes
 
 ## Open questions
-- **Should the sample rules lift a connection before they load an export?** Here "lift those first" means before the ship's other imports. An export that's waiting on a truck at the berth is still loaded before any import, since that frees the truck.
+- **Should I be able to hold a ship until its next ship arrives, or longer?** Here a move has to keep the scenario's rule for a next ship, whichever of the two ships is moved, even if nothing would be rolled. Otherwise cargo could be rolled to a ship that has sailed or is past its own cut-off, against rules 10 and 11. Only a ship that has sailed no longer limits its next ship's cut-off.
 
 ## Rules that must always hold
 1. Every container is in exactly one place. A stack only changes at its top, and stays within its height.
-2. An impossible order is refused with a reason, changes nothing, and never costs me the run. The one exception is a ship, block or stack number above 2^56, as README.md says. A machine that's refused changes nothing either.
+2. An impossible order is refused with a reason, changes nothing, and never costs me the run. The one exception is a ship, block or stack number above 2^56, as README.md says. A machine that's refused changes nothing either. Nor does a refused move of a cut-off, which never costs me the run.
 3. A ship's causes add up to its delay, to the second.
 4. Blame lands on the real holdup: a crane waiting on a truck stuck at the yard is a yard delay. That holds when it reaches my ship by way of another ship, too. It stops at a full yard, whatever keeps it full.
 5. Compared runs face the same arrivals and the same breakdowns, whatever I order or buy.
@@ -15,7 +15,8 @@
 9. No time that a ship loses at its berth goes to too few trucks while another berth has a line, unless another ship passed it on.
 10. A ship sails with exactly its own exports and those rolled to it, less those rolled from it. No container is ever booked on two ships, or rolled to one that has sailed.
 11. From its cut-off on, a ship has no export that hasn't come, and none that came in time is ever rolled.
-12. Cut-offs change nothing in a run that has none, or in which none rolls anything.
+12. Cut-offs change nothing in a run that has none, or in which none rolls anything. That goes for moved ones too, apart from what comes of asking machines again.
+13. Once a cut-off is moved, only its new time counts. Moving one that's still to come to the time that it has changes nothing at all.
 
 ## Other rules
 - A drive takes the distance along the two axes at the truck's speed, rounded up to a second. Roads never jam.
@@ -28,7 +29,9 @@
 - A container has come if it started in the yard, when it's handed from its ship's crane to a truck, or when its road truck gets to the gate. If one comes each way in the same second, the road decides.
 - A cut-off comes before all else in its second. It rolls what's still to come to the next ship, or to no ship if there's none, and the wait for that cargo keeps the blame that it had then.
 - A container may be rolled to the very ship that's bringing it, which lands it and loads it again.
-- A cut-off that rolls something is a change, so machines that were told to wait are asked again if they have work.
+- A cut-off that rolls something is a change, and so is moving one to another time. So machines that were told to wait are asked again if they have work. One that's broken is asked after its repair, and its breakdown may take blame from the change on.
+- A cut-off has been reached from its own second on, even if it rolled nothing, and can't be moved then. None can be taken away.
+- The sample rules load an export that's waiting on a truck before they lift any import, even a connection.
 - While several containers are still to come, one by road decides if there is one, and otherwise one on the ship that arrives last. Of ships that arrive together, that's the one listed last. So a paused report may show late cargo that the finished one puts down to a holdup.
 - While a ship has containers without a truck, its wait for one is blamed by its own trucks or by the whole fleet, whichever has the larger share stuck. After that, only its own count.
 - A holdup of trucks that no crane has felt yet is blamed later for one round trip at most. That's the slowest truck's, from the ship's berth to the farthest block.
