@@ -2,6 +2,7 @@
 
 import ./engine/blame { Books }
 import ./engine/clock
+import ./engine/cut_offs { CutOffError }
 import ./engine/gridlock { Stuck }
 import ./engine/inventory { Container, Place }
 import ./engine/orders { Order, Refusal }
@@ -98,6 +99,11 @@ export fn Run.add_machine(edit self, machine: Machine) -> Size fails SetupError 
   id = @world.add_machine(machine)
   @books = books
   id
+}
+
+// Gives a ship a new cut-off, earlier or later, or its first. It keeps any next ship that it has.
+export fn Run.move_cut_off(edit self, ship: Size, time: Int) fails CutOffError {
+  cut_offs.move(edit @world, ship, time)
 }
 
 // Returns each ship's delay so far, in the order of the scenario's ships.

@@ -1,7 +1,8 @@
-// Rolls the exports that haven't come by a ship's cut-off.
+// Rolls the exports that haven't come by a ship's cut-off, and lets a cut-off be moved.
 
 import ./inventory { Container }
-import ./world { Rolled, World }
+import ./scenario { latest_time }
+import ./world { CutOff, Rolled, World }
 
 // Returns the first cut-off that would roll something, if it's before `limit`. Any other isn't an
 // event, so it can neither keep a run going nor change how the books are rounded.
@@ -107,4 +108,66 @@ fn roll(edit world: World, ship: Size, container: Container, brought_by: Size?) 
   to.missing.add(container)
   to.moves_left += 1
   to.rolled_to.push(container)
+}
+
+// Why a ship can't be given a new cut-off.
+pub type CutOffError =
+  | no_such_ship(ship: Size)
+  | has_sailed(ship: Text)
+  | already_reached(ship: Text)
+  | time_has_passed(ship: Text)
+  | past_latest_time(ship: Text)
+  | next_ship_too_early(ship: Text)
+  | next_cut_off_too_early(ship: Text)
+  // The ship is the next ship of `previous`, whose cut-off has to come first.
+  | previous_cut_off_too_late(ship: Text, previous: Text)
+
+pub CutOffError is Shown {
+  fn text(self) -> Text {
+    match self {
+      :no_such_ship(ship) => "ship {ship} isn't in the scenario"
+      :has_sailed(ship) => "{ship} has sailed"
+      :already_reached(ship) => "{ship} has reached its cut-off"
+      :time_has_passed(ship) => "the new cut-off of {ship} isn't in the future"
+      :past_latest_time(ship) => "the new cut-off of {ship} is after {latest_time.with_commas()}"
+      :next_ship_too_early(ship) => "the new cut-off of {ship} isn't before its next ship arrives"
+      :next_cut_off_too_early(ship) => {
+        "the new cut-off of {ship} isn't before its next ship's cut-off"
+      }
+      :previous_cut_off_too_late(ship, previous) => {
+        "the new cut-off of {ship} isn't after that of {previous}, which rolls to it"
+      }
+    }
+  }
+}
+
+pub fn move(edit world: World, ship: Size, time: Int) fails CutOffError {
+  check_move(world, ship, time)
+  world.voyages[ship].plan.cut_off = time
+  world.cut_offs.retain(each => each.ship != ship)
+  world.cut_offs.push(CutOff { ship, time })
+  world.cut_offs.sort_by(each => -each.time)
+}
+
+fn check_move(world: World, ship: Size, time: Int) fails CutOffError {
+  voyage = world.voyages.get(ship) else fail :no_such_ship(ship)
+  plan = voyage.plan
+  if voyage.departed is not none { fail :has_sailed(plan.name) }
+  if plan.cut_off is some(current) and current <= world.now { fail :already_reached(plan.name) }
+  if time <= world.now { fail :time_has_passed(plan.name) }
+  if time > latest_time { fail :past_latest_time(plan.name) }
+
+  // As in a scenario, nothing may be rolled to a ship that could be gone or past its own cut-off.
+  if plan.next_ship is some(at) {
+    next = world.voyages[at].plan
+    if next.arrives <= time { fail :next_ship_too_early(plan.name) }
+    if next.cut_off is some(its) and its <= time { fail :next_cut_off_too_early(plan.name) }
+  }
+
+  for previous in world.voyages {
+    if previous.plan.next_ship != ship or previous.departed is not none { continue }
+    if previous.plan.cut_off is some(its) and its >= time {
+      fail :previous_cut_off_too_late(plan.name, previous.plan.name)
+    }
+  }
 }

@@ -14,21 +14,21 @@ import ./connections { sailing, seconds_of }
 import ./dispatchers { first_come }
 import ./sharing { named }
 
-fn ship_a(unload: [Container], load: [Container]) -> Ship {
+pub fn ship_a(unload: [Container], load: [Container]) -> Ship {
   Ship { name: "A", berth: 0, arrives: 0, max_cranes: 1, unload, load }
 }
 
-fn ship_b(unload: [Container], load: [Container]) -> Ship {
+pub fn ship_b(unload: [Container], load: [Container]) -> Ship {
   Ship { ..ship_a(unload, load), name: "B", berth: 1 }
 }
 
-fn ship_c() -> Ship { Ship { ..ship_b([], []), name: "C", arrives: 6000 } }
+pub fn ship_c() -> Ship { Ship { ..ship_b([], []), name: "C", arrives: 6000 } }
 
-fn closing(ship: Ship, cut_off: Time, next_ship: Size? = none) -> Ship {
+pub fn closing(ship: Ship, cut_off: Time, next_ship: Size? = none) -> Ship {
   Ship { ..ship, cut_off, next_ship }
 }
 
-fn two_berths(ships: [Ship]) -> Scenario {
+pub fn two_berths(ships: [Ship]) -> Scenario {
   var port = small_port(ships, [[], [], [], []])
   port.layout.blocks[0].height = 5
   port.layout.berths.push(quay)
@@ -37,7 +37,7 @@ fn two_berths(ships: [Ship]) -> Scenario {
 }
 
 // A loads 1 from the yard and 2 from the road. Its cut-off is 1,000, and its next ship is C.
-fn late_by_road(arrives: Time = 5000) -> Scenario {
+pub fn late_by_road(arrives: Time = 5000) -> Scenario {
   var port = two_berths([closing(ship_a([], [1, 2]), 1000, 1), ship_c()])
   port.layout.blocks[0].stacks[0] = [1]
   port.gate_arrivals = [drop_off(2, arrives)]
@@ -83,7 +83,7 @@ test "a ship can't be its own next ship" {
   expect refusal(port) == "C is its own next ship"
 }
 
-fn finished(port: Scenario) -> Run {
+pub fn finished(port: Scenario) -> Run {
   var run = Run.new(port)
   expect run.play_until(week, first_come) == :finished
   run
@@ -99,7 +99,7 @@ fn by_road(container: Container) -> Rolled { Rolled { container, brought_by: non
 
 fn by_ship(container: Container, ship: Size) -> Rolled { Rolled { container, brought_by: ship } }
 
-fn has_no_rolls(report: ShipReport) -> Bool {
+pub fn has_no_rolls(report: ShipReport) -> Bool {
   report.rolled_from.is_empty() and report.rolled_to.is_empty()
 }
 
@@ -167,7 +167,7 @@ test "a cut-off that would roll nothing doesn't keep a finished run going" {
 }
 
 // A loads a container that's aboard B, which is behind it for the same berth.
-fn behind_it() -> Scenario {
+pub fn behind_it() -> Scenario {
   two_berths([ship_a([], [1]), Ship { ..ship_b([1], []), berth: 0 }])
 }
 
