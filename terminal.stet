@@ -56,10 +56,7 @@ export fn Run.play_until(edit self, until: Time, dispatch: fn(Request) -> Order)
   loop {
     while requests.next_to_ask(@world) is some(machine) {
       order = dispatch(requests.request_for(@world, machine, edit memo))
-      orders.give(edit @world, machine, order) catch reason {
-        name = @world.workers[machine].machine.name
-        fail Refused { now: @world.now, machine, name, order, reason }
-      }
+      @give(machine, order)
     }
 
     if @world.is_finished() { return :finished }
@@ -83,6 +80,19 @@ export fn Run.play_until(edit self, until: Time, dispatch: fn(Request) -> Order)
   }
 }
 
+fn Run.give(edit self, machine: Size, order: Order) fails Refused {
+  // A moved cut-off has machines asked at a pause, while the books are still at the last event. If
+  // one does more than go on waiting, the time so far is booked as the terminal was before that.
+  must_book = @books.kept_until < @world.now and order is not :wait
+  books: Books? = if must_book { @books_to_date() } else { none }
+  orders.give(edit @world, machine, order) catch reason {
+    name = @world.workers[machine].machine.name
+    fail Refused { now: @world.now, machine, name, order, reason }
+  }
+
+  if books is some(to_date) { @books = to_date }
+}
+
 // Returns a copy that goes its own way from here, with the same arrivals and breakdowns to come.
 export fn Run.fork(self) -> Run { self }
 
@@ -103,7 +113,12 @@ export fn Run.add_machine(edit self, machine: Machine) -> Size fails SetupError 
 
 // Gives a ship a new cut-off, earlier or later, or its first. It keeps any next ship that it has.
 export fn Run.move_cut_off(edit self, ship: Size, time: Int) fails CutOffError {
+  // A broken machine that was told to wait may be missed from now on, so the time so far is booked
+  // without that. Nothing else in a move affects the books, so otherwise they stay as at a pause.
+  books = @books_to_date()
+  missed = requests.missed_machines(@world)
   cut_offs.move(edit @world, ship, time)
+  if requests.missed_machines(@world) != missed { @books = books }
 }
 
 // Returns each ship's delay so far, in the order of the scenario's ships.

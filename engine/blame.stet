@@ -37,7 +37,7 @@ spec fn is_line_elsewhere(world: World, ship: Size) -> Bool {
 }
 
 // Has a ledger for each ship.
-pub type Books { pub readonly ledgers: List<Ledger>, kept_until: Int = 0 }
+pub type Books { pub readonly ledgers: List<Ledger>, pub readonly kept_until: Int = 0 }
   claim every ledger in @ledgers { ledger.lag.of(:too_few_trucks) == 0 }
 
 pub fn Books.new(world: World) -> Books { Books { ledgers: world.voyages.map(_ => Ledger {}) } }

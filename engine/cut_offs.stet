@@ -143,6 +143,8 @@ pub CutOffError is Shown {
 
 pub fn move(edit world: World, ship: Size, time: Int) fails CutOffError {
   check_move(world, ship, time)
+  if world.voyages[ship].plan.cut_off == time { return }
+  world.changes += 1
   world.voyages[ship].plan.cut_off = time
   world.cut_offs.retain(each => each.ship != ship)
   world.cut_offs.push(CutOff { ship, time })

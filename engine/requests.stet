@@ -129,6 +129,11 @@ pub fn is_missed(world: World, id: Size) -> Bool {
   worker.due is not none
 }
 
+// Says of each machine whether it's missed.
+pub fn missed_machines(world: World) -> List<Bool> {
+  List.filled_by(world.workers.size, id => is_missed(world, id))
+}
+
 // Says whether a yard crane could serve a truck now, or dig toward its container.
 pub fn can_help(world: World, block: Size, call: Call) -> Bool {
   // A truck is only sent to drop off at a block that has a slot for it.

@@ -1,12 +1,13 @@
 // Two runs differ only by the planner's choices.
 
+import random
 import ../engine/orders { Order }
 import ../engine/requests { Request }
 import ../engine/samples { machine, truck }
 import ../engine/scenario { Machine, Outage }
 import ../terminal { Outcome, Run }
 import ./dispatchers { first_come }
-import ./ports { container_count, either_port, random_port }
+import ./ports { container_count, either_port, random_port, with_cut_offs }
 
 const day = 24 * 3600
 
@@ -77,6 +78,64 @@ test "a machine that's refused changes nothing" {
   }
 }
 
+test "a move that's refused, or is to the time that a cut-off has, changes nothing" {
+  var unmoved = 0
+  for seed in 0..300 {
+    port = with_cut_offs(random_port(u64(seed)))
+    var straight = Run.new(port), tried = straight.fork()
+    outcome = straight.play_until(day, first_come)
+    var result: Outcome = :paused
+    while result is :paused {
+      expect tried.move_cut_off(port.ships.size, day) fails _
+      for ship, plan in port.ships {
+        for time in [tried.now(), 1_000_000_001] { expect tried.move_cut_off(ship, time) fails _ }
+        same = plan.cut_off else continue
+        tried.move_cut_off(ship, same) catch :has_sailed(_) | :already_reached(_) { continue }
+        unmoved += 1
+      }
+
+      result = tried.play_until(tried.now() + 37, first_come)
+    }
+
+    expect result == outcome and snapshot(tried) == snapshot(straight)
+  }
+
+  expect unmoved > 1000
+}
+
+// These rules give the same order when they're asked again. No machine breaks down, since a move
+// is news to a broken one too.
+test "a moved cut-off gives just the run that it would have in the scenario" {
+  var compared = 0, changed = 0
+  for seed in 0..600 {
+    var port = with_cut_offs(random_port(u64(seed))), rng = random.stream(u64(seed), 5)
+    for edit each in port.machines { each.breakdowns = :scheduled([]) }
+    var moved = Run.new(port), unmoved = moved.fork(), outcome: Outcome = :paused
+    while outcome is :paused and moved.now() < 1500 {
+      ship = rng.below(port.ships.size)
+      time = moved.now() + rng.between(1, 1000)
+      if try_move(edit moved, ship, time) { port.ships[ship].cut_off = time }
+      outcome = moved.play_until(moved.now() + 137, first_come)
+    }
+
+    if outcome is :paused { outcome = moved.play_until(day, first_come) }
+
+    // A scenario can't know that a ship will have sailed before its next ship's cut-off.
+    var edited = Run.new(port) catch :next_cut_off_too_early(_) { continue }
+    expect edited.play_until(day, first_come) == outcome and snapshot(edited) == snapshot(moved)
+    _ = unmoved.play_until(day, first_come)
+    compared += 1
+    if snapshot(unmoved) != snapshot(moved) { changed += 1 }
+  }
+
+  expect compared > 550 and changed > 300
+}
+
+fn try_move(edit run: Run, ship: Size, time: Int) -> Bool {
+  run.move_cut_off(ship, time) catch _ { return false }
+  true
+}
+
 test "a copy plays out as the original would, and never touches it" (seed: u64, midweek: u8) {
   var run = Run.new(either_port(seed))
   _ = run.play_until(Int(midweek) * 10, first_come)
@@ -84,6 +143,7 @@ test "a copy plays out as the original would, and never touches it" (seed: u64, 
 
   var same = run.fork(), other = run.fork()
   _ = other.add_machine(truck("extra"))
+  for ship in 0..other.report().size { _ = try_move(edit other, ship, other.now() + 1) }
   _ = other.play_until(day, first_come)
   outcome = same.play_until(day, first_come)
   expect snapshot(run) == before

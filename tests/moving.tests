@@ -1,10 +1,15 @@
 // A cut-off is moved between plays. Each case is worked out by hand.
 
-import ../engine/scenario { Scenario, Time }
-import ../terminal { Run }
-import ./blame { week }
+import ../engine/orders { Order }
+import ../engine/requests { Connection, Request }
+import ../engine/samples { first_truck, quay_crane, with_outage, yard_crane }
+import ../engine/scenario { Scenario }
+import ../terminal { Refused, Run }
+import ./blame { causes, week }
 import ./connections { sailing }
-import ./cut_offs { behind_it, closing, finished, has_no_rolls, late_by_road, ship_b }
+import ./cut_offs {
+  behind_it, closing, finished, has_no_rolls, late_by_road, ship_a, ship_b, ship_c, two_berths,
+}
 import ./dispatchers { first_come }
 
 fn paused_at(time: Int, port: Scenario) -> Run {
@@ -127,4 +132,83 @@ test "the cut-off of a ship that has sailed can't be moved, and doesn't limit it
   run.move_cut_off(1, 900)
   _ = finish(edit run)
   expect run.report() == finished(late_by_road(0)).report()
+}
+
+// A unloads 1, and B loads it. No ship has a cut-off.
+fn connection() -> Scenario { two_berths([ship_a([1], []), ship_b([], [1]), ship_c()]) }
+
+fn only_connections(request: Request) -> Order {
+  if request.view is :quay_crane(view) and view.berth == 0 and view.connections.is_empty() {
+    return :wait
+  }
+
+  first_come(request)
+}
+
+test "a crane that was told to wait is asked again, and is shown the new cut-off" {
+  var run = Run.new(connection()), shown = List<(Int, List<Connection>)>()
+  expect run.play_until(500, only_connections) == :paused
+  run.move_cut_off(1, 3000)
+  outcome = run.play_until(600, request => {
+    if request.machine == quay_crane and request.view is :quay_crane(view) {
+      shown.push((request.now, view.connections))
+    }
+
+    only_connections(request)
+  })
+
+  expect outcome == :paused and shown[0] == (500, [Connection { container: 1, cut_off: 3000 }])
+  expect refusal(edit run, 0, 3000) == "A has sailed"
+  expect finish(edit run)[0] == "560: told_to_wait 500"
+  expect run.report()[1].departed == 900 and run.place_of(1) == :ship(1)
+}
+
+// Lists the machines that are asked before time moves on, and tells them to wait.
+fn asked_now(edit run: Run) -> List<Size> {
+  var asked = List<Size>()
+  _ = run.play_until(run.now(), request => {
+    asked.push(request.machine)
+    :wait
+  })
+
+  asked
+}
+
+test "only a move to another time is news, and only to machines with work and no time to wait for" {
+  var run = Run.new(connection())
+  asleep_until = each(2000, 1_000_000_000)
+  expect run.play_until(500, request => {
+    if request.machine <= first_truck { :wait } else { :wait_until(asleep_until) }
+  }) == :paused
+
+  run.move_cut_off(1, 3000)
+  expect asked_now(edit run) == [quay_crane, first_truck]
+  run.move_cut_off(1, 3000)
+  expect run.move_cut_off(1, 500) fails _
+  expect asked_now(edit run).is_empty()
+  run.move_cut_off(1, 2999)
+  expect asked_now(edit run) == [quay_crane, first_truck]
+}
+
+test "a machine that broke after it was told to wait is only missed from the move on" {
+  var run = Run.new(with_outage(late_by_road(), yard_crane, 200, 5000))
+  expect run.play_until(500, request => {
+    if request.machine == yard_crane { :wait } else { first_come(request) }
+  }) == :paused
+
+  before = run.report()
+  run.move_cut_off(0, 4000)
+  expect run.report() == before and causes(before[0]) == "told_to_wait 400, late_cargo 100"
+  expect run.play_until(800, first_come) == :paused
+  expect causes(run.report()[0]) == "told_to_wait 400, yard_crane_breakdown 300, late_cargo 100"
+}
+
+test "a crane that's asked again may be given a wrong order, and then told to wait until a time" {
+  var run = Run.new(connection())
+  expect run.play_until(500, only_connections) == :paused
+  before = run.report()
+  run.move_cut_off(1, 3000)
+  expect run.play_until(600, _ => :unload(9)) fails Refused { now: 500, machine: quay_crane, .. }
+  expect run.play_until(500, _ => :wait_until(700)) == :paused and run.report() == before
+  expect finish(edit run)[0] == "760: told_to_wait 700"
 }
