@@ -7,6 +7,7 @@ import ../engine/orders { Order }
 import ../engine/requests { Request }
 import ../engine/scenario { Scenario }
 import ../terminal { Outcome, Run }
+import ./comparing { try_move }
 import ./dispatchers { first_come }
 import ./ports { container_count, either_port, first_ports }
 
@@ -129,6 +130,39 @@ test "no orders can lose a container, overfill a stack or unbalance a report" (s
     audit_ending(run, port, outcome)
     if outcome is not :paused { break }
   }
+}
+
+test "no moves of cut-offs can strand cargo or unbalance a report, even after a gridlock" {
+  var after_gridlock = 0
+  for drawn in first_ports(400) {
+    var port = copy drawn, run = Run.new(port), rng = random.stream(port.seed, 1)
+    var outcome: Outcome = :paused
+    for _ in 0..60 {
+      ship = rng.below(port.ships.size)
+      time = run.now() + rng.between(1, 600)
+      before = run.report()
+      if try_move(edit run, ship, time) {
+        port.ships[ship].cut_off = time
+        if outcome is :gridlock(_) { after_gridlock += 1 }
+      }
+
+      expect run.report() == before
+
+      // Wild orders alone seldom get as far as a gridlock.
+      outcome = if rng.chance(0.5) {
+        play_wildly(edit run, edit rng)
+      } else {
+        run.play_until(run.now() + 600, first_come)
+      }
+
+      audit_containers(run, port)
+      audit_ships(run, port)
+      audit_ending(run, port, outcome)
+      if outcome is :finished { break }
+    }
+  }
+
+  expect after_gridlock > 100
 }
 
 test "a sensible dispatcher finishes most ports, and the rest end in gridlock" {

@@ -131,7 +131,7 @@ test "a moved cut-off gives just the run that it would have in the scenario" {
   expect compared > 550 and changed > 300
 }
 
-fn try_move(edit run: Run, ship: Size, time: Int) -> Bool {
+pub fn try_move(edit run: Run, ship: Size, time: Int) -> Bool {
   run.move_cut_off(ship, time) catch _ { return false }
   true
 }

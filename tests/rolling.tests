@@ -1,5 +1,5 @@
-// Holds drawn ports to a plain model of rolling, which only goes by the scenario and by when each
-// container was seen to come.
+// Holds drawn ports to a plain model of rolling, which only goes by the scenario, each ship's
+// latest cut-off, and when each container was seen to come.
 
 import ../engine/clock
 import ../engine/inventory { Container }
@@ -78,6 +78,7 @@ fn Model.audit(self, world: World) {
 }
 
 test "whatever the orders, just the late exports are rolled, and ships sail with the rest" {
+  is_moving = each(false, true)
   var by_sea = 0, by_road = 0, twice = 0
   for seed in 0..300 {
     var model = Model.new(), last: World? = none
@@ -86,7 +87,7 @@ test "whatever the orders, just the late exports are rolled, and ships sail with
       model.take_note(world)
       model.audit(world)
       last = world
-    })
+    }, is_moving)
 
     for voyage in (last else panic("the port was played")).voyages {
       by_sea += voyage.rolled_from.count(each => each.brought_by is not none)

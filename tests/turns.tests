@@ -2,6 +2,7 @@
 
 import random
 import ../engine/clock
+import ../engine/cut_offs
 import ../engine/orders { Order }
 import ../engine/requests { Memo, Request, View }
 import ../engine/scenario { Scenario }
@@ -66,7 +67,15 @@ fn choose(request: Request, edit rng: random.Rng) -> Order {
 
 pub fn play_turns(seed: u64, look: fn(World, Moment)) { play_turns_in(random_port(seed), look) }
 
-pub fn play_turns_in(port: Scenario, look: fn(World, Moment)) {
+// Tries a time that's round, as the drawn ports' are, and may have passed.
+fn move_any_cut_off(edit world: World, edit rng: random.Rng) -> Bool {
+  time = (world.now / 100 + rng.below(12)) * 100
+  cut_offs.move(edit world, rng.below(world.voyages.size), time) catch _ { return false }
+  true
+}
+
+// With `is_moving`, a cut-off is moved now and then, once every machine has had its order.
+pub fn play_turns_in(port: Scenario, look: fn(World, Moment), is_moving: Bool = false) {
   var world = World.new(port), memo = Memo.new(), rng = random.stream(port.seed, 2)
   var next: Int? = 0
   while next is some(time) and time < 6000 {
@@ -81,6 +90,7 @@ pub fn play_turns_in(port: Scenario, look: fn(World, Moment)) {
     }
 
     look(world, :settled)
+    if is_moving and rng.chance(0.1) and move_any_cut_off(edit world, edit rng) { continue }
     next = if clock.is_stalled(world) { none } else { clock.next_event(world) }
   }
 }
@@ -137,5 +147,5 @@ test "time never moves on while a machine has a job that it hasn't been shown" (
       // A yard crane can nearly always shift something, so that's no reason to ask it again.
       if offered(view).any(job => job is not :shift(_, _)) { expect shown.get(id) == view }
     }
-  })
+  }, is_moving: each(false, true))
 }

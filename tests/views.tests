@@ -219,6 +219,7 @@ fn Clerk.check(self, world: World, request: Request) {
 }
 
 test "every view shows the terminal as it is" {
+  is_moving = each(false, true)
   var deepest = 0
   for port in first_ports(100) {
     var clerk = Clerk {}
@@ -234,7 +235,7 @@ test "every view shows the terminal as it is" {
       for ship in view.ships {
         for each in ship.to_fetch { deepest = max(deepest, each.buried_under) }
       }
-    })
+    }, is_moving)
   }
 
   // An export has been shown at the bottom of the highest stack that a drawn port can have.
