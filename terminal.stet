@@ -28,7 +28,7 @@ pub type Outcome =
   // Every ship has sailed, and every truck has been served.
   | finished
   // There's work left, but nothing more will happen. Playing on asks every free machine again,
-  // unless it's parked, so other orders or another machine may clear it.
+  // unless it's parked, so other orders, another machine or a cut-off may clear it.
   | gridlock(List<Stuck>)
 
 // A dispatcher gave an impossible order. Nothing came of it, and the run can go on.
