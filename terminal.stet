@@ -113,6 +113,9 @@ export fn Run.add_machine(edit self, machine: Machine) -> Size fails SetupError 
 
 // Gives a ship a new cut-off, earlier or later, or its first. It keeps any next ship that it has.
 export fn Run.move_cut_off(edit self, ship: Size, time: Int) fails CutOffError {
+  claim succeeds == cut_offs.can_move(old @world, ship, time)
+  claim if fails or (old @world).voyages[ship].plan.cut_off == time { identical(self, old self) }
+
   // A broken machine that was told to wait may be missed from now on, so the time so far is booked
   // without that. Nothing else in a move affects the books, so otherwise they stay as at a pause.
   books = @books_to_date()

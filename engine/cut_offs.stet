@@ -2,7 +2,7 @@
 
 import ./inventory { Container }
 import ./scenario { latest_time }
-import ./world { CutOff, Rolled, World }
+import ./world { CutOff, Rolled, Voyage, World }
 
 // Returns the first cut-off that would roll something, if it's before `limit`. Any other isn't an
 // event, so it can neither keep a run going nor change how the books are rounded.
@@ -141,7 +141,68 @@ pub CutOffError is Shown {
   }
 }
 
+pub spec fn can_move(world: World, ship: Size, time: Int) -> Bool {
+  voyage = world.voyages.get(ship) else return false
+  voyage.departed is none
+    and (if voyage.plan.cut_off is some(current) { world.now < current })
+    and world.now < time <= 1_000_000_000
+    and (if voyage.plan.next_ship is some(at) {
+      world.voyages.get(at) is some(next) and can_take_cargo(next, time)
+    })
+    and (every other in world.voyages {
+      if other.departed is none
+          and other.plan.next_ship == ship
+          and other.plan.cut_off is some(its) {
+        its < time
+      }
+    })
+}
+
+// Cargo that's rolled at this time finds the ship still to arrive, and short of its own cut-off.
+spec fn can_take_cargo(voyage: Voyage, time: Int) -> Bool {
+  time < voyage.plan.arrives and if voyage.plan.cut_off is some(its) { time < its }
+}
+
+// Whatever a ship that hasn't sailed may yet roll, its next ship can take.
+spec fn strands_nothing(world: World) -> Bool {
+  every voyage in world.voyages {
+    if voyage.departed is none and voyage.plan.next_ship is some(at) {
+      voyage.plan.cut_off is some(time)
+        and world.voyages.get(at) is some(next)
+        and can_take_cargo(next, time)
+    }
+  }
+}
+
 pub fn move(edit world: World, ship: Size, time: Int) fails CutOffError {
+  spec is_news = succeeds and (old world).voyages[ship].plan.cut_off != time
+  claim succeeds == can_move(old world, ship, time)
+  claim if not is_news { identical(world, old world) }
+  claim if strands_nothing(old world) { strands_nothing(world) }
+
+  // The ship has the new time, and keeps its next ship. No other ship changes.
+  claim world.voyages.size == (old world).voyages.size
+  claim every at, voyage in world.voyages {
+    spec before = (old world).voyages[at]
+    if succeeds and at == ship {
+      voyage.plan.cut_off == time and voyage.plan.next_ship == before.plan.next_ship
+    } else {
+      identical(voyage, before)
+    }
+  }
+
+  // The clock is left with just the new time for this ship, and with the others' as they were.
+  claim if is_news {
+    every each: CutOff {
+      world.cut_offs.has(each)
+        == if each.ship == ship { each.time == time } else { (old world).cut_offs.has(each) }
+    }
+  }
+
+  claim if is_news {
+    every at in 1..world.cut_offs.size { world.cut_offs[at - 1].time >= world.cut_offs[at].time }
+  }
+
   check_move(world, ship, time)
   if world.voyages[ship].plan.cut_off == time { return }
   world.changes += 1
