@@ -28,6 +28,15 @@ pub fn port_for(ships: [Ship], trucks: Size = 2) -> Scenario {
   with_trucks(port, trucks)
 }
 
+// The same with the gate at that spot too, and room in the yard for a thousand containers.
+pub fn roomy_port(ships: [Ship], trucks: Size) -> Scenario {
+  var port = port_for(ships, trucks)
+  port.layout.gate = quay
+  port.layout.blocks[0].height = 5
+  port.layout.blocks[0].stacks.grow_to(200, [])
+  port
+}
+
 // The first ship unloads a container, and the second loads it.
 fn connection(first_arrives: Time = 0, second_arrives: Time = 0) -> Scenario {
   port_for([ship_at(0, [1], [], first_arrives), ship_at(1, [], [1], second_arrives)])

@@ -74,6 +74,21 @@ fn where_the_yard_is_blamed_neither_cranes_nor_trucks_help() {
 }
 
 #[test]
+fn with_one_crane_a_berth_the_blame_follows_what_a_purchase_would_save() {
+    // Returns the hours of too few trucks, and of too few quay cranes.
+    let shortages = |trucks_per_berth| {
+        let scenario = Port { cranes_per_berth: 1, trucks_per_berth, ..LONGHAUL }.week(1);
+        let ships = play(&scenario, &Rules::Simple).report().unwrap();
+        [Cause::TooFewTrucks, Cause::TooFewQuayCranes].map(|cause| {
+            let causes = ships.iter().flat_map(|ship| &ship.causes).filter(|c| c.cause == cause);
+            (causes.map(|each| each.seconds).sum::<i64>() as f64 / HOUR as f64).round()
+        })
+    };
+    assert_eq!(shortages(2), [412.0, 182.0]);
+    assert_eq!(shortages(4), [0.0, 262.0]);
+}
+
+#[test]
 fn where_every_truck_goes_to_the_earliest_ship_the_line_is_blamed_and_sharing_helps() {
     let scenario = Port { cranes_per_berth: 2, trucks_per_berth: 8, ..LONGHAUL }.week(1);
     let mut run = Run::new(&scenario).unwrap();
