@@ -1,13 +1,17 @@
 // While every crane is lifting, a ship's empty spots only call for another crane if that one would
 // have a truck.
 
+import random
+import ../engine/blame as accounts { Books }
 import ../engine/inventory { Container }
-import ../engine/samples { machine }
-import ../engine/scenario { Scenario, Ship }
+import ../engine/samples { machine, quay_crane, truck }
+import ../engine/scenario { Machine, Scenario, Ship }
+import ../engine/world { World }
 import ./blame { play }
-import ./connections { roomy_port, sailing, ship_at }
+import ./connections { roomy_port, sailing, seconds_of, ship_at }
 import ./dispatchers { first_come }
 import ./sharing { named }
+import ./turns { play_turns }
 
 // The berth has one crane, and two would fit on the ship.
 fn one_crane_of_two(unload: [Container], load: [Container], trucks: Size) -> Scenario {
@@ -41,4 +45,98 @@ test "a truck that's parked is one to spare" {
 test "an empty spot is a wait for a truck while an export in the yard has none" {
   expect sailing(play(one_crane_of_two([], [1, 2, 3], 1), first_come)[0])
     == "780: too_few_trucks 370, truck_travel 140, yard_lift 120, too_few_quay_cranes 30"
+}
+
+fn delay_with(take port: Scenario, bought: Machine) -> Int {
+  port.machines.push(bought)
+  play(port, first_come)[0].delay
+}
+
+test "where one purchase saves far more than the other, its shortage gets more of the blame" {
+  var for_trucks = 0, for_cranes = 0
+  for seed in 0..200 {
+    var rng = random.new(u64(seed))
+    containers = List.filled_by(30, each => Int(each))
+    imports = rng.between(0, 3) * 10
+
+    // Two trucks about keep up with one of these cranes, which is a call that only a copy settles.
+    trucks = if rng.chance(0.5) { 1 } else { rng.between(3, 6) }
+    var port = one_crane_of_two(containers[..imports], containers[imports..], trucks)
+    port.ships[0].max_cranes = rng.between(2, 4)
+    port.machines[quay_crane].kind = :quay_crane(0, rng.between(60, 240))
+
+    report = play(port, first_come)[0]
+    by_truck = report.delay - delay_with(port, truck("new"))
+    by_crane = report.delay - delay_with(port, machine("new", port.machines[quay_crane].kind))
+    on_trucks = seconds_of(report, :too_few_trucks)
+    on_cranes = seconds_of(report, :too_few_quay_cranes)
+    if by_truck > 4 * by_crane {
+      expect on_trucks > on_cranes
+      for_trucks += 1
+    } else if by_crane > 4 * by_truck {
+      expect on_cranes > on_trucks
+      for_cranes += 1
+    }
+  }
+
+  expect for_trucks > 20 and for_cranes > 20
+}
+
+// Goes by what each machine is doing, and not by the lists that a berth keeps.
+fn is_every_crane_lifting(world: World, berth: Size) -> Bool {
+  cranes = world.workers.filter(each => each.machine.kind is :quay_crane(its, _) and its == berth)
+  not cranes.is_empty() and cranes.all(each => each.due is not none and not each.is_down)
+}
+
+fn would_lack_a_truck(world: World, ship: Size) -> Bool {
+  voyage = world.voyages[ship]
+  var at_hand = 0, hooked = 0
+  for worker in world.workers {
+    is_held = worker.asleep_until > world.now or worker.declined_at == world.changes
+    match (worker.machine.kind, worker.task) {
+      (:truck(_, _), :idle) if is_held => return false
+      (_, :collecting(its) | :bringing(_, its)) if its == ship => at_hand += 1
+      (:quay_crane(berth, _), :unloading(_)) if berth == voyage.plan.berth => hooked += 1
+      else => {}
+    }
+  }
+
+  (voyage.uncollected > 0 or voyage.to_fetch.size > 0) and at_hand <= hooked
+}
+
+test "while every crane is lifting, an empty spot is too few cranes just if one would have a truck" {
+  set_time_limit(120s)
+  var for_trucks = 0, for_cranes = 0
+  for seed in 0..1000 {
+    play_turns(u64(seed), (world, moment) => {
+      if moment is not :settled { return }
+
+      // New books show what one second of this moment is charged to.
+      var books = Books.new(world)
+      books.catch_up(world, 1)
+      for ship, ledger in books.ledgers {
+        voyage = world.voyages[ship]
+        if ledger.lost.total() == 0 or not is_every_crane_lifting(world, voyage.plan.berth) {
+          continue
+        }
+
+        // If all that's left is on a hook or outside the yard, the spots are waiting for cargo.
+        if voyage.moves_left == voyage.missing.size + world.busy_cranes(voyage.plan.berth) {
+          continue
+        }
+
+        on_cranes = ledger.lost.of(:too_few_quay_cranes)
+        if would_lack_a_truck(world, ship) {
+          // Trucks that are stuck at a berth with no crane are still a shortage of cranes.
+          expect on_cranes == 0 or world.berths.any(berth => berth.cranes.is_empty())
+          for_trucks += 1
+        } else {
+          expect on_cranes == ledger.lost.total()
+          for_cranes += 1
+        }
+      }
+    })
+  }
+
+  expect for_trucks > 100 and for_cranes > 100
 }
