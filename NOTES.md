@@ -1,7 +1,7 @@
 # Notes
 
 ## Open questions
-- **Should I be able to hold a ship until its next ship arrives, or longer?** Here a move has to keep the scenario's rule for a next ship, whichever of the two ships is moved, even if nothing would be rolled. Otherwise cargo could be rolled to a ship that has sailed or is past its own cut-off, against rules 10 and 11. Only a ship that has sailed no longer limits its next ship's cut-off.
+- **Should trucks that only just keep up be blamed for empty spots?** By README.md's rule they are. One crane (160 s) of two unloads 30 containers onto two trucks, with the block 100 s away. Too few trucks gets 1,400 s and too few cranes 920, yet a truck saves nothing and a crane saves 900 s.
 
 ## Rules that must always hold
 1. Every container is in exactly one place. A stack only changes at its top, and stays within its height.

@@ -150,7 +150,29 @@ fn find_wait(world: World, ship: Size) -> Wait {
     }
   }
 
-  if cranes.any(id => world.is_out_of_action(id)) { :repair } else { :more_cranes }
+  if cranes.any(id => world.is_out_of_action(id)) { return :repair }
+  if not cranes.is_empty() and would_lack_truck(world, ship) { :truck } else { :more_cranes }
+}
+
+// Says whether one more crane would only wait for a truck, since the ship needs more of them and
+// has none to spare at its berth or on the way there.
+fn would_lack_truck(world: World, ship: Size) -> Bool {
+  voyage = world.voyages[ship]
+  if not voyage.needs_trucks() or is_any_truck_held_back(world) { return false }
+  at_hand =
+    world.workers.count(each => each.task is :collecting(its) | :bringing(_, its) and its == ship)
+  at_hand <= world.cranes_unloading(voyage.plan.berth)
+}
+
+// While a ship needs trucks, one that's idle and isn't missed for a breakdown was told to wait.
+fn is_any_truck_held_back(world: World) -> Bool {
+  for id, worker in world.workers {
+    if worker.is_truck() and worker.task is :idle and not requests.is_missed(world, id) {
+      return true
+    }
+  }
+
+  false
 }
 
 // A dispatcher may sensibly leave an import aboard until there's a truck for it. So a free crane
@@ -230,12 +252,7 @@ fn truck_shortage(world: World, ship: Size) -> Cause {
   claim result != if is_line_elsewhere(world, ship) { :too_few_trucks } else { :quay_queue }
 
   if not world.voyages[ship].needs_trucks() { return :truck_travel }
-  for id, worker in world.workers {
-    if worker.is_truck() and worker.task is :idle and not requests.is_missed(world, id) {
-      return :told_to_wait
-    }
-  }
-
+  if is_any_truck_held_back(world) { return :told_to_wait }
   for berth in 0..world.berths.size {
     if berth != world.voyages[ship].plan.berth and world.has_line(berth) { return :quay_queue }
   }

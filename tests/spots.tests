@@ -52,6 +52,14 @@ fn delay_with(take port: Scenario, bought: Machine) -> Int {
   play(port, first_come)[0].delay
 }
 
+test "where the trucks only just keep up, they can be blamed though only a crane would help" {
+  var port = one_crane_of_two(List.filled_by(30, each => Int(each)), [], 2)
+  port.machines[quay_crane].kind = :quay_crane(0, 160)
+  expect sailing(play(port, first_come)[0]) == "4800: too_few_trucks 1400, too_few_quay_cranes 920"
+  expect delay_with(port, truck("new")) == 2320
+  expect delay_with(port, machine("new", :quay_crane(0, 160))) == 1420
+}
+
 test "where one purchase saves far more than the other, its shortage gets more of the blame" {
   var for_trucks = 0, for_cranes = 0
   for seed in 0..200 {
