@@ -1,11 +1,14 @@
 // A holdup that a ship has been charged for isn't passed on to it again with a container.
 
+import random
 import ../engine/samples { drop_off, first_truck, with_outage }
-import ../engine/scenario { Scenario }
+import ../engine/scenario { Scenario, Ship, Time }
 import ../terminal { Run }
 import ./blame { week }
 import ./connections { roomy_port, seconds_of, ship_at }
 import ./dispatchers { first_come }
+import ./ports { with_cut_offs }
+import ./standstills { cause_of_breakdown }
 
 // The first ship waits ten hours for the second to arrive. Then the only truck breaks for ten.
 fn late_connection(berth: Size) -> Scenario {
@@ -24,4 +27,67 @@ test "a breakdown that holds up both ships is charged once, and the wait before 
   }
 
   expect run.report()[0].departed == 72_640
+}
+
+// Draws ships that share a few trucks, and load what comes by road or off the others. Each comes
+// after the ships that it supplies, so they wait for it.
+fn random_hub(seed: u64) -> Scenario {
+  var rng = random.new(seed)
+  var ships = List.filled_by(rng.between(2, 5), at => Ship {
+    ..ship_at(rng.below(3), [], [], at * 400 + rng.below(400)),
+    max_cranes: rng.between(1, 2),
+  })
+
+  var by_road = List<Int>()
+  for container in 0..rng.between(4, 16) {
+    taker = rng.below(ships.size)
+    from = rng.between(taker, ships.size - 1)
+    if ships[from].berth != ships[taker].berth {
+      ships[from].unload.push(container)
+      ships[taker].load.push(container)
+    } else if rng.chance(0.5) {
+      ships[from].unload.push(container)
+    } else {
+      by_road.push(container)
+      ships[taker].load.push(container)
+    }
+  }
+
+  var port = roomy_port(ships, rng.between(1, 3))
+  port.seed = seed
+  port.layout.blocks[0].stacks.truncate(20)
+  port.gate_arrivals = by_road.map(each => drop_off(each, rng.below(2000)))
+  for edit each in port.machines {
+    if each.kind is :quay_crane(berth, _) { each.kind = :quay_crane(berth, rng.between(1, 8) * 60) }
+  }
+
+  if rng.chance(0.3) { with_cut_offs(port) } else { port }
+}
+
+test "no ship blames a breakdown for longer than it has lasted, by whatever ways it's reached" {
+  set_time_limit(120s)
+  var blamed = 0
+  for seed in 0..1000 {
+    port = random_hub(u64(seed))
+    var rng = random.stream(u64(seed), 6)
+    for broken, machine in port.machines {
+      // The gate is also blamed for its ordinary work.
+      if machine.kind is :gate_lane(_) { continue }
+      starts = rng.below(2000)
+      lasts = if rng.chance(0.5) { 200 } else { 5000 }
+      var run = Run.new(with_outage(port, broken, starts, lasts))
+      for until in [starts + lasts / 2, week] {
+        _ = run.play_until(until, first_come)
+        for report in run.report() {
+          seconds = seconds_of(report, cause_of_breakdown(machine.kind))
+
+          // Rounding may add a second.
+          expect seconds <= min(lasts, until - starts) + 1
+          if seconds > lasts / 2 { blamed += 1 }
+        }
+      }
+    }
+  }
+
+  expect blamed > 1000
 }

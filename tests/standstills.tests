@@ -102,7 +102,7 @@ test "that crane isn't to blame once every container has a truck" {
   expect causes(run.report()[0]) == "truck_travel 919, quay_crane_breakdown 30, yard_lift 20"
 }
 
-table cause_of_breakdown(kind: Kind) -> Cause {
+pub table cause_of_breakdown(kind: Kind) -> Cause {
   :quay_crane(_, _) => :quay_crane_breakdown
   :yard_crane(_, _) => :yard_crane_breakdown
   :truck(_, _)      => :truck_breakdown
