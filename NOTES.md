@@ -17,6 +17,7 @@
 11. From its cut-off on, a ship has no export that hasn't come, and none that came in time is ever rolled.
 12. Cut-offs change nothing in a run that has none, or in which none rolls anything. That goes for moved ones too, apart from what comes of asking machines again.
 13. Once a cut-off is moved, only its new time counts. Moving one that's still to come to the time that it has changes nothing at all.
+14. One holdup is never charged to a ship both directly and again by way of another ship's container.
 
 ## Other rules
 - A drive takes the distance along the two axes at the truck's speed, rounded up to a second. Roads never jam.
@@ -41,6 +42,7 @@
 - Of a ship's exports that haven't reached the yard, the nearest one that's held up decides the blame. But a queue at the gate outranks a queue or digging at the yard.
 - A ship's last few lifts are shared among only as many spots as there are containers left. So with too few cranes, `lifting` is a little more than a full set would take: 185 s and not 120, for eight 60 s lifts with one crane of four.
 - Late cargo that a ship takes over from the one ahead of it at the berth stays late cargo, whatever brings its own exports.
+- A ship whose trucks were held up before a connection came off has lost that time before it, even if its cranes only wait afterward. If they never do, it takes nothing from what's passed on.
 - A wait for cargo is followed from ship to ship until it leads back to a berth that it has been through. That last wait stays late cargo, and so does a ship's wait for a container of its own.
 - Sending a container to a block promises it a slot. Leaving room to dig is up to the dispatcher.
 - A road truck whose container isn't in the yard yet parks outside, and joins the gate's queue when it is.

@@ -26,6 +26,16 @@ pub data Ledger {
   has_run_dry: Bool = false,
 }
 
+// Returns the seconds that have been lost to each cause, or may yet be for lag, rounded up.
+pub fn Ledger.holdups(self) -> Tally {
+  var seconds = Tally.new()
+  for cause in Cause.all {
+    seconds.add(cause, (@lost.of(cause) + @lag.of(cause)).ceil_div(ticks_per_second))
+  }
+
+  seconds
+}
+
 spec fn Ledger.ticks(self) -> Int { @lifting + @lost.amounts.sum() }
 
 spec fn Ledger.shortage(self) -> Int { @lost.of(:too_few_trucks) }

@@ -33,14 +33,22 @@ pub spec fn ShipReport.adds_up(self) -> Bool {
 
 pub data Delay { cause: Cause, area: Area, seconds: Int }
 
+// How things stood when a ship's last export came off another ship or was rolled, or else now.
+data Supply {
+  // The delay of the ship that brings it.
+  delay: Tally = Tally.new(),
+  // What had held up the waiting ship at its berth, whether or not its cranes had felt it yet.
+  own_holdups: Tally = Tally.new(),
+}
+
 // Delays that one ship passes on to another, kept from the moment that each stops counting.
 pub type History {
   // The delay of each ship that has sailed.
   sailed: Map<Size, Tally>,
-  // For each of the world's supplied ships, its supplier's delay up to the last landing.
-  supplied: Map<Size, Tally>,
-  // For each ship that has rolled something, its supplier's delay up to the cut-off.
-  rolled: Map<Size, Tally>,
+  // For each of the world's supplied ships, its supply at the last landing.
+  supplied: Map<Size, Supply>,
+  // For each ship that has rolled something, its supply at the cut-off.
+  rolled: Map<Size, Supply>,
 }
 
 pub fn History.new() -> History { History { sailed: Map(), supplied: Map(), rolled: Map() } }
@@ -50,15 +58,15 @@ pub fn History.new() -> History { History { sailed: Map(), supplied: Map(), roll
 pub fn History.note_cut_offs(edit self, world: World, books: Books) {
   // All are worked out before any is kept, or ships in a ring would get their own delays back.
   ships = cut_offs.about_to_roll(world)
-  delays = ships.map(ship => @supplier_delay(world, books, ship, []))
-  for at, ship in ships { @rolled[ship] = delays[at] }
+  supplies = ships.map(ship => @supply_of(world, books, ship, []))
+  for at, ship in ships { @rolled[ship] = supplies[at] }
 }
 
 // Call this after each event, while the books stand at its time.
 pub fn History.catch_up(edit self, world: World, books: Books) {
   for ship in world.sailed[@sailed.size..] { @sailed[ship] = @delay_of(world, books, ship, []) }
   for ship in world.supplied[@supplied.size..] {
-    @supplied[ship] = @supplier_delay(world, books, ship, [])
+    @supplied[ship] = @supply_of(world, books, ship, [])
   }
 }
 
@@ -93,13 +101,13 @@ fn History.report(
 
   voyage = world.voyages[ship]
   ledger = books.ledgers[ship]
-  supplier_delay = if ledger.lost.of(:late_cargo) > 0 {
-    @supplier_delay(world, books, ship, followed)
+  supply = if ledger.lost.of(:late_cargo) > 0 {
+    @supply_of(world, books, ship, followed)
   } else {
-    Tally.new()
+    Supply {}
   }
 
-  report_on(voyage, Stay.of(voyage, world.now), ledger, delay_ahead, supplier_delay)
+  report_on(voyage, Stay.of(voyage, world.now), ledger, delay_ahead, supply)
 }
 
 // Returns a ship's delay so far, by working down the line from the last ship to sail.
@@ -122,17 +130,18 @@ fn History.delay_of(self, world: World, books: Books, ship: Size, followed: [Siz
   delay
 }
 
-// Returns the delay of the ship that brings this one's last export, up to when that came off or was
-// rolled.
-fn History.supplier_delay(self, world: World, books: Books, ship: Size, followed: [Size]) -> Tally {
+fn History.supply_of(self, world: World, books: Books, ship: Size, followed: [Size]) -> Supply {
   if @rolled.get(ship) is some(known) { return known }
   if @supplied.get(ship) is some(known) { return known }
-  supplier = world.last_supplier(ship) else return Tally.new()
+  supplier = world.last_supplier(ship) else return Supply {}
 
   // A wait that leads back to one of these berths has gone round a ring, and stays late cargo.
   berths = followed + [world.voyages[ship].plan.berth]
-  if berths.has(world.voyages[supplier].plan.berth) { return Tally.new() }
-  @delay_of(world, books, supplier, berths)
+  if berths.has(world.voyages[supplier].plan.berth) { return Supply {} }
+  Supply {
+    delay: @delay_of(world, books, supplier, berths),
+    own_holdups: books.ledgers[ship].holdups(),
+  }
 }
 
 // Had the other ship not been delayed, a wait for it would have ended that much sooner. So its
@@ -166,7 +175,7 @@ fn report_on(
   stay: Stay,
   ledger: Ledger,
   delay_ahead: Tally,
-  supplier_delay: Tally,
+  supply: Supply,
 ) -> ShipReport {
   require ledger.lifting + ledger.lost.total() == stay.alongside * ticks_per_second
   claim result.time_in_port == stay.anchored + stay.alongside
@@ -181,8 +190,14 @@ fn report_on(
   for_berth = if ledger.has_run_dry { 0 } else { stay.anchored }
   for_cargo = alongside.of(:late_cargo) + stay.anchored - for_berth
   var lost = alongside.without(:late_cargo)
-  lost.add_all(pass_on(for_berth, delay_ahead, :berth_taken))
-  lost.add_all(pass_on(for_cargo, supplier_delay, :late_cargo))
+  inherited = pass_on(for_berth, delay_ahead, :berth_taken)
+
+  // What this ship has put down to a cause may be the very holdup that delayed its supplier. So of
+  // each cause, only the supplier's time beyond that is passed on.
+  var charged = lost.shared_with(supply.own_holdups)
+  charged.add_all(inherited.without(:late_cargo))
+  lost.add_all(inherited)
+  lost.add_all(pass_on(for_cargo, supply.delay.beyond(charged), :late_cargo))
   ShipReport {
     name: voyage.plan.name,
     arrives: voyage.plan.arrives,

@@ -107,6 +107,16 @@ pub fn Tally.without(take self, cause: Cause) -> Tally {
   self
 }
 
+// Returns what the two have in common, which is the smaller amount of each cause.
+pub fn Tally.shared_with(self, other: Tally) -> Tally {
+  Tally { amounts: List.filled_by(@amounts.size, at => min(@amounts[at], other.amounts[at])) }
+}
+
+// Returns how much more of each cause this has than the other, if any.
+pub fn Tally.beyond(self, other: Tally) -> Tally {
+  Tally { amounts: List.filled_by(@amounts.size, at => max(0, @amounts[at] - other.amounts[at])) }
+}
+
 // Returns a tally with the same proportions and another total.
 pub fn Tally.scaled_to(self, total: Amount) -> Tally {
   claim result.amounts.sum() == total

@@ -1,13 +1,14 @@
 // A holdup that a ship has been charged for isn't passed on to it again with a container.
 
 import random
-import ../engine/samples { drop_off, first_truck, with_outage }
+import ../engine/samples { drop_off, first_truck, quay_crane, with_outage }
 import ../engine/scenario { Scenario, Ship, Time }
 import ../terminal { Run }
-import ./blame { week }
+import ./blame { play, week }
 import ./connections { roomy_port, seconds_of, ship_at }
 import ./dispatchers { first_come }
 import ./ports { with_cut_offs }
+import ./sharing { named }
 import ./standstills { cause_of_breakdown }
 
 // The first ship waits ten hours for the second to arrive. Then the only truck breaks for ten.
@@ -27,6 +28,38 @@ test "a breakdown that holds up both ships is charged once, and the wait before 
   }
 
   expect run.report()[0].departed == 72_640
+}
+
+test "a breakdown that the ship's crane only feels after the container came off is charged once" {
+  // The crane lifts 2 from 5,410 to 5,810. The truck is repaired at 5,610, takes 1 at 5,670, and
+  // brings 3 at 5,950.
+  var port = roomy_port([ship_at(1, [], [1, 2, 3]), ship_at(0, [1], [], 5410)], 1)
+  port.gate_arrivals = [drop_off(2, 5000), drop_off(3, 5000)]
+  port.machines[named(port, "quay 1")].kind = :quay_crane(1, 400)
+  report = play(with_outage(port, first_truck, 5410, 200), first_come)[0]
+  expect seconds_of(report, :truck_breakdown) == 200
+}
+
+// The second ship's crane is broken for 1,000 seconds, and lands the first one's container at
+// 5,060. Its other export gets to the gate at 3,000, and to the yard at 3,170. Returns the first
+// ship's seconds of crane breakdown and of late cargo, if one more machine breaks for 5,000
+// seconds.
+fn with_second_outage(name: Str, starts: Time) -> (Int, Int) {
+  var port = roomy_port([ship_at(1, [], [1, 2]), ship_at(0, [1], [], 4000)], 2)
+  port.gate_arrivals = [drop_off(2, 3000)]
+  port = with_outage(with_outage(port, quay_crane, 4010, 1000), named(port, name), starts, 5000)
+  report = play(port, first_come)[0]
+  (seconds_of(report, :quay_crane_breakdown), seconds_of(report, :late_cargo))
+}
+
+test "a ship's own holdup of another kind takes nothing from what's passed on" {
+  expect with_second_outage("lane", 3000) == (1000, 3000 - 1000)
+}
+
+test "two holdups of one kind count as one, unless the ship's own came after the container" {
+  // Its own crane is missed once an export is in the yard, which is from 3,170 or from 5,200.
+  expect with_second_outage("quay 1", 3000) == (4830, 3170)
+  expect with_second_outage("quay 1", 5060) == (4860 + 1000, 5000 - 1000)
 }
 
 // Draws ships that share a few trucks, and load what comes by road or off the others. Each comes
