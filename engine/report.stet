@@ -190,7 +190,9 @@ fn report_on(
   for_berth = if ledger.has_run_dry { 0 } else { stay.anchored }
   for_cargo = alongside.of(:late_cargo) + stay.anchored - for_berth
   var lost = alongside.without(:late_cargo)
-  inherited = pass_on(for_berth, delay_ahead, :berth_taken)
+
+  // The ship ahead's own wait for a taken berth is no holdup, and would thin out those that were.
+  inherited = pass_on(for_berth, (copy delay_ahead).without(:berth_taken), :berth_taken)
 
   // What this ship has put down to a cause may be the very holdup that delayed its supplier. So of
   // each cause, only the supplier's time beyond that is passed on.

@@ -158,7 +158,7 @@ test "a wait for the berth is blamed on what delayed the ship ahead" {
   expect play(port, first_come).map(causes) == [
     "quay_crane_breakdown 500, berth_taken 50",
     "quay_crane_breakdown 500",
-    "quay_crane_breakdown 18, berth_taken 2",
+    "quay_crane_breakdown 20",
   ]
 }
 
