@@ -5,8 +5,10 @@ import random
 import ../engine/orders { Order }
 import ../engine/report { ShipReport }
 import ../engine/requests { Request }
-import ../engine/samples { machine, quay, quay_crane, ship, small_port, with_outage, yard_crane }
-import ../engine/scenario { Scenario }
+import ../engine/samples {
+  first_truck, gate_lane, machine, quay, quay_crane, ship, small_port, with_outage, yard_crane,
+}
+import ../engine/scenario { Block, Point, Scenario }
 import ../terminal { Run }
 import ./blame { causes, play, week, with_trucks }
 import ./dispatchers { first_come }
@@ -129,6 +131,40 @@ test "a breakdown that outlasts a wait is only blamed from the wait's end" {
   port = with_outage(small_port([ship([1], [])]), quay_crane, 10, 5490)
   expect causes(play(port, request => holding_back(quay_crane, request))[0])
     == "told_to_wait 5000, quay_crane_breakdown 500"
+}
+
+// The truck has the first import from 600, stands until 1,200, and is broken from 1,201 to 1,801.
+// The far block is unused, but lets a holdup be felt for 1,200 seconds.
+fn lagging_port() -> Scenario {
+  var port = small_port([ship([1, 2], [])])
+  port.layout.gate = quay
+  port.layout.blocks = [
+    Block { position: Point { x: 0, y: 50 }, height: 5, stacks: [[]] },
+    Block { position: Point { x: 0, y: 3000 }, height: 5, stacks: [[]] },
+  ]
+
+  port.machines[quay_crane].kind = :quay_crane(0, 600)
+  with_outage(port, first_truck, 1201, 600)
+}
+
+fn lagging_orders(lane_wakes: Int, request: Request) -> Order {
+  match request.view {
+    :quay_crane(view) => :unload(view.to_unload.first() else return :wait)
+    :loaded_truck(_) => if request.now < 1200 { :wait_until(1200) } else { :deliver(0) }
+    else => keeping(gate_lane, lane_wakes, request)
+  }
+}
+
+test "a waiting lane's breakdown moves no blame between other causes" {
+  // The lane is parked, or is repaired within its wait, or has no work when its wait ends.
+  wakes = each(end_of_time, 1700, 1500)
+  sound = play(lagging_port(), request => lagging_orders(wakes, request))
+  expect sound[0].departed == 1820 and sound[0].delay == 620
+  broken = with_outage(lagging_port(), gate_lane, 1400, 200)
+  expect play(broken, request => lagging_orders(wakes, request)).map(causes) == sound.map(causes)
+  if wakes == end_of_time {
+    expect causes(sound[0]) == "truck_breakdown 310, told_to_wait 310"
+  }
 }
 
 test "whichever machine breaks while it waits until a time, the blame is as if it were sound" {
