@@ -6,9 +6,9 @@ import ../engine/orders { Order }
 import ../engine/report { ShipReport }
 import ../engine/requests { Request }
 import ../engine/samples {
-  first_truck, gate_lane, machine, quay, quay_crane, ship, small_port, with_outage, yard_crane,
+  first_truck, gate_lane, quay, quay_crane, ship, small_port, with_outage, yard_crane,
 }
-import ../engine/scenario { Block, Point, Scenario }
+import ../engine/scenario { Block, Outage, Point, Scenario }
 import ../terminal { Run }
 import ./blame { causes, play, week, with_trucks }
 import ./dispatchers { first_come }
@@ -168,22 +168,32 @@ test "a waiting lane's breakdown moves no blame between other causes" {
 }
 
 test "whichever machine breaks while it waits until a time, the blame is as if it were sound" {
+  set_time_limit(120s)
+  others_break = each(false, true)
   var compared = 0
   for seed in 0..100 {
-    // A crane at a berth that no ship uses has the same outage, so that the rounding is the same.
     var port = random_port(u64(seed))
-    for edit each in port.machines { each.breakdowns = :scheduled([]) }
-    unused = port.machines.size
-    port.machines.push(machine("unused", :quay_crane(port.layout.berths.size, 60)))
-    port.layout.berths.push(quay)
+    for edit each in port.machines {
+      if not others_break { each.breakdowns = :scheduled([]) }
+    }
 
     from = seed % 3 * 400
     until = if seed % 2 == 0 { 5000 } else { end_of_time }
-    for id in 0..unused {
-      began = play_with_wait(port, id, from, until).began else continue
-      lasts = until - began - 1
-      expect play_with_wait(with_outage(port, id, began + 1, lasts), id, from, until)
-        == play_with_wait(with_outage(port, unused, began + 1, lasts), id, from, until)
+    for id in 0..port.machines.size {
+      var sound = copy port
+      sound.machines[id].breakdowns = :scheduled([])
+      expected = play_with_wait(sound, id, from, until)
+      began = expected.began else continue
+
+      // It breaks once for all the rest of its wait, or again and again.
+      once = [Outage { starts: began + 1, lasts: until - began - 1 }]
+      often = List.filled_by(40, at => Outage { starts: began + 1 + at * 53, lasts: 29 })
+      for outages in [once[..], often] {
+        var broken = copy sound
+        broken.machines[id].breakdowns = :scheduled(outages)
+        expect play_with_wait(broken, id, from, until) == expected
+      }
+
       compared += 1
     }
   }
