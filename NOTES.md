@@ -18,6 +18,7 @@
 12. Cut-offs change nothing in a run that has none, or in which none rolls anything. That goes for moved ones too, apart from what comes of asking machines again.
 13. Once a cut-off is moved, only its new time counts. Moving one that's still to come to the time that it has changes nothing at all.
 14. One holdup is never charged to a ship both directly and again by way of another ship's container.
+15. A machine that breaks while it's waiting until a time moves no blame, apart from rounding.
 
 ## Other rules
 - A drive takes the distance along the two axes at the truck's speed, rounded up to a second. Roads never jam.
@@ -37,7 +38,7 @@
 - While a ship has containers without a truck, its wait for one is blamed by its own trucks or by the whole fleet, whichever has the larger share stuck. After that, only its own count.
 - A holdup of trucks that no crane has felt yet is blamed later for one round trip at most. That's the slowest truck's, from the ship's berth to the farthest block.
 - A truck that has been handed its import isn't in line, even if it stays at the berth.
-- While a machine is waiting until a time, parked or not, its breakdown takes no blame. If it's still broken when the wait ends, it may from then on.
+- If a machine is still broken when its wait until a time ends, its breakdown may take blame from then on, once the machine has work. For a quay crane, a ship at its berth is enough.
 - A truck that stands under a crane that's waiting for another truck takes no share of the blame. One that's kept under a broken crane, while another crane has no truck, counts as that breakdown.
 - Of a ship's exports that haven't reached the yard, the nearest one that's held up decides the blame. But a queue at the gate outranks a queue or digging at the yard.
 - A ship's last few lifts are shared among only as many spots as there are containers left. So with too few cranes, `lifting` is a little more than a full set would take: 185 s and not 120, for eight 60 s lifts with one crane of four.

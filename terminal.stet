@@ -72,7 +72,9 @@ export fn Run.play_until(edit self, until: Time, dispatch: fn(Request) -> Order)
       return :paused
     }
 
-    @books.catch_up(@world, next)
+    // Lag is shared out and capped each time that the books catch up, so even an event that changes
+    // nothing would move blame if they did.
+    if not clock.goes_unnoticed(@world, next) { @books.catch_up(@world, next) }
     @world.now = next
     @history.note_cut_offs(@world, @books)
     clock.advance(edit @world, next)
@@ -81,7 +83,7 @@ export fn Run.play_until(edit self, until: Time, dispatch: fn(Request) -> Order)
 }
 
 fn Run.give(edit self, machine: Size, order: Order) fails Refused {
-  // A moved cut-off has machines asked at a pause, while the books are still at the last event. If
+  // After a moved cut-off or an unnoticed repair, machines are asked while the books are behind. If
   // one does more than go on waiting, the time so far is booked as the terminal was before that.
   must_book = @books.kept_until < @world.now and order is not :wait
   books: Books? = if must_book { @books_to_date() } else { none }
