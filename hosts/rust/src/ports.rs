@@ -42,6 +42,10 @@ pub const SLOW_YARD: Port = Port { trucks_per_berth: 12, yard_lift_time: 170, ..
 /// Its ships leave late cargo behind, and more trucks get more connections off in time.
 pub const HUB: Port = Port { is_hub: true, ..LONGHAUL };
 
+/// It has room for ships that unload and load thousands.
+pub const LARGE: Port =
+    Port { berths: 6, cranes_per_berth: 6, trucks_per_berth: 20, blocks_per_berth: 12, ..LONGHAUL };
+
 pub const SAMPLES: [(&str, Port); 4] =
     [("longhaul", LONGHAUL), ("two-cranes", TWO_CRANES), ("slow-yard", SLOW_YARD), ("hub", HUB)];
 
@@ -61,6 +65,11 @@ fn machine(name: &str, kind: Kind) -> Machine {
 impl Port {
     /// The seed decides both the week's traffic and its breakdowns.
     pub fn week(&self, seed: u64) -> Scenario {
+        self.week_of(SHIPS_PER_BERTH, CALL_SIZE, seed)
+    }
+
+    /// The same with other ships, each of which unloads `call_size` containers and loads as many.
+    pub fn week_of(&self, ships_per_berth: i64, call_size: usize, seed: u64) -> Scenario {
         let mut scenario = Scenario {
             layout: self.layout(),
             machines: self.machines(),
@@ -68,8 +77,8 @@ impl Port {
             gate_arrivals: vec![],
             seed,
         };
-        let mut traffic = Traffic { state: seed, containers: 0 };
-        for call in 0..SHIPS_PER_BERTH {
+        let mut traffic = Traffic { state: seed, containers: 0, call_size };
+        for call in 0..ships_per_berth {
             for berth in 0..self.berths {
                 let arrives = call * 26 * HOUR + traffic.below(10 * HOUR);
                 traffic.add_ship(&mut scenario, berth, arrives);
@@ -77,7 +86,7 @@ impl Port {
         }
         if self.is_hub {
             delay_road_exports(&mut scenario, LATE_EXPORTS);
-            add_connections(&mut scenario);
+            add_connections(&mut scenario, call_size);
             add_cut_offs(&mut scenario, HOUR);
         }
         scenario
@@ -128,11 +137,11 @@ pub fn delay_road_exports(scenario: &mut Scenario, count: usize) {
 }
 
 /// Books the last of each ship's imports on the ship that arrives next, in place of a road truck.
-fn add_connections(scenario: &mut Scenario) {
+fn add_connections(scenario: &mut Scenario, call_size: usize) {
     let mut ships: Vec<&mut Ship> = scenario.ships.iter_mut().collect();
     ships.sort_by_key(|ship| ship.arrives);
     for at in 1..ships.len() {
-        let containers = ships[at - 1].unload[CALL_SIZE - CONNECTIONS..].to_vec();
+        let containers = ships[at - 1].unload[call_size - CONNECTIONS..].to_vec();
         scenario.gate_arrivals.retain(|arrival| !containers.contains(&arrival.container));
         ships[at].load.extend(containers);
     }
@@ -150,6 +159,7 @@ pub fn add_cut_offs(scenario: &mut Scenario, after: i64) {
 struct Traffic {
     state: u64,
     containers: i64,
+    call_size: usize,
 }
 
 impl Traffic {
@@ -161,7 +171,7 @@ impl Traffic {
 
     fn new_containers(&mut self) -> Vec<i64> {
         let first = self.containers;
-        self.containers += CALL_SIZE as i64;
+        self.containers += self.call_size as i64;
         (first..self.containers).collect()
     }
 
