@@ -1,6 +1,7 @@
 //! Times large weeks, each against a yardstick on the same machine. slow/speed.sh runs these.
 use planner::{ports::*, rules::Rules, DAY};
-use std::time::Instant;
+use std::hint::black_box;
+use std::time::{Duration, Instant};
 use stet_terminal::*;
 
 fn seconds_a_lift(scenario: &Scenario) -> f64 {
@@ -17,4 +18,42 @@ fn a_lift_on_a_large_ship_costs_little_more_than_on_a_small_one() {
     let ratio = seconds_a_lift(&LARGE.week_of(3, 3000, 1)) / seconds_a_lift(&LARGE.week(1));
     println!("{ratio:.1} times as long");
     assert!(ratio < 4.0);
+}
+
+/// Returns how many times as long the library takes as it takes to copy all that it shows.
+fn cost_against_copying(scenario: &Scenario) -> f64 {
+    let mut run = Run::new(scenario).unwrap();
+    let (mut in_library, mut copying) = (Duration::ZERO, Duration::ZERO);
+    let mut since = Instant::now();
+    let outcome = run.play_until(30 * DAY, |request| {
+        in_library += since.elapsed();
+        let start = Instant::now();
+        black_box(request.clone());
+        copying += start.elapsed();
+        let order = Rules::Simple.order(&request);
+        since = Instant::now();
+        Ok(order)
+    });
+    assert_eq!(outcome.unwrap(), Outcome::Finished);
+    in_library.as_secs_f64() / copying.as_secs_f64()
+}
+
+#[test]
+#[ignore = "needs a quiet machine"]
+fn whichever_list_large_ships_make_long_a_week_costs_a_few_copies_of_its_views() {
+    let port = Port { berths: 2, ..LARGE };
+    let mut all_imports = port.week_of(1, 6000, 1);
+    all_imports.ships.iter_mut().for_each(|ship| ship.load.clear());
+    let mut gate_rush = port.week_of(2, 3000, 1);
+    gate_rush.gate_arrivals.iter_mut().for_each(|arrival| arrival.arrives = 0);
+
+    let ratios = [
+        ("exports", port.week_of(1, 6000, 1)),
+        ("imports", all_imports),
+        ("cut-offs", Port { is_hub: true, ..port }.week_of(2, 3000, 1)),
+        ("gate queue", gate_rush),
+    ]
+    .map(|(list, scenario)| (list, cost_against_copying(&scenario)));
+    println!("{ratios:.1?}");
+    assert!(ratios.iter().all(|(_, ratio)| *ratio < 7.0));
 }
