@@ -52,10 +52,9 @@ export fn Run.play_until(edit self, until: Time, dispatch: fn(Request) -> Order)
     fails Refused {
   require until >= @now(), "a run can't go back in time"
 
-  var memo = requests.Memo.new()
   loop {
     while requests.next_to_ask(@world) is some(machine) {
-      order = dispatch(requests.request_for(@world, machine, edit memo))
+      order = dispatch(requests.request_for(@world, machine))
       @give(machine, order)
     }
 

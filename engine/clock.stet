@@ -4,7 +4,7 @@ import ./cut_offs
 import ./inventory { Container, Place }
 import ./requests
 import ./scenario { drive_time }
-import ./world { Call, Drive, Landing, Worker, World, remove }
+import ./world { Call, Drive, Export, Landing, Worker, World, remove }
 
 // Returns when something next happens, apart from a breakdown, a repair or the end of a wait.
 fn next_work_event(world: World) -> Int? {
@@ -144,9 +144,11 @@ fn finish_task(edit world: World, id: Size) {
       world.stand(id, :idle)
     }
     :storing(container, stack) | :shifting(container, stack) => {
-      world.inventory.move(container, :stack(world.workers[id].station(), stack))
+      block = world.workers[id].station()
+      world.inventory.move(container, :stack(block, stack))
       world.stand(id, :idle)
-      if task is :storing(_, _) { tell_taker(edit world, container) }
+      world.recount_buried(:stack(block, stack))
+      if task is :storing(_, _) { tell_taker(edit world, container, block) }
     }
     :retrieving(container, truck) => {
       world.inventory.move(container, truck)
@@ -176,14 +178,14 @@ fn finish_task(edit world: World, id: Size) {
 }
 
 // A container has reached the yard, so whoever is to take it away can come for it.
-fn tell_taker(edit world: World, container: Container) {
+fn tell_taker(edit world: World, container: Container, block: Size) {
   claim if (old world).stacks_fit() { world.stacks_fit() }
 
   taker = world.takers.get(container) else return
   match taker {
     :ship(ship) => {
       _ = world.voyages[ship].missing.swap_remove(container)
-      world.voyages[ship].to_fetch.push(container)
+      world.voyages[ship].to_fetch[container] = Export { container, block, buried_under: 0 }
     }
     :road_truck(visit) => if world.visits[visit].has_arrived { join_gate_queue(edit world, visit) }
   }

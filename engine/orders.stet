@@ -280,7 +280,7 @@ fn carry_out(edit world: World, id: Size, order: Order) {
     :fetch(container) => {
       :ship(ship) = world.takers.get(container) else panic("the order was checked")
       block = world.block_of(container) else panic("the order was checked")
-      remove(edit world.voyages[ship].to_fetch, container)
+      world.voyages[ship].to_fetch.retain((each, _) => each != container)
       world.workers[id].last_ship = ship
       world.yards[block].trucks_sent += 1
       world.drive(id, :fetching(container, block, ship), world.layout.blocks[block].position)
@@ -309,11 +309,15 @@ fn carry_out(edit world: World, id: Size, order: Order) {
       world.start(id, :storing(container, stack))
     }
     :shift(container, stack) => {
+      from = world.inventory.place_of(container) else panic("the order was checked")
       world.inventory.move(container, :machine(id))
+      world.recount_buried(from)
       world.start(id, :shifting(container, stack))
     }
     :retrieve(container) => {
+      from = world.inventory.place_of(container) else panic("the order was checked")
       truck = start_on_call(edit world, id, :pick_up, container)
+      world.recount_buried(from)
       world.yards[world.workers[id].station()].room += 1
       world.start(id, :retrieving(container, truck))
     }

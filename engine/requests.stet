@@ -2,7 +2,7 @@
 
 import ./inventory { Container }
 import ./scenario { Errand, Point }
-import ./world { Call, World }
+import ./world { Call, Export, World }
 
 // A machine needs its next job.
 pub data Request { now: Int, machine: Size, view: View }
@@ -46,8 +46,6 @@ pub data ShipView {
   // Exports in the yard that no truck has been sent for.
   to_fetch: List<Export>,
 }
-
-pub data Export { container: Container, block: Size, buried_under: Size }
 
 pub data LoadedTruckView { position: Point, container: Container, blocks: List<BlockView> }
 
@@ -147,21 +145,7 @@ pub fn can_help(world: World, block: Size, call: Call) -> Bool {
   false
 }
 
-// Listing the ships' exports is the costliest part of a request, and after a change every waiting
-// truck is shown the same list. So it's kept until the next change.
-pub type Memo { changes: Int? = none, ships: List<ShipView> = [] }
-
-pub fn Memo.new() -> Memo { Memo {} }
-
-fn Memo.ships_in(edit self, world: World) -> List<ShipView> {
-  if @changes != world.changes {
-    self = Memo { changes: world.changes, ships: ship_views(world) }
-  }
-
-  @ships
-}
-
-pub fn request_for(world: World, id: Size, edit memo: Memo) -> Request {
+pub fn request_for(world: World, id: Size) -> Request {
   worker = world.workers[id]
   position = worker.position
   view: View = match worker.machine.kind {
@@ -169,7 +153,7 @@ pub fn request_for(world: World, id: Size, edit memo: Memo) -> Request {
     :truck(_, _) if worker.task is :loaded(container) => {
       :loaded_truck(LoadedTruckView { position, container, blocks: block_views(world) })
     }
-    :truck(_, _) => :empty_truck(EmptyTruckView { position, ships: memo.ships_in(world) })
+    :truck(_, _) => :empty_truck(EmptyTruckView { position, ships: ship_views(world) })
     :yard_crane(block, _) => :yard_crane(yard_view(world, block))
     :gate_lane(_) => {
       :gate_lane(GateView { queue: waiting_trucks(world.gate_queue), blocks: block_views(world) })
@@ -232,12 +216,7 @@ fn ship_views(world: World) -> List<ShipView> {
       cranes: state.cranes.size,
       trucks: world.workers.count(worker => worker.task.is_for_ship(ship)),
       to_collect: world.voyages[ship].uncollected,
-      to_fetch: world.voyages[ship].to_fetch.map(container => Export {
-        container,
-        block: world.block_of(container)
-          else panic("an export stays in the yard until it's fetched"),
-        buried_under: world.inventory.buried_under(container),
-      }),
+      to_fetch: world.voyages[ship].to_fetch.values(),
     })
   }
 

@@ -90,7 +90,7 @@ pub data Voyage {
   // Imports that no truck has been sent for.
   uncollected: Size,
   // Exports in the yard that no truck has been sent for, in the order they became ready.
-  to_fetch: List<Container>,
+  to_fetch: Map<Container, Export>,
   // Exports that haven't reached the yard.
   missing: Set<Container>,
   // Imports that aren't on a truck yet, and exports that aren't aboard.
@@ -103,6 +103,10 @@ pub data Voyage {
   rolled_from: List<Rolled> = [],
   rolled_to: List<Container> = [],
 }
+
+// An export in the yard, as an empty truck is shown it. Looking up thousands of these for each
+// truck is too slow, so they're kept up to date by `recount_buried`.
+pub data Export { container: Container, block: Size, buried_under: Size }
 
 // An export missed its ship's cut-off.
 pub data Rolled {
@@ -214,7 +218,7 @@ pub fn World.new(scenario: Scenario) -> World fails SetupError {
       plan,
       to_unload: plan.unload,
       uncollected: plan.unload.size,
-      to_fetch: plan.load.filter(each => inventory.place_of(each) is :stack(_, _)),
+      to_fetch: Map.of_pairs(plan.load.filter_map(each => ready_to_fetch(inventory, each))),
       missing: Set.of(plan.load.filter(each => inventory.place_of(each) is not :stack(_, _))),
       moves_left: plan.unload.size + plan.load.size,
       to_come: Map.of_pairs(plan.load.filter_map(each => still_to_come(inventory, each))),
@@ -227,6 +231,11 @@ pub fn World.new(scenario: Scenario) -> World fails SetupError {
 
   for machine in scenario.machines { _ = world.add_machine(machine) }
   world
+}
+
+fn ready_to_fetch(inventory: Inventory, container: Container) -> (Container, Export)? {
+  :stack(block, _) = inventory.place_of(container) else return none
+  (container, Export { container, block, buried_under: inventory.buried_under(container) })
 }
 
 fn still_to_come(inventory: Inventory, container: Container) -> (Container, Size?)? {
@@ -469,6 +478,16 @@ pub fn World.block_of(self, container: Container) -> Size? {
     :stack(block, _) => block
     :machine(id) if @workers[id].task is :shifting(_, _) => @workers[id].station()
     :machine(_) | :ship(_) | :road_truck(_) => none
+  }
+}
+
+// Call this whenever a container has been put on a stack or lifted off one.
+pub fn World.recount_buried(edit self, stack: Place) {
+  pile = @inventory.contents(stack)
+  for level, container in pile {
+    ship = @booked_ship(container) else continue
+    edit waiting = @voyages[ship].to_fetch.get(container) else continue
+    waiting.buried_under = pile.size - 1 - level
   }
 }
 

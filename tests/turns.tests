@@ -4,7 +4,7 @@ import random
 import ../engine/clock
 import ../engine/cut_offs
 import ../engine/orders { Order }
-import ../engine/requests { Memo, Request, View }
+import ../engine/requests { Request, View }
 import ../engine/scenario { Scenario }
 import ../engine/world { World }
 import ./dispatchers { first_come }
@@ -76,13 +76,13 @@ fn move_any_cut_off(edit world: World, edit rng: random.Rng) -> Bool {
 
 // With `is_moving`, a cut-off is moved now and then, once every machine has had its order.
 pub fn play_turns_in(port: Scenario, look: fn(World, Moment), is_moving: Bool = false) {
-  var world = World.new(port), memo = Memo.new(), rng = random.stream(port.seed, 2)
+  var world = World.new(port), rng = random.stream(port.seed, 2)
   var next: Int? = 0
   while next is some(time) and time < 6000 {
     clock.advance(edit world, time)
     look(world, :advanced)
     while requests.next_to_ask(world) is some(id) {
-      request = requests.request_for(world, id, edit memo)
+      request = requests.request_for(world, id)
       look(world, :asking(request))
       order = choose(request, edit rng)
       orders.give(edit world, id, order) catch reason { panic("{order} was refused: {reason}") }
@@ -141,8 +141,7 @@ test "time never moves on while a machine has a job that it hasn't been shown" (
     if moment is not :settled { return }
     for id, worker in world.workers {
       if not worker.is_free() or worker.is_down or worker.asleep_until > world.now { continue }
-      var memo = Memo.new()
-      view = requests.request_for(world, id, edit memo).view
+      view = requests.request_for(world, id).view
 
       // A yard crane can nearly always shift something, so that's no reason to ask it again.
       if offered(view).any(job => job is not :shift(_, _)) { expect shown.get(id) == view }

@@ -4,20 +4,24 @@ use std::hint::black_box;
 use std::time::{Duration, Instant};
 use stet_terminal::*;
 
-fn seconds_a_lift(scenario: &Scenario) -> f64 {
+/// Returns the seconds that it took to play each lift, and the ships' time in port.
+fn time_week(scenario: &Scenario) -> (f64, i64) {
     let start = Instant::now();
-    let outcome = Rules::Simple.play(&mut Run::new(scenario).unwrap(), 30 * DAY);
-    assert_eq!(outcome.unwrap(), Outcome::Finished);
+    let mut run = Run::new(scenario).unwrap();
+    assert_eq!(Rules::Simple.play(&mut run, 30 * DAY).unwrap(), Outcome::Finished);
     let lifts: usize = scenario.ships.iter().map(|ship| ship.unload.len() + ship.load.len()).sum();
-    start.elapsed().as_secs_f64() / lifts as f64
+    let per_lift = start.elapsed().as_secs_f64() / lifts as f64;
+    (per_lift, run.report().unwrap().iter().map(|ship| ship.time_in_port).sum())
 }
 
 #[test]
 #[ignore = "needs a quiet machine"]
 fn a_lift_on_a_large_ship_costs_little_more_than_on_a_small_one() {
-    let ratio = seconds_a_lift(&LARGE.week_of(3, 3000, 1)) / seconds_a_lift(&LARGE.week(1));
-    println!("{ratio:.1} times as long");
-    assert!(ratio < 4.0);
+    let (large, in_port) = time_week(&LARGE.week_of(3, 3000, 1));
+    let (small, _) = time_week(&LARGE.week(1));
+    assert_eq!(in_port, 6_592_314);
+    println!("{:.1} times as long", large / small);
+    assert!(large < 4.0 * small);
 }
 
 /// Returns how many times as long the library takes as it takes to copy all that it shows.
