@@ -43,7 +43,7 @@
 - Of a ship's exports that haven't reached the yard, the nearest one that's held up decides the blame. But a queue at the gate outranks a queue or digging at the yard.
 - A ship's last few lifts are shared among only as many spots as there are containers left. So with too few cranes, `lifting` is a little more than a full set would take: 185 s and not 120, for eight 60 s lifts with one crane of four.
 - Late cargo that a ship takes over from the one ahead of it at the berth stays late cargo, whatever brings its own exports.
-- A ship whose trucks were held up before a connection came off has lost that time before it, even if its cranes only wait afterward. If they never do, it takes nothing from what's passed on.
+- A ship whose trucks were held up before a connection came off has lost that time before it, even if its cranes only wait afterward. That time comes off what's passed on, but only as far as the ship goes on to be charged for that cause.
 - A wait for cargo is followed from ship to ship until it leads back to a berth that it has been through. That last wait stays late cargo, and so does a ship's wait for a container of its own.
 - Sending a container to a block promises it a slot. Leaving room to dig is up to the dispatcher.
 - A road truck whose container isn't in the yard yet parks outside, and joins the gate's queue when it is.
