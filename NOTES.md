@@ -1,8 +1,5 @@
 # Notes
 
-## Open questions
-- **Should trucks that only just keep up be blamed for empty spots?** By README.md's rule they are. One crane (160 s) of two unloads 30 containers onto two trucks, with the block 100 s away. Too few trucks gets 1,400 s and too few cranes 920, yet a truck saves nothing and a crane saves 900 s.
-
 ## Rules that must always hold
 1. Every container is in exactly one place. A stack only changes at its top, and stays within its height.
 2. An impossible order is refused with a reason, changes nothing, and never costs me the run. The one exception is a ship, block or stack number above 2^56, as README.md says. A machine that's refused changes nothing either. Nor does a refused move of a cut-off, which never costs me the run.
