@@ -20,12 +20,16 @@ pub fn ship_at(berth: Size, unload: [Container], load: [Container], arrives: Tim
 // A small port with as many berths as its ships use, all at one spot and each with a crane.
 pub fn port_for(ships: [Ship], trucks: Size = 2) -> Scenario {
   var port = small_port(ships, [[], [], [], []])
-  for berth in 1..=(ships.map(each => each.berth).max() else 0) {
-    port.layout.berths.push(quay)
-    port.machines.push(machine("quay {berth}", :quay_crane(berth, 60)))
-  }
-
+  for _ in 0..(ships.map(each => each.berth).max() else 0) { port = with_another_berth(port) }
   with_trucks(port, trucks)
+}
+
+// Adds a berth at the same spot as the first, with a crane of its own.
+pub fn with_another_berth(take port: Scenario) -> Scenario {
+  berth = port.layout.berths.size
+  port.layout.berths.push(quay)
+  port.machines.push(machine("quay {berth}", :quay_crane(berth, 60)))
+  port
 }
 
 // The same with the gate at that spot too, and room in the yard for a thousand containers.

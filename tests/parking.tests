@@ -11,10 +11,12 @@ import ../engine/samples {
 import ../engine/scenario { Block, Outage, Point, Scenario }
 import ../terminal { Run }
 import ./blame { causes, play, week, with_trucks }
+import ./connections { roomy_port, sailing, with_another_berth }
 import ./dispatchers { first_come }
 import ./gridlock { complaints }
 import ./holdups { holding_back }
 import ./ports { random_port }
+import ./sharing { named }
 
 const end_of_time = 1_000_000_000
 
@@ -63,6 +65,20 @@ test "a wait until any earlier time puts off a gridlock" {
   var run = Run.new(locking_port())
   expect run.play_until(week, request => keeping(spare, end_of_time - 1, request)) == :paused
   expect run.now() == week
+}
+
+test "rules that poll in place of waiting never see a gridlock" {
+  var port = with_another_berth(roomy_port([ship([1, 2], [])], 1))
+  _ = port.machines.remove(yard_crane)
+  var waiting = Run.new(port), polling = Run.new(port)
+  expect waiting.play_until(86_400, first_come) is :gridlock(_) and waiting.now() == 160
+
+  outcome = polling.play_until(86_400, request => {
+    order = first_come(request)
+    if order is :wait { :wait_until(request.now + 600) } else { order }
+  })
+
+  expect outcome == :paused and polling.now() == 86_400
 }
 
 test "a parked machine is asked again if a run lasts until its time" {
@@ -133,6 +149,12 @@ test "a breakdown that outlasts a wait is only blamed from the wait's end" {
     == "told_to_wait 5000, quay_crane_breakdown 500"
 }
 
+test "a truck's breakdown that outlasts its wait is blamed from then on, since it has work" {
+  port = with_outage(with_another_berth(roomy_port([ship([1], [])], 1)), first_truck, 10, 5490)
+  expect sailing(play(port, request => holding_back(first_truck, request))[0])
+    == "5560: told_to_wait 5000, truck_breakdown 500"
+}
+
 // The truck has the first import from 600, stands until 1,200, and is broken from 1,201 to 1,801.
 // The far block is unused, but lets a holdup be felt for 1,200 seconds.
 fn lagging_port() -> Scenario {
@@ -165,6 +187,20 @@ test "a waiting lane's breakdown moves no blame between other causes" {
   if wakes == end_of_time {
     expect causes(sound[0]) == "truck_breakdown 310, told_to_wait 310"
   }
+}
+
+fn with_crane_waiting(crane: Size, request: Request) -> Order {
+  if request.machine != crane { return lagging_orders(end_of_time, request) }
+  if request.now == 0 { :wait_until(1500) } else { :wait }
+}
+
+test "a crane's breakdown that outlasts its wait moves no blame while its berth has no ship" {
+  port = with_another_berth(lagging_port())
+  crane = named(port, "quay 1")
+  sound = play(port, request => with_crane_waiting(crane, request))
+  expect sound[0].departed == 1820
+  broken = with_outage(port, crane, 1400, 200)
+  expect play(broken, request => with_crane_waiting(crane, request)) == sound
 }
 
 test "whichever machine breaks while it waits until a time, the blame is as if it were sound" {

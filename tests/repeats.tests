@@ -4,7 +4,7 @@ import random
 import ../engine/samples { drop_off, first_truck, quay_crane, with_outage }
 import ../engine/scenario { Scenario, Ship, Time }
 import ../terminal { Run }
-import ./blame { play, week }
+import ./blame { causes, play, week }
 import ./connections { roomy_port, seconds_of, ship_at }
 import ./dispatchers { first_come }
 import ./ports { with_cut_offs }
@@ -60,6 +60,25 @@ test "two holdups of one kind count as one, unless the ship's own came after the
   // Its own crane is missed once an export is in the yard, which is from 3,170 or from 5,200.
   expect with_second_outage("quay 1", 3000) == (4830, 3170)
   expect with_second_outage("quay 1", 5060) == (4860 + 1000, 5000 - 1000)
+}
+
+test "late cargo that's taken over from the ship ahead takes nothing from what's passed on" {
+  // C waits behind B until 300, and then loses 250 seconds to its wait for A's import.
+  a = Ship { ..ship_at(0, [1], [8]), max_cranes: 2 }
+  b = Ship { ..ship_at(1, [], [9]), cut_off: 300 }
+  c = Ship { ..ship_at(1, [2], [1]), max_cranes: 2 }
+  var port = roomy_port([a, b, c], 2)
+  port.gate_arrivals = [drop_off(8, 5000), drop_off(9, 5000)]
+  port.machines[quay_crane].kind = :quay_crane(0, 600)
+  port.machines[named(port, "quay 1")].kind = :quay_crane(1, 600)
+
+  var run = Run.new(with_outage(port, quay_crane, 100, 200))
+  expect run.play_until(800, first_come) == :paused and run.report()[1].departed == 300
+  expect run.report().map(causes) == [
+    "late_cargo 300, quay_crane_breakdown 200",
+    "late_cargo 300",
+    "late_cargo 450, quay_crane_breakdown 100",
+  ]
 }
 
 // Draws ships that share a few trucks, and load what comes by road or off the others. Each comes

@@ -8,8 +8,9 @@ import ../engine/samples { machine, quay_crane, truck }
 import ../engine/scenario { Machine, Scenario, Ship }
 import ../engine/world { World }
 import ./blame { play }
-import ./connections { roomy_port, sailing, seconds_of, ship_at }
+import ./connections { roomy_port, sailing, seconds_of, ship_at, with_another_berth }
 import ./dispatchers { first_come }
+import ./holdups { blame_at }
 import ./sharing { named }
 import ./turns { play_turns }
 
@@ -45,6 +46,19 @@ test "a truck that's parked is one to spare" {
 test "an empty spot is a wait for a truck while an export in the yard has none" {
   expect sailing(play(one_crane_of_two([], [1, 2, 3], 1), first_come)[0])
     == "780: too_few_trucks 370, truck_travel 140, yard_lift 120, too_few_quay_cranes 30"
+}
+
+test "a berth with no crane has too few cranes, even while an export has no truck" {
+  var port = with_another_berth(roomy_port([ship_at(0, [], [1, 2])], 1))
+  for stack, container in [1, 2] { port.layout.blocks[0].stacks[stack].push(container) }
+  _ = port.machines.remove(quay_crane)
+  expect blame_at(100, port, first_come) == "too_few_quay_cranes 100"
+}
+
+test "a ship's last lifts are shared among only as many spots as it has containers left" {
+  ship = Ship { ..ship_at(0, [1, 2, 3, 4, 5, 6, 7, 8], []), max_cranes: 4 }
+  report = play(with_another_berth(roomy_port([ship], 8)), first_come)[0]
+  expect sailing(report) == "480: too_few_quay_cranes 295" and report.lifting == 185
 }
 
 fn delay_with(take port: Scenario, bought: Machine) -> Int {

@@ -1,4 +1,4 @@
-//! Checks that an impossible order from Rust never costs the run.
+//! Checks what comes of orders from Rust: impossible ones, and those of the sample rules.
 use planner::{rules::Rules, DAY};
 use stet_terminal::*;
 
@@ -94,14 +94,43 @@ fn all_orders() -> Vec<Order> {
     orders
 }
 
-#[test]
-fn any_order_at_any_turn_is_taken_or_else_refused_with_nothing_changed() {
+/// The same with a gate lane, and room in the yard for a thousand containers.
+fn roomy_connection() -> Scenario {
     let mut scenario = connection();
-    scenario.machines.push(Machine {
+    scenario.layout.blocks[0].height = 5;
+    scenario.layout.blocks[0].stacks = vec![vec![]; 200];
+    scenario.machines.push(lane());
+    scenario
+}
+
+fn lane() -> Machine {
+    Machine {
         name: "lane".into(),
         kind: Kind::GateLane { check_time: 30 },
         breakdowns: Breakdowns::Scheduled(vec![]),
+    }
+}
+
+#[test]
+fn a_number_past_the_largest_closes_its_own_run_and_no_other() {
+    let mut scenario = roomy_connection();
+    scenario.ships.truncate(1);
+    scenario.machines.remove(FIRST_TRUCK + 1);
+    let mut run = Run::new(&scenario).unwrap();
+    let mut copy = run.fork().unwrap();
+    let result = run.play_until(DAY, |request| match request.machine {
+        FIRST_TRUCK => Ok(Order::Collect { ship: LARGEST_POSITION + 1 }),
+        _ => Ok(Rules::Simple.order(&request)),
     });
+    assert!(matches!(result, Err(stet::Error::Call(_))), "{result:?}");
+    assert!(run.report().is_err());
+    assert_eq!(finish(&mut copy)[0].departed, Some(60));
+}
+
+#[test]
+fn any_order_at_any_turn_is_taken_or_else_refused_with_nothing_changed() {
+    let mut scenario = connection();
+    scenario.machines.push(lane());
     scenario.gate_arrivals.push(GateArrival { arrives: 0, errand: Errand::DropOff, container: 0 });
 
     // Gives `odd` at one turn, and sensible orders at the others. It lists what was asked.
@@ -145,4 +174,21 @@ fn the_sample_rules_lift_a_connection_before_the_other_imports() {
     let mut run = Run::new(&scenario).unwrap();
     assert_eq!(finish(&mut run)[1].rolled_from, []);
     assert_eq!(run.place_of(1).unwrap(), Some(Place::Ship(1)));
+}
+
+#[test]
+fn the_sample_rules_load_a_waiting_export_before_they_lift_a_connection() {
+    // By the time that A's crane is repaired, one truck waits for 1 and the other has brought 2.
+    let mut scenario = roomy_connection();
+    scenario.layout.blocks[0].stacks[0].push(2);
+    scenario.machines[0].breakdowns = Breakdowns::Scheduled(vec![Outage { starts: 0, lasts: 500 }]);
+    scenario.ships[0].load.push(2);
+    scenario.ships[1].cut_off = Some(5000);
+
+    let mut run = Run::new(&scenario).unwrap();
+    assert_eq!(Rules::Simple.play(&mut run, 500).unwrap(), Outcome::Paused);
+    assert_eq!(run.place_of(2).unwrap(), Some(Place::Machine(0)));
+    assert_eq!(run.place_of(1).unwrap(), Some(Place::Ship(0)));
+    let ships = finish(&mut run);
+    assert_eq!((ships[0].departed, ships[1].departed), (Some(620), Some(960)));
 }
