@@ -1,19 +1,19 @@
 // Plays out a container terminal's week under the caller's dispatch rules, and explains the delays.
 
-import ./engine/blame { Books }
+import ./engine/bookkeeping { Bookkeeper }
 import ./engine/clock
 import ./engine/cut_offs { CutOffError }
 import ./engine/gridlock { Stuck }
 import ./engine/inventory { Container, Place }
 import ./engine/orders { Order, Refusal }
-import ./engine/report { History, ShipReport }
+import ./engine/report { ShipReport }
 import ./engine/requests { Request }
 import ./engine/scenario { Machine, Scenario, Time }
 import ./engine/setup { SetupError }
 import ./engine/world { Breakdown, World }
 
 // One playing of a scenario.
-pub type Run { world: World, books: Books, history: History }
+pub type Run { world: World, bookkeeper: Bookkeeper }
   claim @world.stacks_fit()
   claim every method { identical(@world.layout, (old self).world.layout) }
 
@@ -43,7 +43,7 @@ export fn Run.new(scenario: Scenario) -> Run fails SetupError {
 
   var world = World.new(scenario)
   clock.advance(edit world, 0)
-  Run { books: Books.new(world), history: History.new(), world }
+  Run { bookkeeper: Bookkeeper.new(world), world }
 }
 
 // Plays until a time, or until the work is done or stuck. `dispatch` is called whenever a machine
@@ -66,32 +66,22 @@ export fn Run.play_until(edit self, until: Time, dispatch: fn(Request) -> Order)
 
     next = clock.next_event(@world) else panic("a run that isn't stalled has an event to come")
     if next > until {
-      // The books stay at the last event, so that a pause can't change how they're rounded.
-      @world.now = until
+      clock.pause_at(edit @world, until)
       return :paused
     }
 
-    // Lag is shared out and capped each time that the books catch up, so even an event that changes
-    // nothing would move blame if they did.
-    if not clock.goes_unnoticed(@world, next) { @books.catch_up(@world, next) }
-    @world.now = next
-    @history.note_cut_offs(@world, @books)
+    @bookkeeper.before(@world, :event(next))
     clock.advance(edit @world, next)
-    @history.catch_up(@world, @books)
+    @bookkeeper.after_event(@world)
   }
 }
 
 fn Run.give(edit self, machine: Size, order: Order) fails Refused {
-  // After a moved cut-off or an unnoticed repair, machines are asked while the books are behind. If
-  // one does more than go on waiting, the time so far is booked as the terminal was before that.
-  must_book = @books.kept_until < @world.now and order is not :wait
-  books: Books? = if must_book { @books_to_date() } else { none }
+  @bookkeeper.before(@world, :order(machine, order))
   orders.give(edit @world, machine, order) catch reason {
     name = @world.workers[machine].machine.name
     fail Refused { now: @world.now, machine, name, order, reason }
   }
-
-  if books is some(to_date) { @books = to_date }
 }
 
 // Returns a copy that goes its own way from here, with the same arrivals and breakdowns to come.
@@ -104,12 +94,8 @@ export fn Run.add_machine(edit self, machine: Machine) -> Size fails SetupError 
     result == (old @world).workers.size and @world.workers[result].machine == machine
   }
 
-  // The time so far is booked without the new machine. Booking it at a pause can change how it's
-  // rounded, so the books are only kept if the machine is.
-  books = @books_to_date()
-  id = @world.add_machine(machine)
-  @books = books
-  id
+  @bookkeeper.before(@world, :new_machine(machine))
+  @world.add_machine(machine)
 }
 
 // Gives a ship a new cut-off, earlier or later, or its first. It keeps any next ship that it has.
@@ -117,12 +103,8 @@ export fn Run.move_cut_off(edit self, ship: Size, time: Int) fails CutOffError {
   claim succeeds == cut_offs.can_move(old @world, ship, time)
   claim if fails or (old @world).voyages[ship].plan.cut_off == time { identical(self, old self) }
 
-  // A broken machine that was told to wait may be missed from now on, so the time so far is booked
-  // without that. Nothing else in a move affects the books, so otherwise they stay as at a pause.
-  books = @books_to_date()
-  missed = requests.missed_machines(@world)
+  @bookkeeper.before(@world, :moved_cut_off(ship, time))
   cut_offs.move(edit @world, ship, time)
-  if requests.missed_machines(@world) != missed { @books = books }
 }
 
 // Returns each ship's delay so far, in the order of the scenario's ships.
@@ -130,14 +112,7 @@ export fn Run.report(self) -> List<ShipReport> {
   claim every each in result { each.adds_up() }
   claim result.size == @world.voyages.size
 
-  report.ship_reports(@world, @books_to_date(), @history)
-}
-
-// Returns a copy of the books that also covers the time since the last event.
-fn Run.books_to_date(self) -> Books {
-  var books = copy @books
-  books.catch_up(@world, @world.now)
-  books
+  @bookkeeper.ship_reports(@world)
 }
 
 // Lists the breakdowns that have begun so far, in the order that the run met them.

@@ -53,6 +53,7 @@ pub type Books { pub readonly ledgers: List<Ledger>, pub readonly kept_until: In
 pub fn Books.new(world: World) -> Books { Books { ledgers: world.voyages.map(_ => Ledger {}) } }
 
 // Accounts for the time up to `time`, all through which the world has been as it is now.
+// bookkeeping.stet says when to call this.
 pub fn Books.catch_up(edit self, world: World, time: Int) {
   // No ship is told that it needs more trucks while some stand in line at another berth.
   claim every ship, ledger in @ledgers {

@@ -7,7 +7,7 @@ import ./scenario { drive_time }
 import ./world { Call, Drive, Export, Landing, Worker, World, remove }
 
 // Returns when something next happens, apart from a breakdown, a repair or the end of a wait.
-fn next_work_event(world: World) -> Int? {
+pub fn next_work_event(world: World) -> Int? {
   var next: Int? = none
   if world.expected_ships.last() is some(ship) { next = world.voyages[ship].plan.arrives }
   if world.expected_visits.last() is some(visit) {
@@ -33,34 +33,9 @@ pub fn next_event(world: World) -> Int? {
   next
 }
 
-fn breaks_or_mends_at(worker: Worker) -> Int? {
+pub fn breaks_or_mends_at(worker: Worker) -> Int? {
   downtime = try worker.downtime
   if worker.is_down { downtime.to } else { downtime.from }
-}
-
-// Says whether the next event, which is at `time`, is only the start or end of breakdowns that make
-// no difference to any ship.
-pub fn goes_unnoticed(world: World, time: Int) -> Bool {
-  if next_work_event(world) == time { return false }
-  for id, worker in world.workers {
-    if worker.asleep_until == time { return false }
-    if breaks_or_mends_at(worker) == time and not breaks_unnoticed(world, id) { return false }
-  }
-
-  true
-}
-
-// A breakdown that begins while a machine waits until a time is unnoticed until that wait is over
-// and the machine is wanted. A quay crane is wanted whenever there's a ship at its berth.
-fn breaks_unnoticed(world: World, id: Size) -> Bool {
-  worker = world.workers[id]
-  downtime = worker.downtime else return false
-  if downtime.from >= worker.asleep_until { return false }
-  if worker.machine.kind is :quay_crane(berth, _) {
-    return not world.is_out_of_action(id) or world.berths[berth].ship is none
-  }
-
-  not requests.is_missed(world, id)
 }
 
 // Says whether no more work will be done, however many breakdowns and repairs are still to come.
@@ -76,6 +51,9 @@ pub fn is_stalled(world: World) -> Bool {
 }
 
 fn sooner(known: Int?, time: Int) -> Int { min(known else time, time) }
+
+// Lets time pass up to a moment that's before the next event.
+pub fn pause_at(edit world: World, time: Int) { world.now = time }
 
 // Jumps to a time, which mustn't be after the next event.
 pub fn advance(edit world: World, time: Int) {

@@ -15,11 +15,11 @@ pub fn next_to_roll(world: World, limit: Int?) -> Int? {
   none
 }
 
-// Lists the ships that `roll_due` is about to roll something from.
-pub fn about_to_roll(world: World) -> List<Size> {
+// Lists the ships that an event at `time` will roll something from.
+pub fn about_to_roll(world: World, time: Int) -> List<Size> {
   var ships = List<Size>()
   for cut_off in reverse world.cut_offs {
-    if cut_off.time > world.now { break }
+    if cut_off.time > time { break }
     if not world.voyages[cut_off.ship].to_come.is_empty() { ships.push(cut_off.ship) }
   }
 
@@ -210,6 +210,12 @@ pub fn move(edit world: World, ship: Size, time: Int) fails CutOffError {
   world.cut_offs.retain(each => each.ship != ship)
   world.cut_offs.push(CutOff { ship, time })
   world.cut_offs.sort_by(each => -each.time)
+}
+
+// Says whether `move` would change anything.
+pub fn would_move(world: World, ship: Size, time: Int) -> Bool {
+  check_move(world, ship, time) catch _ { return false }
+  world.voyages[ship].plan.cut_off != time
 }
 
 fn check_move(world: World, ship: Size, time: Int) fails CutOffError {

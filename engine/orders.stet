@@ -132,6 +132,11 @@ pub fn give(edit world: World, id: Size, order: Order) fails Refusal {
   carry_out(edit world, id, order)
 }
 
+pub fn is_possible(world: World, id: Size, order: Order) -> Bool {
+  check(world, id, order) catch _ { return false }
+  true
+}
+
 table takes(kind: Kind, order: Order) -> Bool {
   _                 | :wait or :wait_until(_)                 => true
   :quay_crane(_, _) | :unload(_) or :load(_)                  => true

@@ -53,17 +53,17 @@ pub type History {
 
 pub fn History.new() -> History { History { sailed: Map(), supplied: Map(), rolled: Map() } }
 
-// Call this just before each event, while the books and the world stand at its time, and what's
-// about to be rolled is still to come.
+// Keeps the supply of each ship that rolls something at the books' time, while that's still to
+// come.
 pub fn History.note_cut_offs(edit self, world: World, books: Books) {
   // All are worked out before any is kept, or ships in a ring would get their own delays back.
-  ships = cut_offs.about_to_roll(world)
+  ships = cut_offs.about_to_roll(world, books.kept_until)
   supplies = ships.map(ship => @supply_of(world, books, ship, []))
   for at, ship in ships { @rolled[ship] = supplies[at] }
 }
 
-// Call this after each event, while the books stand at its time.
-pub fn History.catch_up(edit self, world: World, books: Books) {
+// Keeps the delay of each ship that has just sailed, and the supply of each that was just supplied.
+pub fn History.note_sailings_and_landings(edit self, world: World, books: Books) {
   for ship in world.sailed[@sailed.size..] { @sailed[ship] = @delay_of(world, books, ship, []) }
   for ship in world.supplied[@supplied.size..] {
     @supplied[ship] = @supply_of(world, books, ship, [])
@@ -71,6 +71,7 @@ pub fn History.catch_up(edit self, world: World, books: Books) {
 }
 
 pub fn ship_reports(world: World, books: Books, history: History) -> List<ShipReport> {
+  require books.kept_until == world.now
   claim result.size == world.voyages.size
   claim every each in result { each.adds_up() }
 
@@ -107,7 +108,7 @@ fn History.report(
     Supply {}
   }
 
-  report_on(voyage, Stay.of(voyage, world.now), ledger, delay_ahead, supply)
+  report_on(voyage, Stay.of(voyage, books.kept_until), ledger, delay_ahead, supply)
 }
 
 // Returns a ship's delay so far, by working down the line from the last ship to sail.

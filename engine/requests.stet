@@ -127,9 +127,15 @@ pub fn is_missed(world: World, id: Size) -> Bool {
   worker.due is not none
 }
 
-// Says of each machine whether it's missed.
-pub fn missed_machines(world: World) -> List<Bool> {
-  List.filled_by(world.workers.size, id => is_missed(world, id))
+// Says whether there's a broken machine with work, which only isn't missed because it was told to
+// wait and nothing has changed since.
+pub fn would_any_be_missed_after_news(world: World) -> Bool {
+  for id, worker in world.workers {
+    is_waiting = worker.is_free() and not needs_order(world, id)
+    if is_waiting and world.is_out_of_action(id) and has_work(world, id) { return true }
+  }
+
+  false
 }
 
 // Says whether a yard crane could serve a truck now, or dig toward its container.

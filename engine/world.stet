@@ -260,10 +260,19 @@ fn latest_first(times: [scenario.Time]) -> List<Size> {
   List.filled_by(times.size, at => Size(at)).sorted_by(at => times[at]).reversed()
 }
 
+pub fn World.can_add(self, machine: Machine) -> Bool {
+  @check_machine(machine) catch _ { return false }
+  true
+}
+
+fn World.check_machine(self, machine: Machine) fails SetupError {
+  setup.check_machine(machine, @layout, @workers.map(worker => worker.machine))
+}
+
 pub fn World.add_machine(edit self, machine: Machine) -> Size fails SetupError {
   claim if (old self).stacks_fit() { @stacks_fit() }
 
-  setup.check_machine(machine, @layout, @workers.map(worker => worker.machine))
+  @check_machine(machine)
   id = @workers.size
   position = match machine.kind {
     :quay_crane(berth, _) => {
