@@ -2,9 +2,8 @@ import ./engine/samples {
   drop_off, first_truck, machine, pick_up, quay_crane, ship, small_port, with_outage, yard_crane,
 }
 import ./engine/scenario { Point, Ship }
-import ./tests/dispatchers { first_come }
-
-const week = 7 * 24 * 3600
+import ./tests/helpers/dispatchers { first_come }
+import ./tests/helpers/playing { finished, week }
 
 test "a ship is unloaded into the yard" {
   var run = Run.new(small_port([ship([1, 2], [])]))
@@ -71,28 +70,22 @@ test "a road truck that's early for its import doesn't block the gate" {
   expect run.play_until(week, first_come) == :finished and run.place_of(1) == :road_truck(0)
 }
 
-fn finish_time(scenario: Scenario) -> Int {
-  var run = Run.new(scenario)
-  expect run.play_until(week, first_come) == :finished
-  run.now()
-}
-
 test "a breakdown only costs time if the machine is needed" {
   // The truck drives until 100, the yard crane lifts until 140, the truck drives until 240, and
   // the quay crane lifts until 300.
   port = small_port([ship([], [1])], [[1]])
-  expect finish_time(port) == 300
-  expect finish_time(with_outage(port, first_truck, 50, 500)) == 800
-  expect finish_time(with_outage(port, first_truck, 120, 500)) == 780
-  expect finish_time(with_outage(port, first_truck, 240, 500)) == 300
-  expect finish_time(with_outage(port, yard_crane, 0, 500)) == 700
-  expect finish_time(with_outage(port, yard_crane, 0, 100)) == 300
-  expect finish_time(with_outage(port, quay_crane, 299, 500)) == 800
+  expect finished(port).now() == 300
+  expect finished(with_outage(port, first_truck, 50, 500)).now() == 800
+  expect finished(with_outage(port, first_truck, 120, 500)).now() == 780
+  expect finished(with_outage(port, first_truck, 240, 500)).now() == 300
+  expect finished(with_outage(port, yard_crane, 0, 500)).now() == 700
+  expect finished(with_outage(port, yard_crane, 0, 100)).now() == 300
+  expect finished(with_outage(port, quay_crane, 299, 500)).now() == 800
 }
 
 test "a crane that breaks with a container on its hook hands it over after the repair" {
   port = small_port([ship([1], [])])
-  expect finish_time(with_outage(port, quay_crane, 60, 500)) == finish_time(port) + 500
+  expect finished(with_outage(port, quay_crane, 60, 500)).now() == finished(port).now() + 500
 }
 
 test "breakdowns alone don't keep a stuck run going" {
@@ -138,7 +131,7 @@ test "a hand-over after a repair is news to a crane that was told to wait" {
   expect times.last() == 560
 }
 
-test "an empty scenario is finished from the start" { expect finish_time(small_port([])) == 0 }
+test "an empty scenario is finished from the start" { expect finished(small_port([])).now() == 0 }
 
 test "the largest times and distances don't overflow" {
   var port = small_port([Ship { ..ship([1, 2], []), max_cranes: 1_000_000_000 }])

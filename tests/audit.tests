@@ -4,12 +4,11 @@
 import random
 import ../engine/inventory { Container, Place }
 import ../engine/orders { Order }
-import ../engine/requests { Request }
 import ../engine/scenario { Scenario }
 import ../terminal { Outcome, Run }
-import ./comparing { try_move }
-import ./dispatchers { first_come }
-import ./ports { container_count, either_port, first_ports }
+import ./helpers/dispatchers { first_come }
+import ./helpers/playing { day, try_move }
+import ./helpers/ports { container_count, either_port, first_ports }
 
 fn random_order(edit rng: random.Rng) -> Order {
   container = rng.below(container_count + 1)
@@ -169,7 +168,7 @@ test "a sensible dispatcher finishes most ports, and the rest end in gridlock" {
   var finished = 0
   for port in first_ports(200) {
     var run = Run.new(port)
-    outcome = run.play_until(24 * 3600, first_come)
+    outcome = run.play_until(day, first_come)
     expect outcome is not :paused
     audit_containers(run, port)
     audit_ships(run, port)

@@ -3,10 +3,11 @@
 import ../engine/samples { quay_crane, with_outage }
 import ../engine/scenario { Time }
 import ../terminal { Run }
-import ./blame { play, week }
-import ./connections { roomy_port, sailing, seconds_of, ship_at }
-import ./dispatchers { first_come }
-import ./ports { random_port }
+import ./connections { roomy_port, ship_at }
+import ./helpers/dispatchers { first_come }
+import ./helpers/playing { finished, week }
+import ./helpers/ports { random_port }
+import ./helpers/reports { sailing, seconds_of }
 
 // The first ship takes ten hours, and its crane breaks for one. The other two have a lift each.
 fn last_two_sailings(last_arrives: Time) -> List<Text> {
@@ -16,7 +17,7 @@ fn last_two_sailings(last_arrives: Time) -> List<Text> {
     ship_at(0, [601], [], last_arrives),
   ]
 
-  play(with_outage(roomy_port(ships, 5), quay_crane, 100, 3600), first_come)[1..].map(sailing)
+  finished(with_outage(roomy_port(ships, 5), quay_crane, 100, 3600)).report()[1..].map(sailing)
 }
 
 test "a ship in between doesn't hide a breakdown" {

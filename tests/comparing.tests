@@ -6,10 +6,9 @@ import ../engine/requests { Request }
 import ../engine/samples { machine, truck }
 import ../engine/scenario { Machine, Outage }
 import ../terminal { Outcome, Run }
-import ./dispatchers { first_come }
-import ./ports { container_count, either_port, random_port, with_cut_offs }
-
-const day = 24 * 3600
+import ./helpers/dispatchers { first_come }
+import ./helpers/playing { day, try_move }
+import ./helpers/ports { container_count, either_port, random_port, with_cut_offs }
 
 // All that a caller can see of a run.
 fn snapshot(run: Run) -> Text {
@@ -129,11 +128,6 @@ test "a moved cut-off gives just the run that it would have in the scenario" {
   }
 
   expect compared > 550 and changed > 300
-}
-
-pub fn try_move(edit run: Run, ship: Size, time: Int) -> Bool {
-  run.move_cut_off(ship, time) catch _ { return false }
-  true
 }
 
 test "a copy plays out as the original would, and never touches it" (seed: u64, midweek: u8) {

@@ -2,16 +2,17 @@
 
 import random
 import ../engine/inventory { Container }
-import ../engine/report { ShipReport }
 import ../engine/samples {
   drop_off, machine, quay, quay_crane, ship, small_port, with_outage, yard_crane,
 }
 import ../engine/scenario { Scenario, Ship, Time }
 import ../engine/tally { Cause }
 import ../terminal { Run }
-import ./blame { causes, play, week, with_trucks }
-import ./dispatchers { first_come }
-import ./ports { random_port }
+import ./blame { with_trucks }
+import ./helpers/dispatchers { first_come }
+import ./helpers/playing { finished, paused_at, week }
+import ./helpers/ports { random_port }
+import ./helpers/reports { blame_of, causes, sailings, seconds_of }
 
 pub fn ship_at(berth: Size, unload: [Container], load: [Container], arrives: Time = 0) -> Ship {
   Ship { ..ship(unload, load, arrives), berth }
@@ -46,16 +47,12 @@ fn connection(first_arrives: Time = 0, second_arrives: Time = 0) -> Scenario {
   port_for([ship_at(0, [1], [], first_arrives), ship_at(1, [], [1], second_arrives)])
 }
 
-pub fn sailing(report: ShipReport) -> Text { "{report.departed else -1}: {causes(report)}" }
-
-fn sailings(port: Scenario) -> List<Text> { play(port, first_come).map(sailing) }
-
 test "a wait for a ship that isn't delayed is late cargo" {
-  expect sailings(connection())[1] == "400: truck_travel 200, yard_lift 80, late_cargo 60"
+  expect sailings(finished(connection()))[1] == "400: truck_travel 200, yard_lift 80, late_cargo 60"
 }
 
 test "a wait for a container goes to what delayed the ship that brings it" {
-  expect sailings(with_outage(connection(), quay_crane, 10, 5000)) == [
+  expect sailings(finished(with_outage(connection(), quay_crane, 10, 5000))) == [
     "5060: quay_crane_breakdown 5000",
     "5400: quay_crane_breakdown 5000, truck_travel 200, yard_lift 80, late_cargo 60",
   ]
@@ -65,23 +62,23 @@ test "while the container is aboard, the other ship's delay so far is passed on"
   port = with_outage(connection(), quay_crane, 10, 5000)
   var run = Run.new(port)
   expect run.play_until(3000, first_come) == :paused
-  expect causes(run.report()[1]) == "quay_crane_breakdown 2990, late_cargo 10"
-  expect run.play_until(week, first_come) == :finished and run.report() == play(port, first_come)
+  expect blame_of(run, ship: 1) == "quay_crane_breakdown 2990, late_cargo 10"
+  expect run.play_until(week, first_come) == :finished and run.report() == finished(port).report()
 }
 
 test "no more is passed on than the ship waited" {
-  expect sailings(with_outage(connection(second_arrives: 4000), quay_crane, 10, 5000))[1]
+  expect sailings(finished(with_outage(connection(second_arrives: 4000), quay_crane, 10, 5000)))[1]
     == "5400: quay_crane_breakdown 1060, truck_travel 200, yard_lift 80"
 }
 
 test "the wait for the other ship to arrive is still late cargo" {
-  expect sailings(with_outage(connection(first_arrives: 2000), quay_crane, 2010, 500))[1]
+  expect sailings(finished(with_outage(connection(first_arrives: 2000), quay_crane, 2010, 500)))[1]
     == "2900: late_cargo 2060, quay_crane_breakdown 500, truck_travel 200, yard_lift 80"
 }
 
 test "the other ship's waits for trucks and the yard are passed on" {
   port = port_for([ship_at(0, [1, 2], []), ship_at(1, [], [2])], 1)
-  expect sailings(with_outage(port, yard_crane, 160, 5000)) == [
+  expect sailings(finished(with_outage(port, yard_crane, 160, 5000))) == [
     "5260: yard_crane_breakdown 5000, too_few_trucks 100, truck_travel 40",
     "5600: yard_crane_breakdown 5000, truck_travel 240, late_cargo 120, too_few_trucks 100, "
       + "yard_lift 80",
@@ -90,7 +87,7 @@ test "the other ship's waits for trucks and the yard are passed on" {
 
 test "the other ship's wait for its berth is passed on" {
   ships = [ship_at(0, [1], []), ship_at(0, [2], []), ship_at(1, [], [2])]
-  expect sailings(with_outage(port_for(ships, 3), quay_crane, 10, 5000))[2]
+  expect sailings(finished(with_outage(port_for(ships, 3), quay_crane, 10, 5000)))[2]
     == "5460: quay_crane_breakdown 5000, truck_travel 200, yard_lift 80, berth_taken 60, "
       + "late_cargo 60"
 }
@@ -98,21 +95,21 @@ test "the other ship's wait for its berth is passed on" {
 test "that wait goes to the ship just ahead of it, however long the line" {
   // The second ship has the breakdown. The third also waits 40 seconds for a truck from the yard.
   ships = [ship_at(0, [1], []), ship_at(0, [2], []), ship_at(0, [3], []), ship_at(1, [], [3])]
-  expect sailings(with_outage(port_for(ships, 4), quay_crane, 70, 5000))[3]
+  expect sailings(finished(with_outage(port_for(ships, 4), quay_crane, 70, 5000)))[3]
     == "5560: quay_crane_breakdown 5000, truck_travel 240, berth_taken 120, yard_lift 80, "
       + "late_cargo 60"
 }
 
 test "what delays the other ship after the container came off isn't passed on" {
   port = port_for([ship_at(0, [1, 2], []), ship_at(1, [], [1])])
-  expect sailings(with_outage(port, quay_crane, 70, 5000))
+  expect sailings(finished(with_outage(port, quay_crane, 70, 5000)))
     == ["5120: quay_crane_breakdown 5000", "400: truck_travel 200, yard_lift 80, late_cargo 60"]
 }
 
 test "a breakdown is passed on even if it makes no difference to the ship that had it" {
   var port = port_for([ship_at(0, [1], [2]), ship_at(1, [], [1])])
   port.gate_arrivals = [drop_off(2, 9000)]
-  reports = play(with_outage(port, quay_crane, 10, 5000), first_come)
+  reports = finished(with_outage(port, quay_crane, 10, 5000)).report()
   expect seconds_of(reports[0], :quay_crane_breakdown) == 0
   expect seconds_of(reports[1], :quay_crane_breakdown) == 5000
 }
@@ -120,7 +117,7 @@ test "a breakdown is passed on even if it makes no difference to the ship that h
 test "of two ships, the one whose container comes last decides" {
   port =
     port_for([ship_at(0, [1], []), ship_at(1, [2], [], each(1000, 9000)), ship_at(2, [], [1, 2])])
-  reports = play(with_outage(port, quay_crane, 10, 5000), first_come)
+  reports = finished(with_outage(port, quay_crane, 10, 5000)).report()
   is_broken_last = port.ships[1].arrives == 1000
   expect seconds_of(reports[2], :quay_crane_breakdown) == if is_broken_last { 5000 } else { 0 }
 }
@@ -143,30 +140,24 @@ fn two_suppliers(first_arrives: Time, second_arrives: Time) -> Scenario {
 const first_decides = "quay_crane_breakdown 1990, late_cargo 1010"
 const second_decides = "quay_crane_breakdown 1500, late_cargo 1500"
 
-fn last_ship_at(time: Time, port: Scenario) -> Text {
-  var run = Run.new(port)
-  expect run.play_until(time, first_come) == :paused
-  causes(run.report()[2])
-}
-
 test "of two ships whose containers are still to come, the one that arrives last decides" {
-  expect last_ship_at(3000, two_suppliers(1000, 999)) == first_decides
-  expect last_ship_at(3000, two_suppliers(999, 1000)) == second_decides
+  expect blame_of(paused_at(3000, two_suppliers(1000, 999)), ship: 2) == first_decides
+  expect blame_of(paused_at(3000, two_suppliers(999, 1000)), ship: 2) == second_decides
 }
 
 test "of two that arrive together, the one that's listed last decides" {
-  expect last_ship_at(3000, two_suppliers(1000, 1000)) == second_decides
+  expect blame_of(paused_at(3000, two_suppliers(1000, 1000)), ship: 2) == second_decides
 }
 
 test "a ship that hasn't arrived decides, and has no delay to pass on" {
-  expect last_ship_at(3000, two_suppliers(1000, 4000)) == "late_cargo 3000"
+  expect blame_of(paused_at(3000, two_suppliers(1000, 4000)), ship: 2) == "late_cargo 3000"
 }
 
 test "a ship that arrived last stops deciding once its container has come" {
   // The second ship's container comes off at 6,900.
   port = two_suppliers(999, 1000)
-  expect last_ship_at(6899, port) == "quay_crane_breakdown 5000, late_cargo 1899"
-  expect last_ship_at(6900, port) == "quay_crane_breakdown 5890, late_cargo 1010"
+  expect blame_of(paused_at(6899, port), ship: 2) == "quay_crane_breakdown 5000, late_cargo 1899"
+  expect blame_of(paused_at(6900, port), ship: 2) == "quay_crane_breakdown 5890, late_cargo 1010"
 }
 
 test "a container that's still to come by road decides over two ships" {
@@ -176,7 +167,7 @@ test "a container that's still to come by road decides over two ships" {
     var port = two_suppliers(1000, 999)
     port.ships[2].load += [3, 4]
     port.gate_arrivals = [drop_off(3, 0), drop_off(4, Time(arrives))]
-    expect last_ship_at(3000, port) == expected
+    expect blame_of(paused_at(3000, port), ship: 2) == expected
   }
 }
 
@@ -190,7 +181,7 @@ fn connection_and_road(arrives: Time) -> Scenario {
 
 test "if the last container comes by road, the whole wait is late cargo" {
   for (arrives, passed_on) in [(1000, 5000), (5059, 5000), (5060, 0), (9000, 0)] {
-    report = play(connection_and_road(arrives), first_come)[1]
+    report = finished(connection_and_road(arrives)).report()[1]
     expect seconds_of(report, :quay_crane_breakdown) == passed_on
   }
 }
@@ -198,16 +189,16 @@ test "if the last container comes by road, the whole wait is late cargo" {
 test "nothing is passed on while a container is still to come by road" {
   var run = Run.new(connection_and_road(4000))
   expect run.play_until(3000, first_come) == :paused
-  expect causes(run.report()[1]) == "late_cargo 3000"
+  expect blame_of(run, ship: 1) == "late_cargo 3000"
   expect run.play_until(4000, first_come) == :paused
-  expect causes(run.report()[1]) == "quay_crane_breakdown 3990, late_cargo 10"
+  expect blame_of(run, ship: 1) == "quay_crane_breakdown 3990, late_cargo 10"
 }
 
 test "late cargo that's taken over from the ship ahead isn't put down to another ship" {
   // The last ship's container is in the yard long before it gets its berth.
   var port = port_for([ship_at(0, [1], []), ship_at(1, [], [2]), ship_at(1, [], [1])])
   port.gate_arrivals = [drop_off(2, 9000)]
-  report = play(with_outage(port, quay_crane, 10, 5000), first_come)[2]
+  report = finished(with_outage(port, quay_crane, 10, 5000)).report()[2]
   expect seconds_of(report, :late_cargo) == 9000 and seconds_of(report, :quay_crane_breakdown) == 0
 }
 
@@ -242,12 +233,8 @@ test "a ring across two berths is still reported" {
 
 test "a ship's wait for a container of its own isn't passed back to it" {
   port = port_for([Ship { ..ship_at(0, [1], [1]), max_cranes: 2 }])
-  report = play(with_outage(port, quay_crane, 10, 5000), first_come)[0]
+  report = finished(with_outage(port, quay_crane, 10, 5000)).report()[0]
   expect seconds_of(report, :late_cargo) == 30
-}
-
-pub fn seconds_of(report: ShipReport, cause: Cause) -> Int {
-  report.causes.filter(each => each.cause == cause).sum(each => each.seconds)
 }
 
 // Draws ships that all depend on one at the first berth. Each either queues behind an earlier one,
@@ -275,8 +262,8 @@ test "a breakdown is blamed for the time that it costs, however many ships it co
   seed: u64,
 ) {
   port = random_relay(seed)
-  shorter = play(with_outage(port, quay_crane, 10, 50_000), first_come)
-  longer = play(with_outage(port, quay_crane, 10, 90_000), first_come)
+  shorter = finished(with_outage(port, quay_crane, 10, 50_000)).report()
+  longer = finished(with_outage(port, quay_crane, 10, 90_000)).report()
   for at, report in longer {
     expect report.delay == shorter[at].delay + 40_000
     for cause in Cause.all {

@@ -1,7 +1,6 @@
 // A ship sails without the exports that miss its cut-off. Each case is worked out by hand.
 
 import ../engine/inventory { Container }
-import ../engine/report { ShipReport }
 import ../engine/requests { Connection }
 import ../engine/samples {
   drop_off, first_truck, machine, quay, quay_crane, small_port, with_outage,
@@ -9,9 +8,10 @@ import ../engine/samples {
 import ../engine/scenario { Scenario, Ship, Time }
 import ../engine/world { Rolled }
 import ../terminal { Refused, Run }
-import ./blame { causes, week, with_trucks }
-import ./connections { sailing, seconds_of }
-import ./dispatchers { first_come }
+import ./blame { with_trucks }
+import ./helpers/dispatchers { first_come }
+import ./helpers/playing { finished, paused_at, week }
+import ./helpers/reports { causes, has_no_rolls, sailing, sailings, seconds_of }
 import ./sharing { named }
 
 pub fn ship_a(unload: [Container], load: [Container]) -> Ship {
@@ -83,30 +83,14 @@ test "a ship can't be its own next ship" {
   expect refusal(port) == "C is its own next ship"
 }
 
-pub fn finished(port: Scenario) -> Run {
-  var run = Run.new(port)
-  expect run.play_until(week, first_come) == :finished
-  run
-}
-
-fn reports_at(time: Time, port: Scenario) -> List<ShipReport> {
-  var run = Run.new(port)
-  expect run.play_until(time, first_come) == :paused
-  run.report()
-}
-
 fn by_road(container: Container) -> Rolled { Rolled { container, brought_by: none } }
 
 fn by_ship(container: Container, ship: Size) -> Rolled { Rolled { container, brought_by: ship } }
 
-pub fn has_no_rolls(report: ShipReport) -> Bool {
-  report.rolled_from.is_empty() and report.rolled_to.is_empty()
-}
-
 test "a ship sails at its cut-off, and the next ship takes the export that was late" {
-  before = reports_at(999, late_by_road())
+  before = paused_at(999, late_by_road()).report()
   expect causes(before[0]) == "late_cargo 939" and before.all(has_no_rolls)
-  expect reports_at(1000, late_by_road())[1].rolled_to == [2]
+  expect paused_at(1000, late_by_road()).report()[1].rolled_to == [2]
 
   run = finished(late_by_road())
   reports = run.report()
@@ -175,7 +159,7 @@ test "a cut-off that would roll something puts off a gridlock" {
   var port = behind_it()
   port.ships[0].cut_off = 2000
   run = finished(port)
-  expect run.report().map(sailing) == ["2000: late_cargo 2000", "2060: late_cargo 2000"]
+  expect sailings(run) == ["2000: late_cargo 2000", "2060: late_cargo 2000"]
   expect run.now() == 2200 and run.place_of(1) is :stack(_, _)
 }
 
@@ -219,13 +203,13 @@ fn missed_connection() -> Scenario {
 
 test "a wait for a container that's rolled goes to the other ship's delay up to the cut-off" {
   run = finished(missed_connection())
-  expect run.report().map(sailing) == [
+  expect sailings(run) == [
     "5060: quay_crane_breakdown 5000",
     "3000: quay_crane_breakdown 2990, late_cargo 10",
     "6200: truck_travel 100, yard_lift 40",
   ]
 
-  expect reports_at(3000, missed_connection())[1] == run.report()[1]
+  expect paused_at(3000, missed_connection()).report()[1] == run.report()[1]
   expect run.report()[1].rolled_from == [by_ship(1, 0)] and run.place_of(1) == :ship(2)
 }
 
@@ -265,9 +249,9 @@ test "ships that roll each other's containers in one second keep the blame that 
   port.machines[quay_crane].kind = :quay_crane(0, 2000)
   port.machines[named(port, "quay 1")].kind = :quay_crane(1, 2000)
   port = with_outage(port, quay_crane, 600, 5000)
-  without = reports_at(1000, port).map(causes)
+  without = paused_at(1000, port).report().map(causes)
   for edit each in port.ships { each.cut_off = 1000 }
-  expect reports_at(1000, port).map(causes) == without
+  expect paused_at(1000, port).report().map(causes) == without
 }
 
 test "a crane is shown the cut-offs that its imports are now booked for, soonest first" {

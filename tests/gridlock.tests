@@ -7,16 +7,10 @@ import ../engine/samples {
 }
 import ../engine/scenario { Scenario }
 import ../terminal { Run }
-import ./dispatchers { first_come }
-import ./ports { first_ports, random_port }
+import ./helpers/dispatchers { first_come }
+import ./helpers/playing { complaints, week }
+import ./helpers/ports { first_ports, random_port }
 import ./turns { offered }
-
-const week = 7 * 24 * 3600
-
-pub fn complaints(edit run: Run, dispatch: fn(Request) -> Order) -> List<Text> {
-  :gridlock(stuck) = run.play_until(week, dispatch) else return []
-  stuck.map(each => "{each}")
-}
 
 // The crane lifts the import while the only truck goes for the export.
 fn cross_purposes(request: Request) -> Order {

@@ -1,15 +1,16 @@
 // Trucks that stand in line at another berth aren't a shortage of trucks.
 
-import ../engine/blame as accounts { Books }
+import ../engine/blame { Books }
 import ../engine/orders { Order }
 import ../engine/requests { Request }
 import ../engine/samples { first_truck, machine, quay_crane, with_outage, yard }
 import ../engine/scenario { Scenario, Ship }
 import ../engine/world { World }
 import ../terminal { Run }
-import ./blame { causes, play, week }
-import ./connections { port_for, sailing, ship_at }
-import ./dispatchers { first_come }
+import ./connections { port_for, ship_at }
+import ./helpers/dispatchers { first_come }
+import ./helpers/playing { finished, week }
+import ./helpers/reports { blame_of, sailing, sailings }
 import ./sharing { named }
 import ./turns { play_turns }
 
@@ -22,8 +23,6 @@ fn first_ship_first(take request: Request) -> Order {
 
   first_come(request)
 }
-
-fn sailings(port: Scenario) -> List<Text> { play(port, first_ship_first).map(sailing) }
 
 // All three trucks go to the first ship, which has a line until 120. The first is free at 160.
 fn lined_up(others: [Ship] = [], trucks: Size = 3) -> Scenario {
@@ -39,58 +38,58 @@ fn with_second_crane(take port: Scenario) -> Scenario {
 }
 
 test "a wait for trucks that stand in line at another berth is a quay queue" {
-  expect sailings(lined_up())
+  expect sailings(finished(lined_up(), first_ship_first))
     == ["180: ", "260: quay_queue 120, too_few_trucks 40, truck_travel 40"]
-  expect play(lined_up(), first_ship_first)[1].causes[0].area == :dispatch
+  expect finished(lined_up(), first_ship_first).report()[1].causes[0].area == :dispatch
 }
 
 test "a pause in a line shows the quay queue so far, and changes nothing" {
   var run = Run.new(lined_up())
   expect run.play_until(90, first_ship_first) == :paused
-  expect causes(run.report()[1]) == "quay_queue 90"
+  expect blame_of(run, ship: 1) == "quay_queue 90"
   expect run.play_until(week, first_ship_first) == :finished
-  expect run.report() == play(lined_up(), first_ship_first)
+  expect run.report() == finished(lined_up(), first_ship_first).report()
 }
 
 test "one truck under one crane isn't a line" {
   var port = lined_up(trucks: 1)
   port.ships[0].unload = [1]
-  expect sailings(port)[1] == "260: too_few_trucks 160, truck_travel 40"
+  expect sailings(finished(port, first_ship_first))[1] == "260: too_few_trucks 160, truck_travel 40"
 }
 
 test "a line takes more trucks than cranes are lifting" {
-  expect sailings(with_second_crane(lined_up()))
+  expect sailings(finished(with_second_crane(lined_up()), first_ship_first))
     == ["120: ", "260: too_few_trucks 100, quay_queue 60, truck_travel 40"]
 }
 
 test "trucks under a broken crane are still that crane's breakdown" {
-  expect sailings(with_outage(lined_up(), quay_crane, 10, 5000))[1]
+  expect sailings(finished(with_outage(lined_up(), quay_crane, 10, 5000), first_ship_first))[1]
     == "5260: quay_crane_breakdown 5000, quay_queue 120, too_few_trucks 40, truck_travel 40"
 }
 
 test "a quay queue is passed on to a ship that waits for the berth" {
-  expect sailings(lined_up([ship_at(1, [], [])]))[2]
+  expect sailings(finished(lined_up([ship_at(1, [], [])]), first_ship_first))[2]
     == "260: quay_queue 120, berth_taken 60, too_few_trucks 40, truck_travel 40"
 }
 
 test "a quay queue is passed on to a ship that waits for a container" {
-  expect sailings(lined_up([ship_at(2, [], [4])]))[2]
+  expect sailings(finished(lined_up([ship_at(2, [], [4])]), first_ship_first))[2]
     == "600: truck_travel 240, quay_queue 120, yard_lift 80, late_cargo 60, too_few_trucks 40"
 }
 
 test "a spare truck that's parked is still the dispatcher's doing" {
   port = lined_up(trucks: 4)
-  reports = play(port, request => {
+  reports = finished(port, request => {
     is_spare = request.machine == named(port, "truck 4")
     if is_spare { :wait_until(1_000_000_000) } else { first_ship_first(request) }
-  })
+  }).report()
 
   expect sailing(reports[1]) == "260: told_to_wait 160, truck_travel 40"
 }
 
 test "one line counts for the ships at all the other berths" {
   // The second truck is free at 220.
-  expect sailings(lined_up([ship_at(2, [5], [])]))[1..] == [
+  expect sailings(finished(lined_up([ship_at(2, [5], [])]), first_ship_first))[1..] == [
     "260: quay_queue 120, too_few_trucks 40, truck_travel 40",
     "320: quay_queue 120, too_few_trucks 100, truck_travel 40",
   ]
@@ -100,7 +99,8 @@ test "a truck that's on its way isn't in line" {
   // The other two make a line until 60. It comes at 100, and stands behind one of them until 120.
   var port = lined_up()
   port.machines[first_truck].kind = :truck(18, yard)
-  expect sailings(port)[1] == "260: too_few_trucks 80, quay_queue 80, truck_travel 40"
+  expect sailings(finished(port, first_ship_first))[1]
+    == "260: too_few_trucks 80, quay_queue 80, truck_travel 40"
 }
 
 test "a truck that has brought an export is in line" {
@@ -109,7 +109,8 @@ test "a truck that has brought an export is in line" {
   var port = port_for([ship_at(0, [], [3, 2, 1]), ship_at(1, [4, 5], [], 240)], 3)
   port.layout.blocks[0].stacks[0] = [1, 2, 3]
   port.machines[quay_crane].kind = :quay_crane(0, 300)
-  expect sailings(port)[1] == "500: quay_queue 80, truck_travel 40, too_few_trucks 20"
+  expect sailings(finished(port, first_ship_first))[1]
+    == "500: quay_queue 80, truck_travel 40, too_few_trucks 20"
 }
 
 test "a truck that has been handed its import has left the line" {
@@ -120,7 +121,7 @@ test "a truck that has been handed its import has left the line" {
     if is_held { :wait_until(180) } else { first_ship_first(request) }
   })
 
-  expect causes(run.report()[1]) == "quay_queue 120, too_few_trucks 27, told_to_wait 13"
+  expect blame_of(run, ship: 1) == "quay_queue 120, too_few_trucks 27, told_to_wait 13"
 }
 
 // Goes by what each machine is doing, and not by the lists that a berth keeps.

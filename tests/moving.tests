@@ -5,24 +5,10 @@ import ../engine/requests { Connection, Request }
 import ../engine/samples { first_truck, quay_crane, with_outage, yard_crane }
 import ../engine/scenario { Scenario }
 import ../terminal { Refused, Run }
-import ./blame { causes, week }
-import ./connections { sailing }
-import ./cut_offs {
-  behind_it, closing, finished, has_no_rolls, late_by_road, ship_a, ship_b, ship_c, two_berths,
-}
-import ./dispatchers { first_come }
-
-fn paused_at(time: Int, port: Scenario) -> Run {
-  var run = Run.new(port)
-  expect run.play_until(time, first_come) == :paused
-  run
-}
-
-// Plays to the end, and says when each ship sailed and what delayed it.
-fn finish(edit run: Run) -> List<Text> {
-  expect run.play_until(week, first_come) == :finished
-  run.report().map(sailing)
-}
+import ./cut_offs { behind_it, closing, late_by_road, ship_a, ship_b, ship_c, two_berths }
+import ./helpers/dispatchers { first_come }
+import ./helpers/playing { finish, finished, paused_at, week }
+import ./helpers/reports { blame_of, causes, has_no_rolls, sailing }
 
 fn refusal(edit run: Run, ship: Size, time: Int) -> Text? {
   run.move_cut_off(ship, time) catch reason { return "{reason}" }
@@ -34,15 +20,17 @@ const c_loads_one = "6300: truck_travel 200, yard_lift 40"
 test "a ship that's held in a copy gets its late export, and sails without it in the original" {
   var run = paused_at(999, late_by_road()), held = run.fork()
   held.move_cut_off(0, 5001)
-  expect finish(edit held)[0] == "5470: late_cargo 4940, truck_travel 200, gate 130, yard_lift 80"
+  expect sailing(finish(edit held)[0])
+    == "5470: late_cargo 4940, truck_travel 200, gate 130, yard_lift 80"
   expect held.contents(:ship(0)) == [1, 2] and held.report().all(has_no_rolls)
-  expect finish(edit run) == ["1000: late_cargo 940", c_loads_one] and run.place_of(2) == :ship(1)
+  expect finish(edit run).map(sailing) == ["1000: late_cargo 940", c_loads_one]
+    and run.place_of(2) == :ship(1)
 }
 
 test "coming in the new cut-off's own second is too late" {
   var run = paused_at(999, late_by_road())
   run.move_cut_off(0, 5000)
-  expect finish(edit run) == ["5000: late_cargo 4940", c_loads_one]
+  expect finish(edit run).map(sailing) == ["5000: late_cargo 4940", c_loads_one]
   expect run.contents(:ship(0)) == [1] and run.contents(:ship(1)) == [2]
 }
 
@@ -51,20 +39,22 @@ test "a cut-off may be moved again, and only its last time counts" {
   run.move_cut_off(0, 4000)
   expect run.play_until(2000, first_come) == :paused and run.report().all(has_no_rolls)
   run.move_cut_off(0, 2500)
-  expect finish(edit run) == ["2500: late_cargo 2440", c_loads_one] and run.place_of(2) == :ship(1)
+  expect finish(edit run).map(sailing) == ["2500: late_cargo 2440", c_loads_one]
+    and run.place_of(2) == :ship(1)
 }
 
 test "a cut-off may be brought forward to the next second" {
   var run = paused_at(300, late_by_road())
   run.move_cut_off(0, 301)
-  expect finish(edit run) == ["301: late_cargo 241", c_loads_one] and run.place_of(2) == :ship(1)
+  expect finish(edit run).map(sailing) == ["301: late_cargo 241", c_loads_one]
+    and run.place_of(2) == :ship(1)
 }
 
 test "a first cut-off clears a gridlock, and rolls to no ship" {
   var run = Run.new(behind_it())
   expect run.play_until(week, first_come) is :gridlock(_) and run.now() == 0
   run.move_cut_off(0, 2000)
-  expect finish(edit run) == ["2000: late_cargo 2000", "2060: late_cargo 2000"]
+  expect finish(edit run).map(sailing) == ["2000: late_cargo 2000", "2060: late_cargo 2000"]
   expect run.now() == 2200 and run.place_of(1) is :stack(_, _)
 }
 
@@ -102,7 +92,7 @@ test "a ship can't be held until its next ship arrives" {
   var run = paused_at(999, late_by_road(9000))
   expect refusal(edit run, 0, 6000) == "the new cut-off of A isn't before its next ship arrives"
   run.move_cut_off(0, 5999)
-  expect finish(edit run)[0] == "5999: late_cargo 5939" and run.place_of(2) == :ship(1)
+  expect sailing(finish(edit run)[0]) == "5999: late_cargo 5939" and run.place_of(2) == :ship(1)
 }
 
 test "a ship can't be held until its next ship's cut-off, unless that's moved first" {
@@ -111,7 +101,7 @@ test "a ship can't be held until its next ship's cut-off, unless that's moved fi
   expect refusal(edit run, 0, 2000) == "the new cut-off of A isn't before its next ship's cut-off"
   run.move_cut_off(1, 2001)
   run.move_cut_off(0, 2000)
-  expect finish(edit run)[0] == "2000: late_cargo 1940" and run.place_of(2) is :stack(_, _)
+  expect sailing(finish(edit run)[0]) == "2000: late_cargo 1940" and run.place_of(2) is :stack(_, _)
 }
 
 test "a ship's cut-off stays after that of each ship that rolls to it" {
@@ -159,7 +149,7 @@ test "a crane that was told to wait is asked again, and is shown the new cut-off
 
   expect outcome == :paused and shown[0] == (500, [Connection { container: 1, cut_off: 3000 }])
   expect refusal(edit run, 0, 3000) == "A has sailed"
-  expect finish(edit run)[0] == "560: told_to_wait 500"
+  expect sailing(finish(edit run)[0]) == "560: told_to_wait 500"
   expect run.report()[1].departed == 900 and run.place_of(1) == :ship(1)
 }
 
@@ -200,7 +190,7 @@ test "a machine that broke after it was told to wait is only missed from the mov
   run.move_cut_off(0, 4000)
   expect run.report() == before and causes(before[0]) == "told_to_wait 400, late_cargo 100"
   expect run.play_until(800, first_come) == :paused
-  expect causes(run.report()[0]) == "told_to_wait 400, yard_crane_breakdown 300, late_cargo 100"
+  expect blame_of(run) == "told_to_wait 400, yard_crane_breakdown 300, late_cargo 100"
 }
 
 test "a crane that's asked again may be given a wrong order, and then told to wait until a time" {
@@ -210,5 +200,5 @@ test "a crane that's asked again may be given a wrong order, and then told to wa
   run.move_cut_off(1, 3000)
   expect run.play_until(600, _ => :unload(9)) fails Refused { now: 500, machine: quay_crane, .. }
   expect run.play_until(500, _ => :wait_until(700)) == :paused and run.report() == before
-  expect finish(edit run)[0] == "760: told_to_wait 700"
+  expect sailing(finish(edit run)[0]) == "760: told_to_wait 700"
 }

@@ -10,12 +10,13 @@ import ../engine/samples {
 }
 import ../engine/scenario { Block, Outage, Point, Scenario }
 import ../terminal { Run }
-import ./blame { causes, play, week, with_trucks }
-import ./connections { roomy_port, sailing, with_another_berth }
-import ./dispatchers { first_come }
-import ./gridlock { complaints }
+import ./blame { with_trucks }
+import ./connections { roomy_port, with_another_berth }
+import ./helpers/dispatchers { first_come }
+import ./helpers/playing { complaints, finished, week }
+import ./helpers/ports { random_port }
+import ./helpers/reports { blame_of, causes, sailing }
 import ./holdups { holding_back }
-import ./ports { random_port }
 import ./sharing { named }
 
 const end_of_time = 1_000_000_000
@@ -52,7 +53,7 @@ fn expect_gridlock_at_160(edit run: Run, dispatch: fn(Request) -> Order) {
 test "a parked truck doesn't hide a gridlock, and stays parked" {
   var run = Run.new(locking_port())
   expect_gridlock_at_160(edit run, request => keeping(spare, end_of_time, request))
-  expect causes(run.report()[0]) == "told_to_wait 100"
+  expect blame_of(run) == "told_to_wait 100"
   expect_gridlock_at_160(edit run, first_come)
 }
 
@@ -140,18 +141,18 @@ test "whichever machines are parked, broken or not, a run ends as it does after 
 test "a parked truck's breakdown takes no blame" {
   var run = Run.new(with_outage(locking_port(), spare, 10, 5000))
   expect_gridlock_at_160(edit run, request => keeping(spare, end_of_time, request))
-  expect causes(run.report()[0]) == "told_to_wait 100"
+  expect blame_of(run) == "told_to_wait 100"
 }
 
 test "a breakdown that outlasts a wait is only blamed from the wait's end" {
   port = with_outage(small_port([ship([1], [])]), quay_crane, 10, 5490)
-  expect causes(play(port, request => holding_back(quay_crane, request))[0])
+  expect blame_of(finished(port, request => holding_back(quay_crane, request)))
     == "told_to_wait 5000, quay_crane_breakdown 500"
 }
 
 test "a truck's breakdown that outlasts its wait is blamed from then on, since it has work" {
   port = with_outage(with_another_berth(roomy_port([ship([1], [])], 1)), first_truck, 10, 5490)
-  expect sailing(play(port, request => holding_back(first_truck, request))[0])
+  expect sailing(finished(port, request => holding_back(first_truck, request)).report()[0])
     == "5560: told_to_wait 5000, truck_breakdown 500"
 }
 
@@ -180,10 +181,11 @@ fn lagging_orders(lane_wakes: Int, request: Request) -> Order {
 test "a waiting lane's breakdown moves no blame between other causes" {
   // The lane is parked, or is repaired within its wait, or has no work when its wait ends.
   wakes = each(end_of_time, 1700, 1500)
-  sound = play(lagging_port(), request => lagging_orders(wakes, request))
+  sound = finished(lagging_port(), request => lagging_orders(wakes, request)).report()
   expect sound[0].departed == 1820 and sound[0].delay == 620
   broken = with_outage(lagging_port(), gate_lane, 1400, 200)
-  expect play(broken, request => lagging_orders(wakes, request)).map(causes) == sound.map(causes)
+  expect finished(broken, request => lagging_orders(wakes, request)).report().map(causes)
+    == sound.map(causes)
   if wakes == end_of_time {
     expect causes(sound[0]) == "truck_breakdown 310, told_to_wait 310"
   }
@@ -197,10 +199,10 @@ fn with_crane_waiting(crane: Size, request: Request) -> Order {
 test "a crane's breakdown that outlasts its wait moves no blame while its berth has no ship" {
   port = with_another_berth(lagging_port())
   crane = named(port, "quay 1")
-  sound = play(port, request => with_crane_waiting(crane, request))
+  sound = finished(port, request => with_crane_waiting(crane, request)).report()
   expect sound[0].departed == 1820
   broken = with_outage(port, crane, 1400, 200)
-  expect play(broken, request => with_crane_waiting(crane, request)) == sound
+  expect finished(broken, request => with_crane_waiting(crane, request)).report() == sound
 }
 
 test "whichever machine breaks while it waits until a time, the blame is as if it were sound" {

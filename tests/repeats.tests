@@ -4,12 +4,12 @@ import random
 import ../engine/samples { drop_off, first_truck, quay_crane, with_outage }
 import ../engine/scenario { Scenario, Ship, Time }
 import ../terminal { Run }
-import ./blame { causes, play, week }
-import ./connections { roomy_port, seconds_of, ship_at }
-import ./dispatchers { first_come }
-import ./ports { with_cut_offs }
+import ./connections { roomy_port, ship_at }
+import ./helpers/dispatchers { first_come }
+import ./helpers/playing { finished, week }
+import ./helpers/ports { with_cut_offs }
+import ./helpers/reports { cause_of_breakdown, causes, seconds_of }
 import ./sharing { named }
-import ./standstills { cause_of_breakdown }
 
 // The first ship waits ten hours for the second to arrive. Then the only truck breaks for ten.
 fn late_connection(berth: Size) -> Scenario {
@@ -36,7 +36,7 @@ test "a breakdown that the ship's crane only feels after the container came off 
   var port = roomy_port([ship_at(1, [], [1, 2, 3]), ship_at(0, [1], [], 5410)], 1)
   port.gate_arrivals = [drop_off(2, 5000), drop_off(3, 5000)]
   port.machines[named(port, "quay 1")].kind = :quay_crane(1, 400)
-  report = play(with_outage(port, first_truck, 5410, 200), first_come)[0]
+  report = finished(with_outage(port, first_truck, 5410, 200)).report()[0]
   expect seconds_of(report, :truck_breakdown) == 200
 }
 
@@ -48,7 +48,7 @@ fn with_second_outage(name: Str, starts: Time) -> (Int, Int) {
   var port = roomy_port([ship_at(1, [], [1, 2]), ship_at(0, [1], [], 4000)], 2)
   port.gate_arrivals = [drop_off(2, 3000)]
   port = with_outage(with_outage(port, quay_crane, 4010, 1000), named(port, name), starts, 5000)
-  report = play(port, first_come)[0]
+  report = finished(port).report()[0]
   (seconds_of(report, :quay_crane_breakdown), seconds_of(report, :late_cargo))
 }
 

@@ -6,9 +6,10 @@ import ../engine/inventory { Container }
 import ../engine/samples { with_outage }
 import ../engine/world { Rolled, World }
 import ../terminal { Run }
-import ./blame { causes, week }
-import ./dispatchers { first_come }
-import ./ports { container_count, random_port, with_cut_offs }
+import ./helpers/dispatchers { first_come }
+import ./helpers/playing { week }
+import ./helpers/ports { container_count, random_port, with_cut_offs }
+import ./helpers/reports { causes }
 import ./turns { play_turns_in }
 
 pub type Model { came: Map<Container, Int> = Map() }

@@ -5,11 +5,12 @@ import ../engine/requests { Request }
 import ../engine/samples { first_truck, machine, quay_crane, with_outage, yard, yard_crane }
 import ../engine/scenario { Block, Point, Scenario, Ship }
 import ../terminal { Run }
-import ./blame { causes, play, week }
-import ./connections { port_for, seconds_of, ship_at }
-import ./dispatchers { first_come }
+import ./connections { port_for, ship_at }
+import ./helpers/dispatchers { first_come }
+import ./helpers/playing { finished, week }
+import ./helpers/ports { random_port }
+import ./helpers/reports { blame_of, seconds_of }
 import ./holdups { holding_back }
-import ./ports { random_port }
 
 pub fn named(port: Scenario, name: Str) -> Size {
   port.machines.find_where(each => each.name == name) else panic("the port has that machine")
@@ -33,26 +34,24 @@ fn dedicated(take request: Request) -> Order {
   first_come(request)
 }
 
-fn first_ship(port: Scenario) -> Text { causes(play(port, first_come)[0]) }
-
 test "a ship that's short of trucks is held up by another ship's truck that's stuck" {
   // Its second import has no truck from 60 to 160. From 100, that fleet of two has one stuck.
   ships = [ship_at(0, [1, 2], []), ship_at(1, [], [7])]
-  expect first_ship(with_trap(two_blocks(ships)))
+  expect blame_of(finished(with_trap(two_blocks(ships))))
     == "too_few_trucks 70, truck_travel 40, yard_crane_breakdown 30"
 }
 
 test "the more of the fleet is stuck, the more of the wait is the yard's" {
   // Two trucks of three are stuck from 100, and the third is on its way to the yard until 160.
   ships = [ship_at(0, [1, 2], []), ship_at(1, [], [7, 8])]
-  expect causes(play(with_trap(two_blocks(ships, 3)), dedicated)[0])
+  expect blame_of(finished(with_trap(two_blocks(ships, 3)), dedicated))
     == "too_few_trucks 60, truck_travel 40, yard_crane_breakdown 40"
 }
 
 test "a truck that's stuck under another berth's broken crane is a crane breakdown" {
   // It stands there from the start, so the ship is 30 seconds behind when it begins to wait at 60.
   port = port_for([ship_at(0, [1, 2], []), ship_at(1, [3], [])])
-  expect first_ship(with_outage(port, named(port, "quay 1"), 0, 5000))
+  expect blame_of(finished(with_outage(port, named(port, "quay 1"), 0, 5000)))
     == "quay_crane_breakdown 80, truck_travel 40, too_few_trucks 20"
 }
 
@@ -61,20 +60,20 @@ test "a truck that's stuck at a berth with no crane is a shortage of cranes" {
   _ = port.machines.remove(named(port, "quay 1"))
   var run = Run.new(port)
   expect run.play_until(week, first_come) is :gridlock(_)
-  expect causes(run.report()[0]) == "too_few_quay_cranes 80, truck_travel 40, too_few_trucks 20"
+  expect blame_of(run) == "too_few_quay_cranes 80, truck_travel 40, too_few_trucks 20"
 }
 
 test "a truck that's left idle doesn't thin out the share that's stuck" {
   port = with_trap(two_blocks([ship_at(0, [1, 2], []), ship_at(1, [], [7])], 3))
   spare = named(port, "truck 3")
-  expect causes(play(port, request => holding_back(spare, request))[0])
+  expect blame_of(finished(port, request => holding_back(spare, request)))
     == "told_to_wait 70, truck_travel 40, yard_crane_breakdown 30"
 }
 
 test "a ship whose containers all have trucks isn't held up by the rest of the fleet" {
   var port = with_trap(two_blocks([ship_at(0, [], [1]), ship_at(1, [], [7])]))
   port.layout.blocks[0].stacks[0].push(1)
-  expect first_ship(port) == "truck_travel 200, yard_lift 40"
+  expect blame_of(finished(port)) == "truck_travel 200, yard_lift 40"
 }
 
 test "a ship whose own truck is stuck blames that in full, however well the others do" {
@@ -82,7 +81,7 @@ test "a ship whose own truck is stuck blames that in full, however well the othe
   // on its round all the while. Until 160 none is stuck, so its yard lift from 100 counts for half.
   var port = two_blocks([ship_at(0, [1, 2], []), ship_at(1, [], [7, 8, 9])])
   port = with_outage(port, yard_crane, 160, 500)
-  expect causes(play(port, dedicated)[0])
+  expect blame_of(finished(port, dedicated))
     == "yard_crane_breakdown 500, too_few_trucks 80, truck_travel 40, yard_lift 20"
 }
 
@@ -110,7 +109,9 @@ fn long_lag() -> Scenario {
   with_outage(with_outage(port, quay_crane, 0, 5000), named(port, "yard 1"), 0, 4000)
 }
 
-fn lag_felt(port: Scenario) -> Int { seconds_of(play(port, dedicated)[0], :yard_crane_breakdown) }
+fn lag_felt(port: Scenario) -> Int {
+  seconds_of(finished(port, dedicated).report()[0], :yard_crane_breakdown)
+}
 
 test "a holdup that no crane felt is blamed for one round trip at most" {
   expect lag_felt(long_lag()) == 200

@@ -2,15 +2,15 @@
 // have a truck.
 
 import random
-import ../engine/blame as accounts { Books }
+import ../engine/blame { Books }
 import ../engine/inventory { Container }
 import ../engine/samples { machine, quay_crane, truck }
 import ../engine/scenario { Machine, Scenario, Ship }
 import ../engine/world { World }
-import ./blame { play }
-import ./connections { roomy_port, sailing, seconds_of, ship_at, with_another_berth }
-import ./dispatchers { first_come }
-import ./holdups { blame_at }
+import ./connections { roomy_port, ship_at, with_another_berth }
+import ./helpers/dispatchers { first_come }
+import ./helpers/playing { finished, paused_at }
+import ./helpers/reports { blame_of, sailing, seconds_of }
 import ./sharing { named }
 import ./turns { play_turns }
 
@@ -22,11 +22,11 @@ fn one_crane_of_two(unload: [Container], load: [Container], trucks: Size) -> Sce
 }
 
 test "an empty spot is a wait for a truck until there's one to spare for it" {
-  sailings = [1, 2, 3].map(trucks => {
-    sailing(play(one_crane_of_two([1, 2, 3], [], trucks), first_come)[0])
+  by_trucks = [1, 2, 3].map(trucks => {
+    sailing(finished(one_crane_of_two([1, 2, 3], [], trucks)).report()[0])
   })
 
-  expect sailings == [
+  expect by_trucks == [
     "460: too_few_trucks 300, truck_travel 40",
     "260: too_few_trucks 70, truck_travel 40, too_few_quay_cranes 30",
     "180: too_few_quay_cranes 60",
@@ -35,16 +35,16 @@ test "an empty spot is a wait for a truck until there's one to spare for it" {
 
 test "a truck that's parked is one to spare" {
   port = one_crane_of_two([1, 2, 3], [], 2)
-  reports = play(port, request => {
+  reports = finished(port, request => {
     is_spare = request.machine == named(port, "truck 2")
     if is_spare { :wait_until(1_000_000_000) } else { first_come(request) }
-  })
+  }).report()
 
   expect sailing(reports[0]) == "460: told_to_wait 240, too_few_quay_cranes 60, truck_travel 40"
 }
 
 test "an empty spot is a wait for a truck while an export in the yard has none" {
-  expect sailing(play(one_crane_of_two([], [1, 2, 3], 1), first_come)[0])
+  expect sailing(finished(one_crane_of_two([], [1, 2, 3], 1)).report()[0])
     == "780: too_few_trucks 370, truck_travel 140, yard_lift 120, too_few_quay_cranes 30"
 }
 
@@ -52,24 +52,24 @@ test "a berth with no crane has too few cranes, even while an export has no truc
   var port = with_another_berth(roomy_port([ship_at(0, [], [1, 2])], 1))
   for stack, container in [1, 2] { port.layout.blocks[0].stacks[stack].push(container) }
   _ = port.machines.remove(quay_crane)
-  expect blame_at(100, port, first_come) == "too_few_quay_cranes 100"
+  expect blame_of(paused_at(100, port)) == "too_few_quay_cranes 100"
 }
 
 test "a ship's last lifts are shared among only as many spots as it has containers left" {
   ship = Ship { ..ship_at(0, [1, 2, 3, 4, 5, 6, 7, 8], []), max_cranes: 4 }
-  report = play(with_another_berth(roomy_port([ship], 8)), first_come)[0]
+  report = finished(with_another_berth(roomy_port([ship], 8))).report()[0]
   expect sailing(report) == "480: too_few_quay_cranes 295" and report.lifting == 185
 }
 
 fn delay_with(take port: Scenario, bought: Machine) -> Int {
   port.machines.push(bought)
-  play(port, first_come)[0].delay
+  finished(port).report()[0].delay
 }
 
 test "where the trucks only just keep up, they can be blamed though only a crane would help" {
   var port = one_crane_of_two(List.filled_by(30, each => Int(each)), [], 2)
   port.machines[quay_crane].kind = :quay_crane(0, 160)
-  expect sailing(play(port, first_come)[0]) == "4800: too_few_trucks 1400, too_few_quay_cranes 920"
+  expect sailing(finished(port).report()[0]) == "4800: too_few_trucks 1400, too_few_quay_cranes 920"
   expect delay_with(port, truck("new")) == 2320
   expect delay_with(port, machine("new", :quay_crane(0, 160))) == 1420
 }
@@ -87,7 +87,7 @@ test "where one purchase saves far more than the other, its shortage gets more o
     port.ships[0].max_cranes = rng.between(2, 4)
     port.machines[quay_crane].kind = :quay_crane(0, rng.between(60, 240))
 
-    report = play(port, first_come)[0]
+    report = finished(port).report()[0]
     by_truck = report.delay - delay_with(port, truck("new"))
     by_crane = report.delay - delay_with(port, machine("new", port.machines[quay_crane].kind))
     on_trucks = seconds_of(report, :too_few_trucks)

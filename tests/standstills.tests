@@ -6,14 +6,13 @@ import ../engine/samples {
   drop_off, first_truck, gate_lane, machine, pick_up, quay_crane, ship, small_port, with_outage,
   yard_crane,
 }
-import ../engine/scenario { Kind, Point, Scenario, Ship }
-import ../engine/tally { Cause }
+import ../engine/scenario { Point, Scenario, Ship }
 import ../terminal { Run }
-import ./blame { causes, play, week, with_trucks }
-import ./connections { seconds_of }
-import ./dispatchers { first_come }
-import ./holdups { blame_at }
-import ./ports { random_port }
+import ./blame { with_trucks }
+import ./helpers/dispatchers { first_come }
+import ./helpers/playing { finished, paused_at }
+import ./helpers/ports { random_port }
+import ./helpers/reports { blame_of, cause_of_breakdown, causes, seconds_of }
 
 // The crane holds its second import from 120. One truck took the first to the yard, and is stuck
 // there from 160 to 5,150. The other stands under the crane with an export from 240.
@@ -31,7 +30,7 @@ fn crossed_orders(request: Request) -> Order {
 }
 
 test "a truck that stands under a waiting crane takes no blame from one that's stuck at the yard" {
-  expect causes(play(crossed_port(), crossed_orders)[0])
+  expect blame_of(finished(crossed_port(), crossed_orders))
     == "yard_crane_breakdown 4950, truck_travel 100, too_few_trucks 70, yard_lift 10"
 }
 
@@ -39,30 +38,30 @@ test "a spare crane that has no spot on the ship isn't blamed for being broken" 
   var port = crossed_port()
   port.machines.push(machine("spare", :quay_crane(0, 60)))
   spare = port.machines.size - 1
-  expect play(with_outage(port, spare, 0, 9000), crossed_orders) == play(port, crossed_orders)
+  expect finished(with_outage(port, spare, 0, 9000), crossed_orders).report()
+    == finished(port, crossed_orders).report()
 }
 
 test "a crane that breaks while its truck is stuck at the yard is still a yard delay" {
   port = with_outage(small_port([ship([], [1])], [[1]]), yard_crane, 100, 5000)
-  expect causes(play(with_outage(port, quay_crane, 200, 4000), first_come)[0])
+  expect blame_of(finished(with_outage(port, quay_crane, 200, 4000)))
     == "yard_crane_breakdown 5000, truck_travel 200, yard_lift 40"
 }
 
 test "a yard crane that has no room to dig isn't blamed for being broken" {
   port = small_port([ship([], [2])], [[1, 2, 3], [4, 5, 6]], [pick_up(6, 5000)])
-  expect play(with_outage(port, yard_crane, 0, 5000), first_come) == play(port, first_come)
+  expect finished(with_outage(port, yard_crane, 0, 5000)).report() == finished(port).report()
 }
 
 test "a truck that has nowhere to go isn't blamed for being broken" {
   port = small_port([ship([1, 2], [])], [[4, 5, 6]], [pick_up(6, 5000), pick_up(5, 5000)])
-  expect play(with_outage(port, first_truck, 100, 4000), first_come) == play(port, first_come)
+  expect finished(with_outage(port, first_truck, 100, 4000)).report() == finished(port).report()
 }
 
 test "a crane isn't blamed for being broken while the port has no trucks" {
   var port = small_port([ship([1], [])], [[]], [drop_off(2, 5000)])
   _ = port.machines.remove(first_truck)
-  expect blame_at(1000, with_outage(port, quay_crane, 100, 500), first_come)
-    == "too_few_trucks 1000"
+  expect blame_of(paused_at(1000, with_outage(port, quay_crane, 100, 500))) == "too_few_trucks 1000"
 }
 
 test "a machine that was told to wait isn't blamed for breaking while it does" {
@@ -70,7 +69,8 @@ test "a machine that was told to wait isn't blamed for breaking while it does" {
   by_truck = small_port([ship([1], [])], [[]], [drop_off(2, 5000)])
   by_lane = small_port([ship([], [1])], [[]], [drop_off(1), drop_off(2, 5000)])
   for (port, id) in [(by_truck, first_truck), (by_lane, gate_lane)] {
-    expect blame_at(1000, with_outage(port, id, 100, 500), _ => :wait) == "told_to_wait 1000"
+    expect blame_of(paused_at(1000, with_outage(port, id, 100, 500), _ => :wait))
+      == "told_to_wait 1000"
   }
 }
 
@@ -78,15 +78,15 @@ test "a truck's breakdown that was made up before the cargo came isn't blamed af
   // There are trucks to spare, so the crane never waits for the broken one.
   imports = [1, 2, 3, 4, 5, 6, 7, 8]
   port = with_trucks(small_port([ship(imports, [9])], [[], [], []], [drop_off(9, 5000)]), 6)
-  expect play(with_outage(port, first_truck, 100, 500), first_come) == play(port, first_come)
+  expect finished(with_outage(port, first_truck, 100, 500)).report() == finished(port).report()
 }
 
 test "a truck that's kept under a broken crane isn't a shortage of trucks" {
   // The first crane breaks with the only truck's import on its hook, and the second has no truck.
   var port = small_port([Ship { ..ship([1, 2], []), max_cranes: 2 }])
   port.machines.push(machine("second", :quay_crane(0, 60)))
-  expect causes(play(port, first_come)[0]) == "too_few_trucks 130, truck_travel 40"
-  expect causes(play(with_outage(port, quay_crane, 10, 5000), first_come)[0])
+  expect blame_of(finished(port)) == "too_few_trucks 130, truck_travel 40"
+  expect blame_of(finished(with_outage(port, quay_crane, 10, 5000)))
     == "quay_crane_breakdown 5000, too_few_trucks 130, truck_travel 40"
 }
 
@@ -99,14 +99,7 @@ test "that crane isn't to blame once every container has a truck" {
   port.machines.push(machine("second", :quay_crane(0, 60)))
   var run = Run.new(with_outage(port, quay_crane, 0, 5000))
   expect run.play_until(999, first_come) == :paused
-  expect causes(run.report()[0]) == "truck_travel 919, quay_crane_breakdown 30, yard_lift 20"
-}
-
-pub table cause_of_breakdown(kind: Kind) -> Cause {
-  :quay_crane(_, _) => :quay_crane_breakdown
-  :yard_crane(_, _) => :yard_crane_breakdown
-  :truck(_, _)      => :truck_breakdown
-  :gate_lane(_)     => :gate
+  expect blame_of(run) == "truck_travel 919, quay_crane_breakdown 30, yard_lift 20"
 }
 
 // All the rest of a drawn port's work takes far less than this.

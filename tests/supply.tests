@@ -7,10 +7,9 @@ import ../engine/samples {
 }
 import ../engine/scenario { Scenario, Ship, Span, Time }
 import ../engine/tally { Area }
-import ./blame { causes, play }
 import ./connections { port_for, ship_at }
-import ./dispatchers { first_come }
-import ./holdups { blame_at }
+import ./helpers/playing { finished, paused_at }
+import ./helpers/reports { blame_of, causes }
 
 fn exports(count: Size) -> List<Container> { List.filled_by(count, each => Int(each)) }
 
@@ -38,19 +37,17 @@ fn by_feeder(count: Size, gap: Span) -> Scenario {
 
 test "exports that trickle in by road are late cargo, though a truck is always on its way" {
   // The last comes at 1,800, and by then the crane has lifted for 420 seconds.
-  expect causes(play(by_road(10, 200), first_come)[0])
-    == "late_cargo 1380, truck_travel 210, yard_lift 80"
+  expect blame_of(finished(by_road(10, 200))) == "late_cargo 1380, truck_travel 210, yard_lift 80"
 }
 
 test "exports that trickle through a slow gate are a gate delay" {
   // The last leaves the queue at 1,800, and by then the crane has lifted for 380 seconds.
-  expect causes(play(by_slow_gate(10, 200), first_come)[0])
-    == "gate 1420, truck_travel 300, yard_lift 120"
+  expect blame_of(finished(by_slow_gate(10, 200))) == "gate 1420, truck_travel 300, yard_lift 120"
 }
 
 test "exports that trickle off another ship take over that ship's delay" {
   // The last comes off at 2,000, and by then the second ship's crane has lifted for 440 seconds.
-  expect play(by_feeder(10, 200), first_come).map(causes) == [
+  expect finished(by_feeder(10, 200)).report().map(causes) == [
     "too_few_quay_cranes 900",
     "too_few_quay_cranes 900, late_cargo 660, truck_travel 200, yard_lift 80",
   ]
@@ -83,7 +80,8 @@ test "what paces a ship's exports takes the blame, and trucks that keep up don't
   ]
 
   for (port, pacing) in cases {
-    report = play(busier(port, edit rng, count * gap), first_come).last() else panic("it has ships")
+    report =
+      finished(busier(port, edit rng, count * gap)).report().last() else panic("it has ships")
     paced = report.causes.filter(each => pacing.has(each.area)).sum(each => each.seconds)
     on_trucks = report.causes.filter(each => each.area is :trucks).sum(each => each.seconds)
     expect paced > report.delay / 2
@@ -98,8 +96,8 @@ test "the gate's queue outranks one at the yard, but not a breakdown there" {
   // the last leaves the gate's queue at 800.
   var port = by_slow_gate(5, 200)
   port.machines[yard_crane].kind = :yard_crane(0, 1000)
-  expect blame_at(900, port, first_come) == "gate 800, yard_queue 100"
-  expect blame_at(900, with_outage(port, yard_crane, 600, 5000), first_come)
+  expect blame_of(paused_at(900, port)) == "gate 800, yard_queue 100"
+  expect blame_of(paused_at(900, with_outage(port, yard_crane, 600, 5000)))
     == "gate 600, yard_crane_breakdown 300"
 }
 
@@ -111,15 +109,15 @@ test "the gate's queue outranks digging at the yard" {
   port.layout.blocks[0].stacks[0] = [9, 8, 7, 6, 5]
   port.machines[gate_lane].kind = :gate_lane(120)
   port.gate_arrivals = [pick_up(9), drop_off(1), drop_off(2), drop_off(3), drop_off(4)]
-  expect blame_at(380, port, first_come) == "gate 380"
+  expect blame_of(paused_at(380, port)) == "gate 380"
 }
 
 test "late cargo doesn't hide an export whose truck is stuck" {
   // One export is in the yard, and its truck sets off at once. The other comes at 2,000.
   var port = by_road(2, 2000)
   port.layout.blocks[0].stacks[0].push(port.gate_arrivals.remove(0).container)
-  expect blame_at(2000, with_outage(port, first_truck, 50, 5000), first_come)
+  expect blame_of(paused_at(2000, with_outage(port, first_truck, 50, 5000)))
     == "truck_breakdown 1950, late_cargo 50"
-  expect blame_at(2000, with_outage(port, yard_crane, 50, 5000), first_come)
+  expect blame_of(paused_at(2000, with_outage(port, yard_crane, 50, 5000)))
     == "yard_crane_breakdown 1900, late_cargo 100"
 }

@@ -7,8 +7,8 @@ import ../engine/orders { Order }
 import ../engine/requests { Request, View }
 import ../engine/scenario { Scenario }
 import ../engine/world { World }
-import ./dispatchers { first_come }
-import ./ports { container_count, either_port, first_ports, random_port }
+import ./helpers/dispatchers { first_come }
+import ./helpers/ports { container_count, either_port, first_ports, random_port }
 
 // Lists the jobs that a view shows to be possible, as its dispatcher would read it.
 pub fn offered(view: View) -> List<Order> {

@@ -6,7 +6,7 @@ import ../engine/orders { Order }
 import ../engine/requests { BlockView, QuayView, Request, ShipView, WaitingTruck, YardView }
 import ../engine/scenario { Errand }
 import ../engine/world { World }
-import ./ports { container_count, first_ports }
+import ./helpers/ports { container_count, first_ports }
 import ./rolling { Model }
 import ./turns { play_turns_in }
 

@@ -1,8 +1,8 @@
 // A plain dispatcher, which only goes by what it's shown.
 
-import ../engine/inventory { Container }
-import ../engine/orders { Order }
-import ../engine/requests { BlockView, GateView, Request, WaitingTruck, YardView }
+import ../../engine/inventory { Container }
+import ../../engine/orders { Order }
+import ../../engine/requests { BlockView, GateView, Request, WaitingTruck, YardView }
 
 pub fn first_come(request: Request) -> Order {
   match request.view {

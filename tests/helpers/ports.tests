@@ -1,9 +1,9 @@
 // Draws small, crowded terminals whose machines often break down.
 
 import random
-import ../engine/inventory { Container }
-import ../engine/samples { drop_off, pick_up }
-import ../engine/scenario { Block, GateArrival, Kind, Layout, Machine, Point, Scenario, Ship }
+import ../../engine/inventory { Container }
+import ../../engine/samples { drop_off, pick_up }
+import ../../engine/scenario { Block, GateArrival, Kind, Layout, Machine, Point, Scenario, Ship }
 
 // The containers of a drawn port are numbered from 0 to just under this.
 pub const container_count = 24
