@@ -3,11 +3,11 @@
 import ../engine/samples { quay_crane, with_outage }
 import ../engine/scenario { Time }
 import ../terminal { Run }
-import ./connections { roomy_port, ship_at }
 import ./helpers/dispatchers { first_come }
 import ./helpers/playing { finished, week }
 import ./helpers/ports { random_port }
 import ./helpers/reports { sailing, seconds_of }
+import ./helpers/small_ports { roomy_port, ship_at }
 
 // The first ship takes ten hours, and its crane breaks for one. The other two have a lift each.
 fn last_two_sailings(last_arrives: Time) -> List<Text> {

@@ -2,20 +2,15 @@
 // yard lift 40, the gate 30 and a drive 100.
 
 import ../engine/samples {
-  drop_off, first_truck, gate_lane, machine, pick_up, quay_crane, ship, small_port, truck,
-  with_outage, yard_crane,
+  drop_off, first_truck, gate_lane, machine, pick_up, quay_crane, ship, small_port, with_outage,
+  yard_crane,
 }
-import ../engine/scenario { Scenario, Ship }
+import ../engine/scenario { Ship }
 import ../terminal { Run }
-import ./helpers/dispatchers { first_come }
+import ./helpers/dispatchers { first_come, keeping }
 import ./helpers/playing { finished, week }
 import ./helpers/reports { blame_of, causes }
-
-// Adds trucks until there are this many.
-pub fn with_trucks(take scenario: Scenario, count: Size) -> Scenario {
-  for number in 2..=count { scenario.machines.push(truck("truck {number}")) }
-  scenario
-}
+import ./helpers/small_ports { with_trucks }
 
 test "a ship that never waits has no delay" {
   report = finished(small_port([ship([1], [], 500)])).report()[0]
@@ -46,15 +41,8 @@ test "a berth's only crane is blamed for the whole of its breakdown" {
 
 test "a machine that's held back is the dispatcher's doing" {
   for held in [quay_crane, first_truck] {
-    reports = finished(small_port([ship([1], [])]), request => {
-      if request.machine == held and request.now == 0 {
-        :wait_until(500)
-      } else {
-        first_come(request)
-      }
-    }).report()
-
-    expect causes(reports[0]) == "told_to_wait 500"
+    run = finished(small_port([ship([1], [])]), request => keeping(held, 500, request))
+    expect blame_of(run) == "told_to_wait 500"
   }
 }
 

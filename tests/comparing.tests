@@ -8,7 +8,7 @@ import ../engine/scenario { Machine, Outage }
 import ../terminal { Outcome, Run }
 import ./helpers/dispatchers { first_come }
 import ./helpers/playing { day, try_move }
-import ./helpers/ports { container_count, either_port, random_port, with_cut_offs }
+import ./helpers/ports { all_sound, container_count, either_port, random_port, with_cut_offs }
 
 // All that a caller can see of a run.
 fn snapshot(run: Run) -> Text {
@@ -107,8 +107,7 @@ test "a move that's refused, or is to the time that a cut-off has, changes nothi
 test "a moved cut-off gives just the run that it would have in the scenario" {
   var compared = 0, changed = 0
   for seed in 0..600 {
-    var port = with_cut_offs(random_port(u64(seed))), rng = random.stream(u64(seed), 5)
-    for edit each in port.machines { each.breakdowns = :scheduled([]) }
+    var port = all_sound(with_cut_offs(random_port(u64(seed)))), rng = random.stream(u64(seed), 5)
     var moved = Run.new(port), unmoved = moved.fork(), outcome: Outcome = :paused
     while outcome is :paused and moved.now() < 1500 {
       ship = rng.below(port.ships.size)

@@ -1,46 +1,15 @@
 // A ship that waits for a container off another ship is delayed by whatever delayed that one.
 
 import random
-import ../engine/inventory { Container }
-import ../engine/samples {
-  drop_off, machine, quay, quay_crane, ship, small_port, with_outage, yard_crane,
-}
+import ../engine/samples { drop_off, quay_crane, ship, with_outage, yard_crane }
 import ../engine/scenario { Scenario, Ship, Time }
 import ../engine/tally { Cause }
 import ../terminal { Run }
-import ./blame { with_trucks }
 import ./helpers/dispatchers { first_come }
 import ./helpers/playing { finished, paused_at, week }
 import ./helpers/ports { random_port }
 import ./helpers/reports { blame_of, causes, sailings, seconds_of }
-
-pub fn ship_at(berth: Size, unload: [Container], load: [Container], arrives: Time = 0) -> Ship {
-  Ship { ..ship(unload, load, arrives), berth }
-}
-
-// A small port with as many berths as its ships use, all at one spot and each with a crane.
-pub fn port_for(ships: [Ship], trucks: Size = 2) -> Scenario {
-  var port = small_port(ships, [[], [], [], []])
-  for _ in 0..(ships.map(each => each.berth).max() else 0) { port = with_another_berth(port) }
-  with_trucks(port, trucks)
-}
-
-// Adds a berth at the same spot as the first, with a crane of its own.
-pub fn with_another_berth(take port: Scenario) -> Scenario {
-  berth = port.layout.berths.size
-  port.layout.berths.push(quay)
-  port.machines.push(machine("quay {berth}", :quay_crane(berth, 60)))
-  port
-}
-
-// The same with the gate at that spot too, and room in the yard for a thousand containers.
-pub fn roomy_port(ships: [Ship], trucks: Size) -> Scenario {
-  var port = port_for(ships, trucks)
-  port.layout.gate = quay
-  port.layout.blocks[0].height = 5
-  port.layout.blocks[0].stacks.grow_to(200, [])
-  port
-}
+import ./helpers/small_ports { port_for, ship_at }
 
 // The first ship unloads a container, and the second loads it.
 fn connection(first_arrives: Time = 0, second_arrives: Time = 0) -> Scenario {

@@ -2,47 +2,15 @@
 
 import ../engine/inventory { Container }
 import ../engine/requests { Connection }
-import ../engine/samples {
-  drop_off, first_truck, machine, quay, quay_crane, small_port, with_outage,
-}
+import ../engine/samples { drop_off, first_truck, quay_crane, with_outage }
 import ../engine/scenario { Scenario, Ship, Time }
 import ../engine/world { Rolled }
 import ../terminal { Refused, Run }
-import ./blame { with_trucks }
+import ./helpers/cut_off_ports { behind_it, closing, late_by_road, ship_a, ship_b, ship_c }
 import ./helpers/dispatchers { first_come }
 import ./helpers/playing { finished, paused_at, week }
 import ./helpers/reports { causes, has_no_rolls, sailing, sailings, seconds_of }
-import ./sharing { named }
-
-pub fn ship_a(unload: [Container], load: [Container]) -> Ship {
-  Ship { name: "A", berth: 0, arrives: 0, max_cranes: 1, unload, load }
-}
-
-pub fn ship_b(unload: [Container], load: [Container]) -> Ship {
-  Ship { ..ship_a(unload, load), name: "B", berth: 1 }
-}
-
-pub fn ship_c() -> Ship { Ship { ..ship_b([], []), name: "C", arrives: 6000 } }
-
-pub fn closing(ship: Ship, cut_off: Time, next_ship: Size? = none) -> Ship {
-  Ship { ..ship, cut_off, next_ship }
-}
-
-pub fn two_berths(ships: [Ship]) -> Scenario {
-  var port = small_port(ships, [[], [], [], []])
-  port.layout.blocks[0].height = 5
-  port.layout.berths.push(quay)
-  port.machines.push(machine("quay 1", :quay_crane(1, 60)))
-  with_trucks(port, 2)
-}
-
-// A loads 1 from the yard and 2 from the road. Its cut-off is 1,000, and its next ship is C.
-pub fn late_by_road(arrives: Time = 5000) -> Scenario {
-  var port = two_berths([closing(ship_a([], [1, 2]), 1000, 1), ship_c()])
-  port.layout.blocks[0].stacks[0] = [1]
-  port.gate_arrivals = [drop_off(2, arrives)]
-  port
-}
+import ./helpers/small_ports { named, port_for }
 
 fn refusal(port: Scenario) -> Text? {
   _ = Run.new(port) catch reason { return "{reason}" }
@@ -114,7 +82,7 @@ test "getting to the gate in the cut-off's own second is too late" {
 test "being handed to a truck in the cut-off's own second is too late" {
   // A's crane hands it over at 60.
   cut_off: Time = each(0, 30, 60, 61)
-  run = finished(two_berths([ship_a([1], []), closing(ship_b([], [1]), cut_off, 2), ship_c()]))
+  run = finished(port_for([ship_a([1], []), closing(ship_b([], [1]), cut_off, 2), ship_c()]))
   expect run.place_of(1) == :ship(if cut_off == 61 { 1 } else { 2 })
 }
 
@@ -150,11 +118,6 @@ test "a cut-off that would roll nothing doesn't keep a finished run going" {
   expect run.contents(:ship(0)) == [1, 2]
 }
 
-// A loads a container that's aboard B, which is behind it for the same berth.
-pub fn behind_it() -> Scenario {
-  two_berths([ship_a([], [1]), Ship { ..ship_b([1], []), berth: 0 }])
-}
-
 test "a cut-off that would roll something puts off a gridlock" {
   var port = behind_it()
   port.ships[0].cut_off = 2000
@@ -179,16 +142,13 @@ test "a ship still lands its imports after its cut-off" {
 }
 
 test "a container may be rolled to the ship that's bringing it" {
-  run = finished(two_berths([closing(ship_a([], [1]), 1000, 1), Ship { ..ship_c(), unload: [1] }]))
+  run = finished(port_for([closing(ship_a([], [1]), 1000, 1), Ship { ..ship_c(), unload: [1] }]))
   expect run.report().map(each => each.departed) == [1000, 6400] and run.place_of(1) == :ship(1)
 }
 
 test "rolled containers are listed by number, whichever ships they were rolled from" {
-  var port = two_berths([
-    closing(ship_a([], [5, 1, 3]), 10, 2),
-    closing(ship_b([3], [4, 2]), 20, 2),
-    ship_c(),
-  ])
+  var port =
+    port_for([closing(ship_a([], [5, 1, 3]), 10, 2), closing(ship_b([3], [4, 2]), 20, 2), ship_c()])
   port.gate_arrivals = [5, 4, 2, 1].map(container => drop_off(container, 3000))
   reports = finished(port).report()
   expect reports[0].rolled_from == [by_road(1), by_ship(3, 1), by_road(5)]
@@ -197,7 +157,7 @@ test "rolled containers are listed by number, whichever ships they were rolled f
 
 // B is to load A's import, but A's crane is down until 5,010. B's next ship is C.
 fn missed_connection() -> Scenario {
-  port = two_berths([ship_a([1], []), closing(ship_b([], [1]), 3000, 2), ship_c()])
+  port = port_for([ship_a([1], []), closing(ship_b([], [1]), 3000, 2), ship_c()])
   with_outage(port, quay_crane, 10, 5000)
 }
 
@@ -244,7 +204,7 @@ test "the next ship blames its wait for a rolled container as it would for its o
 
 test "ships that roll each other's containers in one second keep the blame that they had" {
   // With a spot for a second crane, each waits for the other's container while it lifts its own.
-  var port = two_berths([ship_a([1], [2]), ship_b([2], [1])])
+  var port = port_for([ship_a([1], [2]), ship_b([2], [1])])
   for edit each in port.ships { each.max_cranes = 2 }
   port.machines[quay_crane].kind = :quay_crane(0, 2000)
   port.machines[named(port, "quay 1")].kind = :quay_crane(1, 2000)
@@ -255,7 +215,7 @@ test "ships that roll each other's containers in one second keep the blame that 
 }
 
 test "a crane is shown the cut-offs that its imports are now booked for, soonest first" {
-  var run = Run.new(two_berths([
+  var run = Run.new(port_for([
     Ship { ..ship_a([1, 2, 3, 4], []), arrives: 1000 },
     closing(ship_b([], [2]), 500, 3),
     closing(Ship { ..ship_c(), load: [4, 3] }, 5000),

@@ -9,7 +9,7 @@ import ../engine/scenario { Scenario }
 import ../terminal { Run }
 import ./helpers/dispatchers { first_come }
 import ./helpers/playing { complaints, week }
-import ./helpers/ports { first_ports, random_port }
+import ./helpers/ports { all_sound, first_ports, random_port }
 import ./turns { offered }
 
 // The crane lifts the import while the only truck goes for the export.
@@ -131,8 +131,7 @@ test "a gridlock names all who are stuck and nobody else, and hides no job" {
   var gridlocks = 0
   for drawn in first_ports(300) {
     // With no breakdowns, every free machine is asked again as soon as the run is played on.
-    var port = copy drawn
-    for edit each in port.machines { each.breakdowns = :scheduled([]) }
+    port = all_sound(drawn)
     var run = Run.new(port)
     :gridlock(stuck) = run.play_until(week, first_come) else continue
     gridlocks += 1
@@ -166,8 +165,7 @@ fn has_job(view: View) -> Bool {
 test "a stuck run waits for a repair just when that machine has a job to come back to" {
   var gridlocks = 0, waits = 0
   for seed in 0..100 {
-    var port = random_port(u64(seed))
-    for edit each in port.machines { each.breakdowns = :scheduled([]) }
+    port = all_sound(random_port(u64(seed)))
     for broken in 0..port.machines.size {
       var run = Run.new(with_outage(port, broken, 0, week))
       match run.play_until(week - 1, first_come) {

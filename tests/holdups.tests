@@ -1,16 +1,14 @@
 // Which cause is named when a berth, a block or the gate has several machines, or none that helps.
 
-import ../engine/orders { Order }
-import ../engine/requests { Request }
 import ../engine/samples {
   drop_off, first_truck, gate_lane, machine, pick_up, quay_crane, ship, small_port, with_outage,
   yard_crane,
 }
 import ../engine/scenario { Kind, Scenario, Ship }
-import ./blame { with_trucks }
-import ./helpers/dispatchers { first_come }
+import ./helpers/dispatchers { first_come, keeping }
 import ./helpers/playing { finished, paused_at }
 import ./helpers/reports { blame_of, causes }
+import ./helpers/small_ports { with_trucks }
 
 // A small port's next machine has this position.
 const second = 4
@@ -18,11 +16,6 @@ const second = 4
 fn with_second(take port: Scenario, kind: Kind) -> Scenario {
   port.machines.push(machine("second", kind))
   port
-}
-
-// Keeps one machine waiting until 5,000.
-pub fn holding_back(id: Size, request: Request) -> Order {
-  if request.machine == id and request.now == 0 { :wait_until(5000) } else { first_come(request) }
 }
 
 test "one broken crane of two is blamed for half the work, and an empty spot for the rest" {
@@ -38,7 +31,7 @@ test "a truck that's left standing under a free crane is the dispatcher's doing"
   blamed = blame_of(paused_at(1000, with_second(port, :quay_crane(0, 60)), request => {
     if request.now == 0 and request.machine == quay_crane { return :unload(1) }
     if request.now == 0 and request.machine == first_truck { return :fetch(2) }
-    holding_back(second, request)
+    keeping(second, 5000, request)
   }))
 
   expect blamed == "told_to_wait 760, too_few_trucks 170, yard_lift 40"
@@ -50,13 +43,13 @@ test "a queue at one yard crane is blamed on why the other isn't helping" {
   expect blame_of(finished(port)) == "truck_travel 200, yard_lift 40"
   expect blame_of(finished(with_outage(port, second, 0, 5000)))
     == "truck_travel 200, yard_lift 40, yard_crane_breakdown 30"
-  expect blame_of(finished(port, request => holding_back(second, request)))
+  expect blame_of(finished(port, request => keeping(second, 5000, request)))
     == "truck_travel 200, yard_lift 40, told_to_wait 30"
 }
 
 test "digging is blamed even if only one of the cranes digs" {
   port = with_second(small_port([ship([], [1])], [[1, 2, 3], []]), :yard_crane(0, 40))
-  expect blame_of(finished(port, request => holding_back(second, request)))
+  expect blame_of(finished(port, request => keeping(second, 5000, request)))
     == "truck_travel 200, digging 80, yard_lift 40"
 }
 
@@ -64,7 +57,7 @@ test "a full block is only blamed if its crane could serve none of the trucks th
   // There's no room to dig for the road truck. The ship's export is on top, or else buried too.
   for (wanted, expected) in [(3, "told_to_wait 900"), (2, "yard_full 900")] {
     port = small_port([ship([], [wanted])], [[1, 2, 3], [4, 5, 6]], [pick_up(1)])
-    expect blame_of(paused_at(1000, port, request => holding_back(yard_crane, request)))
+    expect blame_of(paused_at(1000, port, request => keeping(yard_crane, 5000, request)))
       == "{expected}, truck_travel 100"
   }
 }
@@ -77,7 +70,7 @@ test "an export that the gate can't let in for lack of room is a yard delay" {
 test "an export that a free lane could let in is the dispatcher's doing" {
   var port = with_second(small_port([ship([], [1])], [[]], [drop_off(1)]), :gate_lane(30))
   port = with_outage(port, gate_lane, 0, 5000)
-  expect blame_of(paused_at(1000, port, request => holding_back(second, request)))
+  expect blame_of(paused_at(1000, port, request => keeping(second, 5000, request)))
     == "told_to_wait 1000"
 }
 

@@ -7,11 +7,10 @@ import ../engine/samples { first_truck, machine, quay_crane, with_outage, yard }
 import ../engine/scenario { Scenario, Ship }
 import ../engine/world { World }
 import ../terminal { Run }
-import ./connections { port_for, ship_at }
-import ./helpers/dispatchers { first_come }
+import ./helpers/dispatchers { end_of_time, first_come }
 import ./helpers/playing { finished, week }
 import ./helpers/reports { blame_of, sailing, sailings }
-import ./sharing { named }
+import ./helpers/small_ports { named, port_for, ship_at }
 import ./turns { play_turns }
 
 // Sends every truck to the first ship that has a container for it.
@@ -81,7 +80,7 @@ test "a spare truck that's parked is still the dispatcher's doing" {
   port = lined_up(trucks: 4)
   reports = finished(port, request => {
     is_spare = request.machine == named(port, "truck 4")
-    if is_spare { :wait_until(1_000_000_000) } else { first_ship_first(request) }
+    if is_spare { :wait_until(end_of_time) } else { first_ship_first(request) }
   }).report()
 
   expect sailing(reports[1]) == "260: told_to_wait 160, truck_travel 40"

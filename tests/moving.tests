@@ -5,10 +5,11 @@ import ../engine/requests { Connection, Request }
 import ../engine/samples { first_truck, quay_crane, with_outage, yard_crane }
 import ../engine/scenario { Scenario }
 import ../terminal { Refused, Run }
-import ./cut_offs { behind_it, closing, late_by_road, ship_a, ship_b, ship_c, two_berths }
+import ./helpers/cut_off_ports { behind_it, closing, late_by_road, ship_a, ship_b, ship_c }
 import ./helpers/dispatchers { first_come }
 import ./helpers/playing { finish, finished, paused_at, week }
 import ./helpers/reports { blame_of, causes, has_no_rolls, sailing }
+import ./helpers/small_ports { port_for }
 
 fn refusal(edit run: Run, ship: Size, time: Int) -> Text? {
   run.move_cut_off(ship, time) catch reason { return "{reason}" }
@@ -125,7 +126,7 @@ test "the cut-off of a ship that has sailed can't be moved, and doesn't limit it
 }
 
 // A unloads 1, and B loads it. No ship has a cut-off.
-fn connection() -> Scenario { two_berths([ship_a([1], []), ship_b([], [1]), ship_c()]) }
+fn connection() -> Scenario { port_for([ship_a([1], []), ship_b([], [1]), ship_c()]) }
 
 fn only_connections(request: Request) -> Order {
   if request.view is :quay_crane(view) and view.berth == 0 and view.connections.is_empty() {

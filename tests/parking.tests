@@ -10,24 +10,11 @@ import ../engine/samples {
 }
 import ../engine/scenario { Block, Outage, Point, Scenario }
 import ../terminal { Run }
-import ./blame { with_trucks }
-import ./connections { roomy_port, with_another_berth }
-import ./helpers/dispatchers { first_come }
+import ./helpers/dispatchers { end_of_time, first_come, keeping }
 import ./helpers/playing { complaints, finished, week }
-import ./helpers/ports { random_port }
+import ./helpers/ports { all_sound, random_port }
 import ./helpers/reports { blame_of, causes, sailing }
-import ./holdups { holding_back }
-import ./sharing { named }
-
-const end_of_time = 1_000_000_000
-
-fn keeping(id: Size, until: Int, request: Request) -> Order {
-  if request.machine == id and request.now < until {
-    :wait_until(until)
-  } else {
-    first_come(request)
-  }
-}
+import ./helpers/small_ports { named, roomy_port, with_another_berth, with_trucks }
 
 // There's no yard crane, so the first truck is stuck at the block from 160.
 fn locking_port() -> Scenario {
@@ -146,13 +133,13 @@ test "a parked truck's breakdown takes no blame" {
 
 test "a breakdown that outlasts a wait is only blamed from the wait's end" {
   port = with_outage(small_port([ship([1], [])]), quay_crane, 10, 5490)
-  expect blame_of(finished(port, request => holding_back(quay_crane, request)))
+  expect blame_of(finished(port, request => keeping(quay_crane, 5000, request)))
     == "told_to_wait 5000, quay_crane_breakdown 500"
 }
 
 test "a truck's breakdown that outlasts its wait is blamed from then on, since it has work" {
   port = with_outage(with_another_berth(roomy_port([ship([1], [])], 1)), first_truck, 10, 5490)
-  expect sailing(finished(port, request => holding_back(first_truck, request)).report()[0])
+  expect sailing(finished(port, request => keeping(first_truck, 5000, request)).report()[0])
     == "5560: told_to_wait 5000, truck_breakdown 500"
 }
 
@@ -211,10 +198,7 @@ test "whichever machine breaks while it waits until a time, the blame is as if i
   var compared = 0
   for seed in 0..100 {
     var port = random_port(u64(seed))
-    for edit each in port.machines {
-      if not others_break { each.breakdowns = :scheduled([]) }
-    }
-
+    if not others_break { port = all_sound(port) }
     from = seed % 3 * 400
     until = if seed % 2 == 0 { 5000 } else { end_of_time }
     for id in 0..port.machines.size {

@@ -4,12 +4,11 @@ import random
 import ../engine/samples { drop_off, first_truck, quay_crane, with_outage }
 import ../engine/scenario { Scenario, Ship, Time }
 import ../terminal { Run }
-import ./connections { roomy_port, ship_at }
 import ./helpers/dispatchers { first_come }
 import ./helpers/playing { finished, week }
 import ./helpers/ports { with_cut_offs }
 import ./helpers/reports { cause_of_breakdown, causes, seconds_of }
-import ./sharing { named }
+import ./helpers/small_ports { named, roomy_port, ship_at }
 
 // The first ship waits ten hours for the second to arrive. Then the only truck breaks for ten.
 fn late_connection(berth: Size) -> Scenario {

@@ -5,16 +5,11 @@ import ../engine/requests { Request }
 import ../engine/samples { first_truck, machine, quay_crane, with_outage, yard, yard_crane }
 import ../engine/scenario { Block, Point, Scenario, Ship }
 import ../terminal { Run }
-import ./connections { port_for, ship_at }
-import ./helpers/dispatchers { first_come }
+import ./helpers/dispatchers { first_come, keeping }
 import ./helpers/playing { finished, week }
 import ./helpers/ports { random_port }
 import ./helpers/reports { blame_of, seconds_of }
-import ./holdups { holding_back }
-
-pub fn named(port: Scenario, name: Str) -> Size {
-  port.machines.find_where(each => each.name == name) else panic("the port has that machine")
-}
+import ./helpers/small_ports { named, port_for, ship_at }
 
 // Beside the usual block is a full one, which has containers 7 to 9 and a crane of its own.
 fn two_blocks(ships: [Ship], trucks: Size = 2) -> Scenario {
@@ -66,7 +61,7 @@ test "a truck that's stuck at a berth with no crane is a shortage of cranes" {
 test "a truck that's left idle doesn't thin out the share that's stuck" {
   port = with_trap(two_blocks([ship_at(0, [1, 2], []), ship_at(1, [], [7])], 3))
   spare = named(port, "truck 3")
-  expect blame_of(finished(port, request => holding_back(spare, request)))
+  expect blame_of(finished(port, request => keeping(spare, 5000, request)))
     == "told_to_wait 70, truck_travel 40, yard_crane_breakdown 30"
 }
 

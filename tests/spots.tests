@@ -7,11 +7,10 @@ import ../engine/inventory { Container }
 import ../engine/samples { machine, quay_crane, truck }
 import ../engine/scenario { Machine, Scenario, Ship }
 import ../engine/world { World }
-import ./connections { roomy_port, ship_at, with_another_berth }
-import ./helpers/dispatchers { first_come }
+import ./helpers/dispatchers { end_of_time, keeping }
 import ./helpers/playing { finished, paused_at }
 import ./helpers/reports { blame_of, sailing, seconds_of }
-import ./sharing { named }
+import ./helpers/small_ports { named, roomy_port, ship_at, with_another_berth }
 import ./turns { play_turns }
 
 // The berth has one crane, and two would fit on the ship.
@@ -35,11 +34,8 @@ test "an empty spot is a wait for a truck until there's one to spare for it" {
 
 test "a truck that's parked is one to spare" {
   port = one_crane_of_two([1, 2, 3], [], 2)
-  reports = finished(port, request => {
-    is_spare = request.machine == named(port, "truck 2")
-    if is_spare { :wait_until(1_000_000_000) } else { first_come(request) }
-  }).report()
-
+  reports =
+    finished(port, request => keeping(named(port, "truck 2"), end_of_time, request)).report()
   expect sailing(reports[0]) == "460: told_to_wait 240, too_few_quay_cranes 60, truck_travel 40"
 }
 

@@ -8,11 +8,11 @@ import ../engine/samples {
 }
 import ../engine/scenario { Point, Scenario, Ship }
 import ../terminal { Run }
-import ./blame { with_trucks }
 import ./helpers/dispatchers { first_come }
 import ./helpers/playing { finished, paused_at }
-import ./helpers/ports { random_port }
+import ./helpers/ports { all_sound, random_port }
 import ./helpers/reports { blame_of, cause_of_breakdown, causes, seconds_of }
+import ./helpers/small_ports { with_trucks }
 
 // The crane holds its second import from 120. One truck took the first to the yard, and is stuck
 // there from 160 to 5,150. The other stands under the crane with an export from 240.
@@ -109,8 +109,7 @@ test "every ship that waits out a long breakdown blames it for nearly all of its
   var waited = 0
   for seed in 0..300 {
     // No other machine breaks, and the yard has room to store and to dig.
-    var port = random_port(u64(seed))
-    for edit each in port.machines { each.breakdowns = :scheduled([]) }
+    var port = all_sound(random_port(u64(seed)))
     for edit block in port.layout.blocks { block.stacks.grow_by(30, []) }
     for broken, machine in port.machines {
       var run = Run.new(with_outage(port, broken, 300, standstill))
@@ -135,8 +134,7 @@ test "a machine that breaks and is repaired within a standstill changes no blame
   set_time_limit(120s)
   var blamed = 0
   for seed in 0..100 {
-    var port = random_port(u64(seed))
-    for edit each in port.machines { each.breakdowns = :scheduled([]) }
+    var port = all_sound(random_port(u64(seed)))
 
     // A crane at a berth that no ship uses has the same outage, so that the rounding is the same.
     count = port.machines.size

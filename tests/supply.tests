@@ -7,9 +7,9 @@ import ../engine/samples {
 }
 import ../engine/scenario { Scenario, Ship, Span, Time }
 import ../engine/tally { Area }
-import ./connections { port_for, ship_at }
 import ./helpers/playing { finished, paused_at }
 import ./helpers/reports { blame_of, causes }
+import ./helpers/small_ports { port_for, ship_at }
 
 fn exports(count: Size) -> List<Container> { List.filled_by(count, each => Int(each)) }
 

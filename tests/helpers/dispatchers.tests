@@ -1,9 +1,22 @@
-// A plain dispatcher, which only goes by what it's shown.
+// Dispatchers, which only go by what they're shown.
 
 import ../../engine/inventory { Container }
 import ../../engine/orders { Order }
 import ../../engine/requests { BlockView, GateView, Request, WaitingTruck, YardView }
 
+// A machine that's told to wait until this time is parked.
+pub const end_of_time = 1_000_000_000
+
+// Keeps one machine waiting until a time, and is otherwise the plain dispatcher.
+pub fn keeping(id: Size, until: Int, request: Request) -> Order {
+  if request.machine == id and request.now < until {
+    :wait_until(until)
+  } else {
+    first_come(request)
+  }
+}
+
+// The plain dispatcher.
 pub fn first_come(request: Request) -> Order {
   match request.view {
     :quay_crane(quay) => {

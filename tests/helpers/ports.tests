@@ -76,6 +76,12 @@ pub fn with_cut_offs(take port: Scenario) -> Scenario {
   port
 }
 
+// Takes away every machine's breakdowns.
+pub fn all_sound(take port: Scenario) -> Scenario {
+  for edit each in port.machines { each.breakdowns = :scheduled([]) }
+  port
+}
+
 // A test that calls this is run on the port as it's drawn, and again with cut-offs.
 pub fn either_port(seed: u64) -> Scenario {
   if each(false, true) { with_cut_offs(random_port(seed)) } else { random_port(seed) }
