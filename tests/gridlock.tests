@@ -10,7 +10,7 @@ import ../terminal { Run }
 import ./helpers/dispatchers { first_come }
 import ./helpers/playing { complaints, week }
 import ./helpers/ports { all_sound, first_ports, random_port }
-import ./turns { offered }
+import ./helpers/turns { offered }
 
 // The crane lifts the import while the only truck goes for the export.
 fn cross_purposes(request: Request) -> Order {

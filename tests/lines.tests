@@ -11,7 +11,7 @@ import ./helpers/dispatchers { end_of_time, first_come }
 import ./helpers/playing { finished, week }
 import ./helpers/reports { blame_of, sailing, sailings }
 import ./helpers/small_ports { named, port_for, ship_at }
-import ./turns { play_turns }
+import ./helpers/turns { play_turns }
 
 // Sends every truck to the first ship that has a container for it.
 fn first_ship_first(take request: Request) -> Order {

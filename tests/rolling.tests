@@ -1,8 +1,6 @@
-// Holds drawn ports to a plain model of rolling, which only goes by the scenario, each ship's
-// latest cut-off, and when each container was seen to come.
+// Holds drawn ports to the plain model of rolling in helpers/rolling_model.tests.
 
 import ../engine/clock
-import ../engine/inventory { Container }
 import ../engine/samples { with_outage }
 import ../engine/world { Rolled, World }
 import ../terminal { Run }
@@ -10,45 +8,12 @@ import ./helpers/dispatchers { first_come }
 import ./helpers/playing { week }
 import ./helpers/ports { container_count, random_port, with_cut_offs }
 import ./helpers/reports { causes }
-import ./turns { play_turns_in }
+import ./helpers/rolling_model { Model }
+import ./helpers/turns { play_turns_in }
 
-pub type Model { came: Map<Container, Int> = Map() }
-
-pub fn Model.new() -> Model { Model {} }
-
-pub fn Model.take_note(edit self, world: World) {
-  for worker in world.workers {
-    if worker.task is :loaded(container) { _ = @came.get_or_insert(container, world.now) }
-  }
-}
-
-fn Model.came_before(self, world: World, container: Container, time: Int) -> Bool {
-  world.layout.blocks.any(block => block.stacks.any(stack => stack.has(container)))
-    or (@came.get(container) is some(landed) and landed < time)
-    or world.visits.any(each => {
-      each.plan.errand is :drop_off
-        and each.plan.container == container
-        and each.plan.arrives < time
-    })
-}
-
-// The ships whose cut-offs a container has missed, and the one that it's booked on now.
-pub data Booking { missed: List<Size>, ship: Size? }
-
-pub fn Model.booking(self, world: World, container: Container) -> Booking {
-  var missed = List<Size>(), ship = world.voyages.find_where(each => each.plan.load.has(container))
-  while ship is some(at) and world.voyages[at].plan.cut_off is some(cut_off) {
-    if cut_off > world.now or @came_before(world, container, cut_off) { break }
-    missed.push(at)
-    ship = world.voyages[at].plan.next_ship
-  }
-
-  Booking { missed, ship }
-}
-
-fn Model.audit(self, world: World) {
+fn audit(model: Model, world: World) {
   containers = List.filled_by(container_count, container => Int(container))
-  bookings = containers.map(container => @booking(world, container))
+  bookings = containers.map(container => model.booking(world, container))
   expect containers.map(each => world.booked_ship(each)) == bookings.map(each => each.ship)
   for ship, voyage in world.voyages {
     rolled_from = containers.filter(each => bookings[each].missed.has(ship))
@@ -69,7 +34,7 @@ fn Model.audit(self, world: World) {
       expect not is_loaded or world.busy_cranes(voyage.plan.berth) > 0
     }
 
-    late = exports.filter(each => not @came_before(world, each, world.now + 1))
+    late = exports.filter(each => not model.came_before(world, each, world.now + 1))
     expect voyage.to_come.keys().sorted() == late
     if voyage.plan.cut_off is some(cut_off) and not late.is_empty() {
       expect cut_off > world.now and not clock.is_stalled(world)
@@ -86,7 +51,7 @@ test "whatever the orders, just the late exports are rolled, and ships sail with
     play_turns_in(with_cut_offs(random_port(u64(seed))), (world, moment) => {
       if moment is not :advanced { return }
       model.take_note(world)
-      model.audit(world)
+      audit(model, world)
       last = world
     }, is_moving)
 

@@ -11,7 +11,7 @@ import ./helpers/dispatchers { end_of_time, keeping }
 import ./helpers/playing { finished, paused_at }
 import ./helpers/reports { blame_of, sailing, seconds_of }
 import ./helpers/small_ports { named, roomy_port, ship_at, with_another_berth }
-import ./turns { play_turns }
+import ./helpers/turns { play_turns }
 
 // The berth has one crane, and two would fit on the ship.
 fn one_crane_of_two(unload: [Container], load: [Container], trucks: Size) -> Scenario {

@@ -4,7 +4,7 @@ import ../engine/inventory { Place }
 import ../engine/luck { Calendar }
 import ../engine/scenario { Point }
 import ../engine/world { Task, Worker, World }
-import ./turns { play_turns }
+import ./helpers/turns { play_turns }
 
 // A lift, a check or a drive that's under way.
 data Job { task: Task, began: Int, takes: Int }

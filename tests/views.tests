@@ -7,8 +7,8 @@ import ../engine/requests { BlockView, QuayView, Request, ShipView, WaitingTruck
 import ../engine/scenario { Errand }
 import ../engine/world { World }
 import ./helpers/ports { container_count, first_ports }
-import ./rolling { Model }
-import ./turns { play_turns_in }
+import ./helpers/rolling_model { Model }
+import ./helpers/turns { play_turns_in }
 
 // The line that a container, or the truck for it, is in.
 type Stage =
