@@ -1,13 +1,12 @@
 //! Moves cut-offs midweek, at the sample hub.
+mod common;
+
+use common::finish;
 use planner::{ports::HUB, rules::Rules, DAY, HOUR};
 use stet_terminal::*;
 
 const SHIP_7: usize = 6;
-
-fn finish(run: &mut Run) -> Vec<ShipReport> {
-    assert_eq!(Rules::Simple.play(run, 14 * DAY).unwrap(), Outcome::Finished);
-    run.report().unwrap()
-}
+const HORIZON: i64 = 14 * DAY;
 
 #[test]
 fn holding_ship_7_in_a_copy_rolls_less_and_takes_longer_as_in_an_edited_scenario() {
@@ -18,14 +17,15 @@ fn holding_ship_7_in_a_copy_rolls_less_and_takes_longer_as_in_an_edited_scenario
     let mut copy = run.fork().unwrap();
     copy.move_cut_off(SHIP_7, cut_off + 4 * HOUR).unwrap();
 
-    let (held, unchanged) = (finish(&mut copy), finish(&mut run));
+    let (held, unchanged) =
+        (finish(&mut copy, &Rules::Simple, HORIZON), finish(&mut run, &Rules::Simple, HORIZON));
     assert_eq!((unchanged[SHIP_7].rolled_from.len(), held[SHIP_7].rolled_from.len()), (202, 18));
     let longer = held[SHIP_7].time_in_port - unchanged[SHIP_7].time_in_port;
     assert_eq!((longer as f64 / HOUR as f64).round(), 5.0);
 
-    assert_eq!(unchanged, finish(&mut Run::new(&scenario).unwrap()));
+    assert_eq!(unchanged, finish(&mut Run::new(&scenario).unwrap(), &Rules::Simple, HORIZON));
     scenario.ships[SHIP_7].cut_off = Some(cut_off + 4 * HOUR);
-    assert_eq!(held, finish(&mut Run::new(&scenario).unwrap()));
+    assert_eq!(held, finish(&mut Run::new(&scenario).unwrap(), &Rules::Simple, HORIZON));
 }
 
 #[test]
@@ -49,5 +49,8 @@ fn an_impossible_move_is_refused_and_the_run_goes_on() {
     // A larger number can't be passed to the library, so the call is rejected before it begins.
     let result = run.move_cut_off(usize::MAX, 2 * DAY);
     assert!(matches!(result, Err(stet::Error::Call(_))));
-    assert_eq!(finish(&mut run), finish(&mut undisturbed));
+    assert_eq!(
+        finish(&mut run, &Rules::Simple, HORIZON),
+        finish(&mut undisturbed, &Rules::Simple, HORIZON)
+    );
 }

@@ -1,4 +1,7 @@
 //! Checks what comes of orders from Rust: impossible ones, and those of the sample rules.
+mod common;
+
+use common::finish;
 use planner::{rules::Rules, DAY};
 use stet_terminal::*;
 
@@ -38,11 +41,6 @@ fn connection() -> Scenario {
     }
 }
 
-fn finish(run: &mut Run) -> Vec<ShipReport> {
-    assert_eq!(Rules::Simple.play(run, DAY).unwrap(), Outcome::Finished);
-    run.report().unwrap()
-}
-
 fn park_first_truck(run: &mut Run, time: i64) -> Result<Outcome, stet::Error<Refused>> {
     run.play_until(DAY, |request| match request.machine {
         FIRST_TRUCK => Ok(Order::WaitUntil(time)),
@@ -52,7 +50,7 @@ fn park_first_truck(run: &mut Run, time: i64) -> Result<Outcome, stet::Error<Ref
 
 #[test]
 fn an_impossible_waiting_time_is_refused_and_the_run_goes_on() {
-    let undisturbed = finish(&mut Run::new(&connection()).unwrap());
+    let undisturbed = finish(&mut Run::new(&connection()).unwrap(), &Rules::Simple, DAY);
     assert_eq!(undisturbed[1].departed, Some(400));
     let passed = "that time isn't in the future";
     let too_late = "that time is past the latest that a run can reach, 1,000,000,000";
@@ -61,7 +59,7 @@ fn an_impossible_waiting_time_is_refused_and_the_run_goes_on() {
         let error = park_first_truck(&mut run, time).unwrap_err();
         let expected = format!("at 0 s, truck 0 refused wait_until({time}): {reason}");
         assert_eq!(error.to_string(), expected);
-        assert_eq!(finish(&mut run), undisturbed);
+        assert_eq!(finish(&mut run, &Rules::Simple, DAY), undisturbed);
     }
 }
 
@@ -124,7 +122,7 @@ fn a_number_past_the_largest_closes_its_own_run_and_no_other() {
     });
     assert!(matches!(result, Err(stet::Error::Call(_))), "{result:?}");
     assert!(run.report().is_err());
-    assert_eq!(finish(&mut copy)[0].departed, Some(60));
+    assert_eq!(finish(&mut copy, &Rules::Simple, DAY)[0].departed, Some(60));
 }
 
 #[test]
@@ -172,7 +170,7 @@ fn the_sample_rules_lift_a_connection_before_the_other_imports() {
     scenario.ships[0].unload = vec![2, 3, 1];
     scenario.ships[1].cut_off = Some(61);
     let mut run = Run::new(&scenario).unwrap();
-    assert_eq!(finish(&mut run)[1].rolled_from, []);
+    assert_eq!(finish(&mut run, &Rules::Simple, DAY)[1].rolled_from, []);
     assert_eq!(run.place_of(1).unwrap(), Some(Place::Ship(1)));
 }
 
@@ -189,6 +187,6 @@ fn the_sample_rules_load_a_waiting_export_before_they_lift_a_connection() {
     assert_eq!(Rules::Simple.play(&mut run, 500).unwrap(), Outcome::Paused);
     assert_eq!(run.place_of(2).unwrap(), Some(Place::Machine(0)));
     assert_eq!(run.place_of(1).unwrap(), Some(Place::Ship(0)));
-    let ships = finish(&mut run);
+    let ships = finish(&mut run, &Rules::Simple, DAY);
     assert_eq!((ships[0].departed, ships[1].departed), (Some(620), Some(960)));
 }

@@ -1,4 +1,7 @@
 //! Times large weeks, each against a yardstick on the same machine. slow/speed.sh runs these.
+mod common;
+
+use common::finish;
 use planner::{ports::*, rules::Rules, DAY};
 use std::hint::black_box;
 use std::time::{Duration, Instant};
@@ -7,11 +10,10 @@ use stet_terminal::*;
 /// Returns the seconds that it took to play each lift, and the ships' time in port.
 fn time_week(scenario: &Scenario) -> (f64, i64) {
     let start = Instant::now();
-    let mut run = Run::new(scenario).unwrap();
-    assert_eq!(Rules::Simple.play(&mut run, 30 * DAY).unwrap(), Outcome::Finished);
+    let ships = finish(&mut Run::new(scenario).unwrap(), &Rules::Simple, 30 * DAY);
     let lifts: usize = scenario.ships.iter().map(|ship| ship.unload.len() + ship.load.len()).sum();
     let per_lift = start.elapsed().as_secs_f64() / lifts as f64;
-    (per_lift, run.report().unwrap().iter().map(|ship| ship.time_in_port).sum())
+    (per_lift, ships.iter().map(|ship| ship.time_in_port).sum())
 }
 
 #[test]

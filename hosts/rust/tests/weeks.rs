@@ -1,11 +1,24 @@
 //! Plays whole weeks at the sample ports.
+mod common;
+
+use common::finish;
 use planner::{ports::*, rules::Rules, DAY, HOUR};
 use stet_terminal::*;
 
-fn play(scenario: &Scenario, rules: &Rules) -> Run {
-    let mut run = Run::new(scenario).unwrap();
-    assert_eq!(rules.play(&mut run, 30 * DAY).unwrap(), Outcome::Finished);
-    run
+const HORIZON: i64 = 30 * DAY;
+
+fn play(scenario: &Scenario) -> Vec<ShipReport> {
+    finish(&mut Run::new(scenario).unwrap(), &Rules::Simple, HORIZON)
+}
+
+fn time_in_port(ships: &[ShipReport]) -> i64 {
+    ships.iter().map(|ship| ship.time_in_port).sum()
+}
+
+/// Adds up the seconds of those parts of the ships' delays that are picked.
+fn blamed(ships: &[ShipReport], pick: impl Fn(&Delay) -> bool) -> i64 {
+    let delays = ships.iter().flat_map(|ship| &ship.causes);
+    delays.filter(|each| pick(each)).map(|each| each.seconds).sum()
 }
 
 #[test]
@@ -13,8 +26,8 @@ fn every_ship_sails_with_its_load_and_a_report_that_adds_up() {
     for (_, port) in SAMPLES {
         let scenario = port.week(1);
         for rules in [Rules::Simple, Rules::careful(&scenario)] {
-            let run = play(&scenario, &rules);
-            for (ship, report) in run.report().unwrap().iter().enumerate() {
+            let mut run = Run::new(&scenario).unwrap();
+            for (ship, report) in finish(&mut run, &rules, HORIZON).iter().enumerate() {
                 let mut aboard = run.contents(&Place::Ship(ship)).unwrap();
                 aboard.sort();
                 let mut booked = [&scenario.ships[ship].load[..], &report.rolled_to].concat();
@@ -22,33 +35,24 @@ fn every_ship_sails_with_its_load_and_a_report_that_adds_up() {
                 booked.sort();
                 assert_eq!(aboard, booked);
                 assert!(port.is_hub || aboard == scenario.ships[ship].load);
-                let delay: i64 = report.causes.iter().map(|each| each.seconds).sum();
+                let delay = blamed(std::slice::from_ref(report), |_| true);
                 assert_eq!(report.departed, Some(report.arrives + report.lifting + delay));
             }
         }
     }
 }
 
-fn time_in_port(run: &Run) -> i64 {
-    run.report().unwrap().iter().map(|ship| ship.time_in_port).sum()
-}
-
 /// Returns the area that's blamed most, and the percent of the ships' time that each purchase saves.
 fn blame_and_savings(port: Port) -> (Area, [i64; 3]) {
-    let scenario = port.week(1);
-    let base = play(&scenario, &Rules::Simple);
-    let causes: Vec<Delay> = base.report().unwrap().into_iter().flat_map(|s| s.causes).collect();
-    let blamed = |area: &Area| -> i64 {
-        causes.iter().filter(|each| each.area == *area).map(|each| each.seconds).sum()
-    };
-    let worst = causes.iter().map(|each| each.area).max_by_key(blamed).unwrap();
+    let base = play(&port.week(1));
+    let areas = base.iter().flat_map(|ship| &ship.causes).map(|each| each.area);
+    let worst = areas.max_by_key(|&area| blamed(&base, |each| each.area == area)).unwrap();
 
     let cranes = Port { cranes_per_berth: port.cranes_per_berth + 1, ..port };
     let trucks = Port { trucks_per_berth: port.trucks_per_berth + 2, ..port };
     let yard = Port { yard_lift_time: port.yard_lift_time / 2, ..port };
-    let savings = [cranes, trucks, yard].map(|better| {
-        100 - 100 * time_in_port(&play(&better.week(1), &Rules::Simple)) / time_in_port(&base)
-    });
+    let savings = [cranes, trucks, yard]
+        .map(|better| 100 - 100 * time_in_port(&play(&better.week(1))) / time_in_port(&base));
     (worst, savings)
 }
 
@@ -78,11 +82,9 @@ fn with_one_crane_a_berth_the_blame_follows_what_a_purchase_would_save() {
     // Returns the hours of too few trucks, and of too few quay cranes.
     let shortages = |trucks_per_berth| {
         let scenario = Port { cranes_per_berth: 1, trucks_per_berth, ..LONGHAUL }.week(1);
-        let ships = play(&scenario, &Rules::Simple).report().unwrap();
-        [Cause::TooFewTrucks, Cause::TooFewQuayCranes].map(|cause| {
-            let causes = ships.iter().flat_map(|ship| &ship.causes).filter(|c| c.cause == cause);
-            (causes.map(|each| each.seconds).sum::<i64>() as f64 / HOUR as f64).round()
-        })
+        let ships = play(&scenario);
+        [Cause::TooFewTrucks, Cause::TooFewQuayCranes]
+            .map(|cause| (blamed(&ships, |each| each.cause == cause) as f64 / HOUR as f64).round())
     };
     assert_eq!(shortages(2), [412.0, 182.0]);
     assert_eq!(shortages(4), [0.0, 262.0]);
@@ -102,13 +104,11 @@ fn where_every_truck_goes_to_the_earliest_ship_the_line_is_blamed_and_sharing_he
     });
     assert_eq!(outcome.unwrap(), Outcome::Finished);
 
-    let causes: Vec<Delay> = run.report().unwrap().into_iter().flat_map(|s| s.causes).collect();
-    let blamed = |cause: Cause| -> i64 {
-        causes.iter().filter(|each| each.cause == cause).map(|each| each.seconds).sum()
-    };
-    let (in_line, too_few) = (blamed(Cause::QuayQueue), blamed(Cause::TooFewTrucks));
+    let ships = run.report().unwrap();
+    let in_line = blamed(&ships, |each| each.cause == Cause::QuayQueue);
+    let too_few = blamed(&ships, |each| each.cause == Cause::TooFewTrucks);
     assert!((62 * HOUR..64 * HOUR).contains(&in_line) && too_few < HOUR, "{in_line} {too_few}");
-    let saved = time_in_port(&run) - time_in_port(&play(&scenario, &Rules::Simple));
+    let saved = time_in_port(&ships) - time_in_port(&play(&scenario));
     assert!(saved > 60 * HOUR, "{saved}");
 }
 
@@ -116,12 +116,11 @@ fn where_every_truck_goes_to_the_earliest_ship_the_line_is_blamed_and_sharing_he
 fn cut_offs_keep_one_late_export_a_ship_from_hiding_what_trucks_save() {
     // Returns the hours of late cargo, and the hours that three more trucks save.
     let late_and_saved = |scenario: &Scenario| {
-        let base = play(scenario, &Rules::Simple);
-        let causes = base.report().unwrap().into_iter().flat_map(|ship| ship.causes);
-        let late: i64 = causes.filter(|c| c.cause == Cause::LateCargo).map(|c| c.seconds).sum();
+        let base = play(scenario);
+        let late = blamed(&base, |each| each.cause == Cause::LateCargo);
         let mut better = scenario.clone();
         better.machines.extend(["new truck 1", "new truck 2", "new truck 3"].map(truck));
-        let saved = time_in_port(&base) - time_in_port(&play(&better, &Rules::Simple));
+        let saved = time_in_port(&base) - time_in_port(&play(&better));
         (late / HOUR, saved / HOUR)
     };
 
