@@ -73,6 +73,24 @@ pub fn Books.catch_up(edit self, world: World, time: Int) {
 // What a berth's spots are waiting for, if they aren't all lifting.
 type Wait = truck | cargo | order | repair | more_cranes
 
+// Some time at a ship's berth, all through which the world is as it is now.
+data Spell {
+  ship: Size,
+  ticks: Amount,
+  // The share of those ticks that didn't go to lifting, and what it was lost to if there is any.
+  lost: Amount,
+  wait: Wait?,
+  // The trucks that the ship depends on, counted by what's holding each one up.
+  crew: Tally,
+}
+
+fn Spell.of(world: World, ship: Size, trucks: [Cause?], ticks: Amount) -> Spell {
+  voyage = world.voyages[ship]
+  lost = ticks - portion(ticks, world.cranes_lifting(voyage.plan.berth), voyage.crane_spots())
+  wait: Wait? = if lost > 0 { find_wait(world, ship) } else { none }
+  Spell { ship, ticks, lost, wait, crew: crew_of(world, ship, trucks, wait == :truck) }
+}
+
 // Nothing was charged to too few trucks during a line, or kept as lag that could be charged in one.
 spec fn heeds_lines(before: Ledger, after: Ledger, world: World, ship: Size) -> Bool {
   if before.lag.of(:too_few_trucks) > 0 { return true }
@@ -85,48 +103,83 @@ fn record(edit ledger: Ledger, world: World, ship: Size, trucks: [Cause?], ticks
   claim ledger.ticks() == (old ledger).ticks() + ticks
   claim if not trucks.has(:too_few_trucks) { heeds_lines(old ledger, ledger, world, ship) }
 
-  voyage = world.voyages[ship]
-  berth = voyage.plan.berth
-  spots = voyage.crane_spots()
-  lifting = world.cranes_lifting(berth)
-  useful = portion(ticks, lifting, spots)
-  ledger.lifting += useful
-  lost = ticks - useful
+  spell = Spell.of(world, ship, trucks, ticks)
+  ledger.lifting += ticks - spell.lost
+  build_lag(edit ledger, spell)
+  charge(edit ledger, world, trucks, spell)
+  cap_lag(edit ledger, world, ship)
+}
 
-  var wait: Wait? = if lost > 0 { find_wait(world, ship) } else { none }
-  crew = crew_of(world, ship, trucks, wait == :truck)
-  stuck = stuck_in(crew)
-  if stuck.total() > 0 {
-    ledger.lag.add_all(stuck.scaled_to(portion(ticks, stuck.total(), crew.total())))
-  }
+fn build_lag(edit ledger: Ledger, spell: Spell) {
+  stuck = stuck_in(spell.crew)
+  if stuck.total() == 0 { return }
+  ledger.lag.add_all(stuck.scaled_to(portion(spell.ticks, stuck.total(), spell.crew.total())))
+}
 
-  if wait == :repair and is_cut_off(world, ship, crew) { wait = :truck }
+// Lag that no crane has felt within a round trip was absorbed by spare trucks.
+fn cap_lag(edit ledger: Ledger, world: World, ship: Size) {
+  longest = longest_round_trip(world, world.voyages[ship].plan.berth) * ticks_per_second
+  if ledger.lag.total() > longest { ledger.lag = ledger.lag.scaled_to(longest) }
+}
 
-  if wait is some(reason) {
-    // More trucks are no use to a ship that's keeping up. It's waiting for what isn't in the yard.
-    is_keeping_up = world.is_keeping_up(ship)
-    needs_cargo = reason is :cargo or (reason is :truck and is_keeping_up)
-    cargo: Cause? = if needs_cargo { holdups.cargo_holdup(world, ship, trucks) } else { none }
-    match reason {
-      :truck => charge_trucks(edit ledger, world, ship, crew, cargo, lost)
-      :cargo => ledger.lost.add(cargo else holdups.cargo_leg(world, ship), lost)
-      :order => ledger.lost.add(:told_to_wait, lost)
-      :more_cranes => ledger.lost.add(:too_few_quay_cranes, lost)
-      :repair => {
-        // A berth's only crane stops all the work when it breaks, however many spots are empty.
-        manned = min(world.berths[berth].cranes.size, spots)
-        broken = min(portion(ticks, manned - lifting, manned), lost)
-        ledger.lost.add(:quay_crane_breakdown, broken)
-        ledger.lost.add(:too_few_quay_cranes, lost - broken)
-      }
+// Charges what a spell lost to the causes behind its wait.
+fn charge(edit ledger: Ledger, world: World, trucks: [Cause?], spell: Spell) {
+  ship = spell.ship
+  wait = spell.wait else return
+  match wait {
+    :repair if not would_wait_after_repair(world, spell) => charge_repair(edit ledger, world, spell)
+    :truck | :repair => charge_trucks(edit ledger, world, trucks, spell)
+    :cargo => {
+      cause = holdups.cargo_holdup(world, ship, trucks) else holdups.cargo_leg(world, ship)
+      charge_cargo(edit ledger, world, spell, cause, spell.lost)
     }
+    :order => ledger.lost.add(:told_to_wait, spell.lost)
+    :more_cranes => ledger.lost.add(:too_few_quay_cranes, spell.lost)
+  }
+}
 
-    if cargo == :late_cargo and is_keeping_up and stuck.total() == 0 { run_dry(edit ledger) }
+// A berth's only crane stops all the work when it breaks, however many spots are empty.
+fn charge_repair(edit ledger: Ledger, world: World, spell: Spell) {
+  voyage = world.voyages[spell.ship]
+  manned = min(world.berths[voyage.plan.berth].cranes.size, voyage.crane_spots())
+  stopped = manned - world.cranes_lifting(voyage.plan.berth)
+  broken = min(portion(spell.ticks, stopped, manned), spell.lost)
+  ledger.lost.add(:quay_crane_breakdown, broken)
+  ledger.lost.add(:too_few_quay_cranes, spell.lost - broken)
+}
+
+// Charges a wait for trucks to the holdups that made them late. The rest goes to what's keeping the
+// cargo away if that's why no more of them are on their way, and otherwise to their round itself.
+fn charge_trucks(edit ledger: Ledger, world: World, trucks: [Cause?], spell: Spell) {
+  claim ledger.ticks() == (old ledger).ticks() + spell.lost
+  claim if not trucks.has(:too_few_trucks) { heeds_lines(old ledger, ledger, world, spell.ship) }
+
+  late = ledger.lag.withdraw(spell.lost)
+  ledger.lost.add_all(late)
+
+  // More trucks are no use to a ship that's keeping up. It's waiting for what isn't in the yard.
+  rest = spell.lost - late.total()
+  ship = spell.ship
+  if world.is_keeping_up(ship) and holdups.cargo_holdup(world, ship, trucks) is some(cause) {
+    charge_cargo(edit ledger, world, spell, cause, rest)
+    return
   }
 
-  // Lag that no crane has felt within a round trip was absorbed by spare trucks.
-  longest_lag = longest_round_trip(world, berth) * ticks_per_second
-  if ledger.lag.total() > longest_lag { ledger.lag = ledger.lag.scaled_to(longest_lag) }
+  crew = spell.crew
+  on_round = crew.of(:yard_lift) + crew.of(:truck_travel)
+  at_yard = if on_round == 0 { 0 } else { portion(rest, crew.of(:yard_lift), on_round) }
+  ledger.lost.add(:yard_lift, at_yard)
+  ledger.lost.add(truck_shortage(world, ship), rest - at_yard)
+}
+
+// A ship runs dry if it waits for cargo that hasn't come, and none that has come is held up.
+fn charge_cargo(edit ledger: Ledger, world: World, spell: Spell, cause: Cause, ticks: Amount) {
+  ledger.lost.add(cause, ticks)
+  if cause is :late_cargo
+      and world.is_keeping_up(spell.ship)
+      and stuck_in(spell.crew).total() == 0 {
+    run_dry(edit ledger)
+  }
 }
 
 // Nothing that slowed the ship before it caught up with its cargo has made it any later: without
@@ -226,37 +279,9 @@ fn crew_of(world: World, ship: Size, trucks: [Cause?], is_waiting: Bool) -> Tall
 fn stuck_in(crew: Tally) -> Tally { crew.without(:truck_travel).without(:yard_lift) }
 
 // Says whether every truck that could come is held up, so that a repaired crane would only wait.
-fn is_cut_off(world: World, ship: Size, crew: Tally) -> Bool {
-  if crew.total() == 0 { return truck_shortage(world, ship) is :too_few_trucks }
-  stuck_in(crew).total() == crew.total()
-}
-
-// Charges a wait for trucks to the holdups that made them late. The rest goes to `cargo` if that's
-// why no more of them are on their way, and otherwise to their round itself.
-fn charge_trucks(
-  edit ledger: Ledger,
-  world: World,
-  ship: Size,
-  crew: Tally,
-  cargo: Cause?,
-  lost: Amount,
-) {
-  claim ledger.ticks() == (old ledger).ticks() + lost
-  claim if cargo != :too_few_trucks { heeds_lines(old ledger, ledger, world, ship) }
-
-  late = ledger.lag.withdraw(lost)
-  ledger.lost.add_all(late)
-
-  rest = lost - late.total()
-  if cargo is some(cause) {
-    ledger.lost.add(cause, rest)
-    return
-  }
-
-  on_round = crew.of(:yard_lift) + crew.of(:truck_travel)
-  at_yard = if on_round == 0 { 0 } else { portion(rest, crew.of(:yard_lift), on_round) }
-  ledger.lost.add(:yard_lift, at_yard)
-  ledger.lost.add(truck_shortage(world, ship), rest - at_yard)
+fn would_wait_after_repair(world: World, spell: Spell) -> Bool {
+  if spell.crew.total() == 0 { return truck_shortage(world, spell.ship) is :too_few_trucks }
+  stuck_in(spell.crew).total() == spell.crew.total()
 }
 
 fn truck_shortage(world: World, ship: Size) -> Cause {
