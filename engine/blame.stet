@@ -17,6 +17,7 @@ import ./world { World }
 // Time is kept in ticks. Every number up to 16 divides this, so most shares of a second are exact.
 pub const ticks_per_second = 720_720
 
+// A ship's time at its berth, in ticks.
 pub data Ledger {
   lifting: Amount = 0,
   lost: Tally = Tally.new(),
@@ -26,8 +27,8 @@ pub data Ledger {
   has_run_dry: Bool = false,
 }
 
-// Returns the seconds that have been lost to each cause, or may yet be for lag, rounded up.
-pub fn Ledger.holdups(self) -> Tally {
+// Returns the whole seconds that have been lost to each cause, or may yet be for lag, rounded up.
+pub fn Ledger.seconds_lost_or_lagging(self) -> Tally {
   var seconds = Tally.new()
   for cause in Cause.all {
     seconds.add(cause, (@lost.of(cause) + @lag.of(cause)).ceil_div(ticks_per_second))
@@ -263,8 +264,9 @@ fn crew_of(world: World, ship: Size, trucks: [Cause?], is_waiting: Bool) -> Tall
     // A truck that's already under the ship's cranes can't be what they're waiting for, unless one
     // crane keeps it from going round for the container that another is waiting to move.
     is_there = is_its and truck.due is none and truck.task is not :fetching(_, _, _)
-    is_missed = found == :gridlock or (is_waiting and needs_trucks)
-    cause: Cause = if is_there and not is_missed { :truck_travel } else { found }
+    is_wanted_elsewhere = is_waiting and needs_trucks
+    is_harmless = is_there and not is_wanted_elsewhere and found != :gridlock
+    cause: Cause = if is_harmless { :truck_travel } else { found }
     will_return = needs_trucks and truck.last_ship == ship and truck.task is not :idle
     if is_its or will_return { own.add(cause, 1) }
     fleet.add(cause, 1)

@@ -3,24 +3,34 @@
 import ./inventory { Container }
 import ./requests
 import ./tally { Cause }
-import ./world { World }
+import ./world { Worker, World }
 
 // Says what each machine would make a ship wait for, if it's a truck that's in use or missed.
 // A truck that's making its round as it should has `truck_travel` or `yard_lift`.
 pub fn survey_trucks(world: World) -> List<Cause?> {
   claim not result.has(:too_few_trucks)
 
-  var holdups = List.filled_by(world.workers.size, id => truck_holdup(world, id))
-
-  // A truck under cranes that hold imports is only stuck for good if no other truck can come.
-  // Otherwise it's waiting for those trucks just as the cranes are, so it has no say in the blame.
-  for id, worker in world.workers {
-    if worker.is_truck() and holdups[id] != :gridlock {
-      return holdups.map(holdup => if holdup == :gridlock { none } else { holdup })
-    }
+  if is_quay_gridlocked(world) {
+    return world.workers.map(worker => if worker.is_truck() { Cause.gridlock } else { none })
   }
 
-  holdups
+  List.filled_by(world.workers.size, id => truck_holdup(world, id))
+}
+
+// Says whether every truck stands under cranes that are waiting for another truck, so none can
+// come.
+fn is_quay_gridlocked(world: World) -> Bool {
+  world.workers.all(worker => {
+    not worker.is_truck()
+      or (standing_berth(world, worker) is some(berth) and berth_holdup(world, berth) is none)
+  })
+}
+
+// Returns the berth where a truck stands under the cranes, if it does.
+fn standing_berth(world: World, truck: Worker) -> Size? {
+  if truck.due is not none { return none }
+  :collecting(ship) | :bringing(_, ship) = truck.task else return none
+  world.voyages[ship].plan.berth
 }
 
 fn truck_holdup(world: World, id: Size) -> Cause? {
@@ -28,12 +38,9 @@ fn truck_holdup(world: World, id: Size) -> Cause? {
   if not truck.is_truck() { return none }
 
   // A truck that stands in a queue would be there whether or not it was broken.
+  if standing_berth(world, truck) is some(berth) { return berth_holdup(world, berth) }
   if truck.due is none {
     if truck.task is :delivering(_, block) { return block_holdup(world, block) }
-    if truck.task is :collecting(ship) | :bringing(_, ship) {
-      return berth_holdup(world, world.voyages[ship].plan.berth)
-    }
-
     if truck.task is :fetching(container, block, _) {
       crane = world.yards[block].cranes.first_where(each => {
         world.workers[each].task == :retrieving(container, :machine(id))
@@ -66,8 +73,9 @@ fn block_holdup(world: World, block: Size) -> Cause {
   }
 }
 
-// Why the trucks under a berth's cranes are still there.
-fn berth_holdup(world: World, berth: Size) -> Cause {
+// Why the trucks under a berth's cranes are still there. If the cranes are waiting for other
+// trucks, then so are these, and they have no say in the blame.
+fn berth_holdup(world: World, berth: Size) -> Cause? {
   cranes = world.berths[berth].cranes
   if cranes.is_empty() { return :too_few_quay_cranes }
   if world.cranes_lifting(berth) > 0 { return :truck_travel }
@@ -76,7 +84,7 @@ fn berth_holdup(world: World, berth: Size) -> Cause {
     return :told_to_wait
   }
 
-  :gridlock
+  none
 }
 
 // What's keeping a ship's missing exports from the yard, or none if they're all on the move. One

@@ -37,8 +37,8 @@ pub data Delay { cause: Cause, area: Area, seconds: Int }
 data Supply {
   // The delay of the ship that brings it.
   delay: Tally = Tally.new(),
-  // What had held up the waiting ship at its berth, whether or not its cranes had felt it yet.
-  own_holdups: Tally = Tally.new(),
+  // What the waiting ship had lost at its berth, whether or not its cranes had felt it yet.
+  own_losses: Tally = Tally.new(),
 }
 
 // Delays that one ship passes on to another, kept from the moment that each stops counting.
@@ -141,7 +141,7 @@ fn History.supply_of(self, world: World, books: Books, ship: Size, followed: [Si
   if berths.has(world.voyages[supplier].plan.berth) { return Supply {} }
   Supply {
     delay: @delay_of(world, books, supplier, berths),
-    own_holdups: books.ledgers[ship].holdups(),
+    own_losses: books.ledgers[ship].seconds_lost_or_lagging(),
   }
 }
 
@@ -197,7 +197,7 @@ fn report_on(
 
   // What this ship has put down to a cause may be the very holdup that delayed its supplier. So of
   // each cause, only the supplier's time beyond that is passed on.
-  var charged = lost.shared_with(supply.own_holdups)
+  var charged = lost.shared_with(supply.own_losses)
   charged.add_all(inherited.without(:late_cargo))
   lost.add_all(inherited)
   lost.add_all(pass_on(for_cargo, supply.delay.beyond(charged), :late_cargo))

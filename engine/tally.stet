@@ -6,7 +6,8 @@ pub type Area = berth | quay_cranes | trucks | yard | gate | cargo | dispatch
 pub table Cause        | area: Area {
   // The ship ahead needed the berth for its own lifts.
   berth_taken          | :berth
-  // Every crane was lifting, and more would have fitted on the ship.
+  // More cranes would have fitted on the ship, and the berth had none, or one more wouldn't have
+  // been short of a truck.
   too_few_quay_cranes  | :quay_cranes
   quay_crane_breakdown | :quay_cranes
   // Containers were ready to move, and every truck was in use.
