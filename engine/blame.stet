@@ -161,7 +161,7 @@ fn charge_trucks(edit ledger: Ledger, world: World, trucks: [Cause?], spell: Spe
   // More trucks are no use to a ship that's keeping up. It's waiting for what isn't in the yard.
   rest = spell.lost - late.total()
   ship = spell.ship
-  if world.is_keeping_up(ship) and holdups.cargo_holdup(world, ship, trucks) is some(cause) {
+  if is_keeping_up(world, ship) and holdups.cargo_holdup(world, ship, trucks) is some(cause) {
     charge_cargo(edit ledger, world, spell, cause, rest)
     return
   }
@@ -177,7 +177,7 @@ fn charge_trucks(edit ledger: Ledger, world: World, trucks: [Cause?], spell: Spe
 fn charge_cargo(edit ledger: Ledger, world: World, spell: Spell, cause: Cause, ticks: Amount) {
   ledger.lost.add(cause, ticks)
   if cause is :late_cargo
-      and world.is_keeping_up(spell.ship)
+      and is_keeping_up(world, spell.ship)
       and stuck_in(spell.crew).total() == 0 {
     run_dry(edit ledger)
   }
@@ -192,6 +192,14 @@ fn run_dry(edit ledger: Ledger) {
   ledger.lost = Tally.only(:late_cargo, so_far)
   ledger.lag = Tally.new()
   ledger.has_run_dry = true
+}
+
+// Says whether a ship has landed all its imports, and has a truck for every export in the yard.
+fn is_keeping_up(world: World, ship: Size) -> Bool {
+  voyage = world.voyages[ship]
+  voyage.to_unload.is_empty()
+    and world.cranes_unloading(voyage.plan.berth) == 0
+    and voyage.to_fetch.is_empty()
 }
 
 // While a sound crane is waiting for something, a repaired or a new one would only wait beside it.
@@ -292,10 +300,15 @@ fn truck_shortage(world: World, ship: Size) -> Cause {
   if not world.voyages[ship].needs_trucks() { return :truck_travel }
   if is_any_truck_held_back(world) { return :told_to_wait }
   for berth in 0..world.berths.size {
-    if berth != world.voyages[ship].plan.berth and world.has_line(berth) { return :quay_queue }
+    if berth != world.voyages[ship].plan.berth and has_line(world, berth) { return :quay_queue }
   }
 
   :too_few_trucks
+}
+
+// Says whether a berth has cranes lifting, and more trucks than that standing under its cranes.
+fn has_line(world: World, berth: Size) -> Bool {
+  0 < world.cranes_lifting(berth) < world.berths[berth].trucks.size
 }
 
 // The longest that a holdup can take to be felt at a berth.

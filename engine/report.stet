@@ -166,7 +166,7 @@ fn History.time_in_port(
 fn History.supply_of(self, world: World, books: Books, ship: Size, followed: [Size]) -> Supply {
   if @rolled.get(ship) is some(known) { return known }
   if @supplied.get(ship) is some(known) { return known }
-  supplier = world.last_supplier(ship) else return Supply {}
+  supplier = last_supplier(world, ship) else return Supply {}
 
   // A wait that leads back to one of these berths has gone round a ring, and stays late cargo.
   berths = followed + [world.voyages[ship].plan.berth]
@@ -175,6 +175,31 @@ fn History.supply_of(self, world: World, books: Books, ship: Size, followed: [Si
     delay: @delay_of(world, books, supplier, berths),
     own_losses: books.ledgers[ship].seconds_lost_or_lagging(),
   }
+}
+
+// Returns the ship that brings the last of a ship's exports to come, unless that comes by road.
+// Nobody knows the order of those that are still to come. So the road is taken to be last, as it is
+// in a tie, and otherwise the ship that arrives last.
+fn last_supplier(world: World, ship: Size) -> Size? {
+  spec sources = world.voyages[ship].to_come.values()
+  claim if not sources.is_empty() { (result is none) == sources.has(none) }
+  claim if not sources.is_empty() and result is some(last) {
+    sources.has(last) and every source in sources {
+      source is some(other)
+        and world.voyages[other].plan.arrives <= world.voyages[last].plan.arrives
+    }
+  }
+
+  voyage = world.voyages[ship]
+  if voyage.to_come.is_empty() {
+    landing = try voyage.last_landing
+    if voyage.last_by_road is some(time) and time >= landing.time { return none }
+    return landing.from
+  }
+
+  bringers = voyage.to_come.values()
+  if bringers.has(none) { return none }
+  try bringers.filter_map(from => from).max_by(from => (world.voyages[from].plan.arrives, from))
 }
 
 // The seconds that a ship has waited for its berth, and been at it.
