@@ -117,19 +117,18 @@ fn finish_task(edit world: World, id: Size) {
     :unloading(container) => world.stand(id, :holding(container))
     :loading(container) => {
       ship = world.berths[world.workers[id].station()].ship else panic("a ship waits for its load")
-      world.inventory.move(container, :ship(ship))
+      world.move_container(container, :ship(ship))
       world.voyages[ship].moves_left -= 1
       world.stand(id, :idle)
     }
     :storing(container, stack) | :shifting(container, stack) => {
       block = world.workers[id].station()
-      world.inventory.move(container, :stack(block, stack))
+      world.move_container(container, :stack(block, stack))
       world.stand(id, :idle)
-      world.recount_buried(:stack(block, stack))
       if task is :storing(_, _) { tell_taker(edit world, container, block) }
     }
     :retrieving(container, truck) => {
-      world.inventory.move(container, truck)
+      world.move_container(container, truck)
       world.stand(id, :idle)
       send_off(edit world, truck)
     }
@@ -211,7 +210,7 @@ fn hand_over_imports(edit world: World, berth: Size) {
     :holding(container) = world.workers[crane].task else continue
     truck = world.empty_truck_at(berth) else return
     remove(edit world.berths[berth].trucks, truck)
-    world.inventory.move(container, :machine(truck))
+    world.move_container(container, :machine(truck))
     world.stand(truck, :loaded(container))
     world.stand(crane, :idle)
     world.voyages[ship].moves_left -= 1

@@ -13,7 +13,7 @@ test "ships take a berth in the order they come, and one with nothing to do sail
 test "a crane holds its container until a truck comes" {
   var world = World.new(small_port([ship([1], [])]))
   advance(edit world, 0)
-  world.inventory.move(1, :machine(quay_crane))
+  world.move_container(1, :machine(quay_crane))
   world.start(quay_crane, :unloading(1))
   advance(edit world, 60)
   expect world.workers[quay_crane].task == :holding(1) and world.voyages[0].departed is none

@@ -272,13 +272,13 @@ fn carry_out(edit world: World, id: Size, order: Order) {
     :unload(container) => {
       ship = world.berths[world.workers[id].station()].ship else panic("the order was checked")
       remove(edit world.voyages[ship].to_unload, container)
-      world.inventory.move(container, :machine(id))
+      world.move_container(container, :machine(id))
       world.start(id, :unloading(container))
     }
     :load(container) => {
       :machine(truck) = world.inventory.place_of(container) else panic("the order was checked")
       remove(edit world.berths[world.workers[id].station()].trucks, truck)
-      world.inventory.move(container, :machine(id))
+      world.move_container(container, :machine(id))
       world.stand(truck, :idle)
       world.start(id, :loading(container))
     }
@@ -314,15 +314,11 @@ fn carry_out(edit world: World, id: Size, order: Order) {
       world.start(id, :storing(container, stack))
     }
     :shift(container, stack) => {
-      from = world.inventory.place_of(container) else panic("the order was checked")
-      world.inventory.move(container, :machine(id))
-      world.recount_buried(from)
+      world.move_container(container, :machine(id))
       world.start(id, :shifting(container, stack))
     }
     :retrieve(container) => {
-      from = world.inventory.place_of(container) else panic("the order was checked")
       truck = start_on_call(edit world, id, :pick_up, container)
-      world.recount_buried(from)
       world.yards[world.workers[id].station()].room += 1
       world.start(id, :retrieving(container, truck))
     }
@@ -351,7 +347,7 @@ fn start_on_call(edit world: World, crane: Size, errand: Errand, container: Cont
   block = world.workers[crane].station()
   call = take_call(edit world.yards[block].queue, errand, container)
   world.yards[block].trucks_sent -= 1
-  world.inventory.move(container, :machine(crane))
+  world.move_container(container, :machine(crane))
   call.truck
 }
 

@@ -126,7 +126,7 @@ pub fn Voyage.needs_trucks(self) -> Bool { @uncollected > 0 or not @to_fetch.is_
 pub fn Voyage.crane_spots(self) -> Int { min(@plan.max_cranes, @moves_left) }
 
 // An export in the yard, as an empty truck is shown it. Looking up thousands of these for each
-// truck is too slow, so they're kept up to date by `recount_buried`.
+// truck is too slow, so they're kept up to date by `move_container`.
 pub data Export { container: Container, block: Size, buried_under: Size }
 
 // An export missed its ship's cut-off.
@@ -158,7 +158,8 @@ pub data World {
   layout: Layout,
   seed: u64,
   takers: Map<Container, Taker>,
-  inventory: Inventory,
+  // Other modules have to go through `move_container` to change this.
+  pub readonly inventory: Inventory,
   workers: List<Worker> = [],
   berths: List<Berth>,
   yards: List<Yard>,

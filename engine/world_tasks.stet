@@ -75,8 +75,15 @@ pub fn World.break_down_if_due(edit self, id: Size) {
   @breakdowns.push(Breakdown { machine: id, from, to })
 }
 
-// Call this whenever a container has been put on a stack or lifted off one.
-pub fn World.recount_buried(edit self, stack: Place) {
+// Moves a container to the top of another place, and keeps the depth of each export right.
+pub fn World.move_container(edit self, container: Container, to: Place) {
+  from = @inventory.place_of(container) else panic("the container exists")
+  @inventory.move(container, to)
+  if from is :stack(_, _) { @recount_buried(from) }
+  if to is :stack(_, _) { @recount_buried(to) }
+}
+
+fn World.recount_buried(edit self, stack: Place) {
   pile = @inventory.contents(stack)
   for level, container in pile {
     ship = @booked_ship(container) else continue
