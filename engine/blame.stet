@@ -214,7 +214,7 @@ fn find_wait(world: World, ship: Size) -> Wait {
 
   if world.has_crane_spot(berth) {
     busy = world.busy_cranes(berth)
-    is_all_in_hand = voyage.moves_left - voyage.missing.size == busy
+    is_all_in_hand = voyage.moves_left - voyage.to_reach_yard.size == busy
     if is_all_in_hand and busy == world.cranes_lifting(berth) { return :cargo }
     has_free_crane =
       cranes.any(id => not world.is_out_of_action(id) and world.workers[id].is_free())

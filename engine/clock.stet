@@ -161,7 +161,7 @@ fn tell_taker(edit world: World, container: Container, block: Size) {
   taker = world.takers.get(container) else return
   match taker {
     :ship(ship) => {
-      _ = world.voyages[ship].missing.swap_remove(container)
+      _ = world.voyages[ship].to_reach_yard.swap_remove(container)
       world.voyages[ship].to_fetch[container] = Export { container, block, buried_under: 0 }
     }
     :road_truck(visit) => if world.visits[visit].has_arrived { join_gate_queue(edit world, visit) }

@@ -93,7 +93,7 @@ fn roll_late_exports(edit world: World, ship: Size) {
 fn roll(edit world: World, ship: Size, container: Container, brought_by: Size?) {
   world.changes += 1
   edit from = world.voyages[ship]
-  _ = from.missing.swap_remove(container)
+  _ = from.to_reach_yard.swap_remove(container)
   from.moves_left -= 1
   from.rolled_from.push(Rolled { container, brought_by })
 
@@ -105,7 +105,7 @@ fn roll(edit world: World, ship: Size, container: Container, brought_by: Size?) 
   world.takers[container] = :ship(next)
   edit to = world.voyages[next]
   to.to_come[container] = brought_by
-  to.missing.add(container)
+  to.to_reach_yard.add(container)
   to.moves_left += 1
   to.rolled_to.push(container)
 }

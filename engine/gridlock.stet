@@ -75,8 +75,8 @@ fn ship_need(world: World, ship: Size) -> Need {
   voyage = world.voyages[ship]
   berth = world.berths[voyage.plan.berth]
   if berth.cranes.is_empty() or not berth.trucks.is_empty() { return :quay_crane }
-  if voyage.moves_left > voyage.missing.size { return :truck }
-  :container(voyage.missing.keys().min() else panic("a ship that stays has moves left"))
+  if voyage.moves_left > voyage.to_reach_yard.size { return :truck }
+  :container(voyage.to_reach_yard.keys().min() else panic("a ship that stays has moves left"))
 }
 
 fn machine_need(world: World, id: Size) -> Need? {

@@ -87,18 +87,18 @@ fn berth_holdup(world: World, berth: Size) -> Cause? {
   none
 }
 
-// What's keeping a ship's missing exports from the yard, or none if they're all on the move. One
+// What's keeping a ship's exports from reaching the yard, or none if they're all on the move. One
 // that's moving has no say, since the ship has to wait for those behind it too.
 pub fn cargo_holdup(world: World, ship: Size, trucks: [Cause?]) -> Cause? {
   claim if result == :too_few_trucks { trucks.has(:too_few_trucks) }
 
   voyage = world.voyages[ship]
-  if voyage.missing.is_empty() { return none }
+  if voyage.to_reach_yard.is_empty() { return none }
 
   // The yard's queues come and go. While there's one at the gate too, that one sets the pace.
-  inside = holdup_inside(world, voyage.missing, trucks)
+  inside = holdup_inside(world, voyage.to_reach_yard, trucks)
   if inside is none or inside is :yard_queue | :digging {
-    if world.gate_queue.any(call => voyage.missing.has(call.container)) {
+    if world.gate_queue.any(call => voyage.to_reach_yard.has(call.container)) {
       return gate_holdup(world)
     }
   }
@@ -107,25 +107,25 @@ pub fn cargo_holdup(world: World, ship: Size, trucks: [Cause?]) -> Cause? {
   if voyage.to_come.is_empty() { none } else { :late_cargo }
 }
 
-// What's holding up the nearest of the missing exports that have been let in or landed.
-fn holdup_inside(world: World, missing: Set<Container>, trucks: [Cause?]) -> Cause? {
+// What's holding up the nearest of these exports, among those that have been let in or landed.
+fn holdup_inside(world: World, exports: Set<Container>, trucks: [Cause?]) -> Cause? {
   for worker in world.workers {
-    if worker.is_down and worker.task is :storing(container, _) and missing.has(container) {
+    if worker.is_down and worker.task is :storing(container, _) and exports.has(container) {
       return :yard_crane_breakdown
     }
   }
 
   for block, yard in world.yards {
-    if yard.queue.any(call => missing.has(call.container)) { return block_holdup(world, block) }
+    if yard.queue.any(call => exports.has(call.container)) { return block_holdup(world, block) }
   }
 
   for id, worker in world.workers {
-    if worker.task is :loaded(container) | :delivering(container, _) and missing.has(container) {
+    if worker.task is :loaded(container) | :delivering(container, _) and exports.has(container) {
       holdup = trucks[id] else panic("a loaded truck is in use")
       if holdup != :truck_travel { return holdup }
     }
 
-    if worker.is_down and worker.task is :checking(call, _) and missing.has(call.container) {
+    if worker.is_down and worker.task is :checking(call, _) and exports.has(call.container) {
       return :gate
     }
   }
@@ -133,14 +133,14 @@ fn holdup_inside(world: World, missing: Set<Container>, trucks: [Cause?]) -> Cau
   none
 }
 
-// How the nearest of a ship's missing exports is moving, when none of them is held up.
+// How a ship's nearest export is making its way to the yard, when none of them is held up.
 pub fn cargo_leg(world: World, ship: Size) -> Cause {
-  missing = world.voyages[ship].missing
-  if world.workers.any(each => each.task is :storing(container, _) and missing.has(container)) {
+  exports = world.voyages[ship].to_reach_yard
+  if world.workers.any(each => each.task is :storing(container, _) and exports.has(container)) {
     return :yard_lift
   }
 
-  if world.workers.any(each => each.task is :delivering(container, _) and missing.has(container)) {
+  if world.workers.any(each => each.task is :delivering(container, _) and exports.has(container)) {
     return :truck_travel
   }
 

@@ -106,11 +106,12 @@ pub data Voyage {
   uncollected: Size,
   // Exports in the yard that no truck has been sent for, in the order they became ready.
   to_fetch: Map<Container, Export>,
-  // Exports that haven't reached the yard.
-  missing: Set<Container>,
+  // Exports that haven't been set on a stack yet, whether they've come or are still to come.
+  to_reach_yard: Set<Container>,
   // Imports that aren't on a truck yet, and exports that aren't aboard.
   moves_left: Size,
-  // Exports that haven't come, each with the ship that's bringing it, or none if it's by road.
+  // Exports that haven't got to the gate or come off their ship, and so could be rolled. Each has
+  // the ship that's bringing it, or none if it's by road.
   to_come: Map<Container, Size?>,
   last_landing: Landing? = none,
   // When an export last got to the gate.

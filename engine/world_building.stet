@@ -29,7 +29,7 @@ pub fn World.new(scenario: Scenario) -> World fails SetupError {
       to_unload: plan.unload,
       uncollected: plan.unload.size,
       to_fetch: Map.of_pairs(plan.load.filter_map(each => ready_to_fetch(inventory, each))),
-      missing: Set.of(plan.load.filter(each => inventory.place_of(each) is not :stack(_, _))),
+      to_reach_yard: Set.of(plan.load.filter(each => inventory.place_of(each) is not :stack(_, _))),
       moves_left: plan.unload.size + plan.load.size,
       to_come: Map.of_pairs(plan.load.filter_map(each => still_to_come(inventory, each))),
     }),

@@ -139,7 +139,7 @@ test "while every crane is lifting, an empty spot is too few cranes just if one 
         }
 
         // If all that's left is on a hook or outside the yard, the spots are waiting for cargo.
-        if voyage.moves_left == voyage.missing.size + world.busy_cranes(voyage.plan.berth) {
+        if voyage.moves_left == voyage.to_reach_yard.size + world.busy_cranes(voyage.plan.berth) {
           continue
         }
 
