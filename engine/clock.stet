@@ -19,7 +19,7 @@ pub fn next_work_event(world: World) -> Int? {
     if worker.due is some(due) { next = sooner(next, due) }
   }
 
-  cut_offs.next_to_roll(world, next) else next
+  if cut_offs.next_to_roll(world, next).first() is some(cut_off) { cut_off.time } else { next }
 }
 
 // Returns when anything next happens, if anything will.

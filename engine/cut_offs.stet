@@ -2,28 +2,21 @@
 
 import ./inventory { Container }
 import ./scenario { latest_time }
+import ./setup
 import ./world { CutOff, Rolled, Voyage, World }
 
-// Returns the first cut-off that would roll something, if it's before `limit`. Any other isn't an
-// event, so it can neither keep a run going nor change how the books are rounded.
-pub fn next_to_roll(world: World, limit: Int?) -> Int? {
+// Lists the cut-offs of the next second in which any would roll something, unless that's after
+// `limit`. No other is an event, so it can't keep a run going or make the books catch up.
+pub fn next_to_roll(world: World, limit: Int?) -> List<CutOff> {
+  var found = List<CutOff>(), latest = limit
   for cut_off in reverse world.cut_offs {
-    if limit is some(time) and cut_off.time >= time { break }
-    if not world.voyages[cut_off.ship].to_come.is_empty() { return cut_off.time }
+    if latest is some(time) and cut_off.time > time { break }
+    if world.voyages[cut_off.ship].to_come.is_empty() { continue }
+    found.push(cut_off)
+    latest = cut_off.time
   }
 
-  none
-}
-
-// Lists the ships that an event at `time` will roll something from.
-pub fn about_to_roll(world: World, time: Int) -> List<Size> {
-  var ships = List<Size>()
-  for cut_off in reverse world.cut_offs {
-    if cut_off.time > time { break }
-    if not world.voyages[cut_off.ship].to_come.is_empty() { ships.push(cut_off.ship) }
-  }
-
-  ships
+  found
 }
 
 spec fn has_come(world: World, container: Container) -> Bool {
@@ -226,11 +219,12 @@ fn check_move(world: World, ship: Size, time: Int) fails CutOffError {
   if time <= world.now { fail :time_has_passed(plan.name) }
   if time > latest_time { fail :past_latest_time(plan.name) }
 
-  // As in a scenario, nothing may be rolled to a ship that could be gone or past its own cut-off.
-  if plan.next_ship is some(at) {
-    next = world.voyages[at].plan
-    if next.arrives <= time { fail :next_ship_too_early(plan.name) }
-    if next.cut_off is some(its) and its <= time { fail :next_cut_off_too_early(plan.name) }
+  if plan.next_ship is some(at)
+      and setup.too_early_for(world.voyages[at].plan, time) is some(what) {
+    match what {
+      :arrival => fail :next_ship_too_early(plan.name)
+      :cut_off => fail :next_cut_off_too_early(plan.name)
+    }
   }
 
   for previous in world.voyages {

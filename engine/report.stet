@@ -56,7 +56,7 @@ pub fn History.new() -> History { History { sailed: Map(), supplied: Map(), roll
 // Keeps the supply of each ship that's about to roll something, at the time that the books are at.
 pub fn History.note_cut_offs(edit self, world: World, books: Books) {
   // All are worked out before any is kept, or ships in a ring would get their own delays back.
-  ships = cut_offs.about_to_roll(world, books.kept_until)
+  ships = cut_offs.next_to_roll(world, books.kept_until).map(cut_off => cut_off.ship)
   supplies = ships.map(ship => @supply_of(world, books, ship, []))
   for at, ship in ships { @rolled[ship] = supplies[at] }
 }

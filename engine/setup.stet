@@ -86,8 +86,20 @@ pub fn check_next_ship(ships: [Ship], ship: Size) fails SetupError {
   cut_off = plan.cut_off else fail :next_ship_without_cut_off(plan.name)
   next = ships.get(at) else fail :no_such_next_ship(plan.name, at)
   if at == ship { fail :own_next_ship(plan.name) }
-  if next.arrives <= cut_off { fail :next_ship_too_early(plan.name) }
-  if next.cut_off is some(its) and its <= cut_off { fail :next_cut_off_too_early(plan.name) }
+  what = too_early_for(next, cut_off) else return
+  match what {
+    :arrival => fail :next_ship_too_early(plan.name)
+    :cut_off => fail :next_cut_off_too_early(plan.name)
+  }
+}
+
+pub type TooEarly = arrival | cut_off
+
+// Says what's too early about a next ship, if anything, for it to take what's rolled at this time.
+// Nothing may be rolled to a ship that could be gone, or past its own cut-off.
+pub fn too_early_for(next: Ship, rolled_at: Int) -> TooEarly? {
+  if next.arrives <= rolled_at { return :arrival }
+  if next.cut_off is some(its) and its <= rolled_at { :cut_off } else { none }
 }
 
 spec fn is_within_heights(inventory: Inventory, layout: Layout) -> Bool {
