@@ -77,6 +77,14 @@ test "a machine that's refused changes nothing" {
   }
 }
 
+test "a machine that's added leaves the blame for the time before it alone" (seed: u64, added: u8) {
+  var run = Run.new(either_port(seed))
+  _ = run.play_until(Int(added) * 7, first_come)
+  before = run.report()
+  _ = run.add_machine(truck("extra"))
+  expect run.report() == before
+}
+
 test "a move that's refused, or is to the time that a cut-off has, changes nothing" {
   var unmoved = 0
   for seed in 0..300 {

@@ -9,9 +9,9 @@ import ../engine/samples {
   first_truck, gate_lane, quay, quay_crane, ship, small_port, with_outage, yard_crane,
 }
 import ../engine/scenario { Block, Outage, Point, Scenario }
-import ../terminal { Run }
+import ../terminal { Refused, Run }
 import ./helpers/dispatchers { end_of_time, first_come, keeping }
-import ./helpers/playing { complaints, finished, week }
+import ./helpers/playing { complaints, finish, finished, week }
 import ./helpers/ports { all_sound, random_port }
 import ./helpers/reports { blame_of, causes, sailing }
 import ./helpers/small_ports { named, roomy_port, with_another_berth, with_trucks }
@@ -176,6 +176,17 @@ test "a waiting lane's breakdown moves no blame between other causes" {
   if wakes == end_of_time {
     expect causes(sound[0]) == "truck_breakdown 310, told_to_wait 310"
   }
+}
+
+test "a wrong order for that lane after its repair moves no blame" {
+  port = with_outage(lagging_port(), gate_lane, 1400, 200)
+  var run = Run.new(port)
+  expect run.play_until(week, request => {
+    if request.now == 1600 { :unload(9) } else { lagging_orders(1500, request) }
+  }) fails Refused { now: 1600, machine: gate_lane, .. }
+
+  expect finish(edit run, request => lagging_orders(1500, request))
+    == finished(port, request => lagging_orders(1500, request)).report()
 }
 
 fn with_crane_waiting(crane: Size, request: Request) -> Order {
