@@ -1,6 +1,6 @@
 #!/bin/sh
-# Builds the library as a crate, and runs the Rust caller's tests and README.md's examples. It runs in
-# the package's folder.
+# Builds the library as a crate, and runs the Rust caller's tests and README.md's examples. It runs
+# in the package's folder.
 set -e
 
 stet build --lib rust terminal.stet -o dist/rust
